@@ -1,0 +1,68 @@
+// The two trees and the wind between them. Gibbons reach them only by their weight and their kicks.
+import ./bough { Bough, lean }
+import ./vector { Vector }
+import ./wind { wind_at }
+
+// How far a kilogram bends each bough. Those who have crossed sit close in to the far trunk, where
+// their weight counts for less.
+const near_give = 2.2
+const far_give = 0.6
+
+// - `width` is between the tips of the bare boughs, and `rise` is how much higher the far one is.
+// - Each period is the seconds that its tree takes to swing to and fro.
+// - `wind` is the most that a gust bends a bough.
+pub data Setting {
+  width: F64,
+  rise: F64 = 0.0,
+  near_period: F64 = 2.6,
+  far_period: F64 = 2.6,
+  wind: F64 = 4.0,
+}
+
+// The kilograms on each bough.
+pub data Loads { near: F64, far: F64 }
+
+// The distance across from tip to tip, once the boughs have settled in still air.
+pub fn Setting.gap_at_rest(self, loads: Loads) -> F64 {
+  @width - lean * (loads.near * near_give + loads.far * far_give)
+}
+
+pub type Clearing {
+  pub readonly setting: Setting,
+  pub readonly now: Int,
+  pub readonly near: Bough,
+  pub readonly far: Bough,
+}
+
+// Both boughs are at rest under `loads`, at the tick `now`.
+pub fn Clearing.new(setting: Setting, loads: Loads, now: Int = 0) -> Clearing {
+  near_tip = Vector { x: -setting.width / 2.0 }
+  far_tip = Vector { x: setting.width / 2.0, y: -setting.rise }
+  near_wind = wind_at(setting.wind, now, near_tip.x)
+  far_wind = wind_at(setting.wind, now, far_tip.x)
+  Clearing {
+    setting,
+    now,
+    near: Bough(:near, near_tip, setting.near_period, loads.near * near_give + near_wind),
+    far: Bough(:far, far_tip, setting.far_period, loads.far * far_give - far_wind),
+  }
+}
+
+pub fn Clearing.tick(edit self, loads: Loads) {
+  @now += 1
+  @near.sway(loads.near * near_give, @wind_on(@near))
+  @far.sway(loads.far * far_give, @wind_on(@far))
+}
+
+pub fn Clearing.kick_near(edit self, strength: F64) { @near.kick(strength) }
+pub fn Clearing.kick_far(edit self, strength: F64) { @far.kick(strength) }
+
+pub fn Clearing.gap(self) -> F64 { @far.tip().x - @near.tip().x }
+
+// How far the two boughs are swinging, added together. This is what there is to borrow.
+pub fn Clearing.swing(self, loads: Loads) -> F64 {
+  @near.swing(loads.near * near_give, @wind_on(@near))
+    + @far.swing(loads.far * far_give, @wind_on(@far))
+}
+
+fn Clearing.wind_on(self, bough: Bough) -> F64 { wind_at(@setting.wind, @now, bough.bare_tip.x) }
