@@ -5,11 +5,11 @@ import ./time { tick_seconds }
 import ./vector { Vector }
 
 // A swing shrinks to about a third in this many seconds.
-const fading_seconds = 9.0
+const fading_seconds = 12.0
 
 // A bend of 1 moves the tip this far toward the gap, and this far down.
-pub const lean = 0.92
-const dip = 0.39
+pub const lean = 0.96
+const dip = 0.28
 
 pub table Side | toward_gap: F64 {
   near         | 1.0
@@ -48,9 +48,13 @@ pub fn Bough.kick(edit self, strength: F64) {
   @speed -= strength
 }
 
-// How far it would swing to either side of its balance, if it were left alone.
-pub fn Bough.swing(self, load: F64, wind: F64) -> F64 {
-  Vector { x: @bend - @balance(load, wind), y: @speed / @rate }.length()
+// How a bough would go on swinging if it were left alone. It goes `width` to either side of its
+// balance, and is nearest the gap when `cycles` is 0.
+pub data Rhythm { width: F64, period: F64, cycles: F64 }
+
+pub fn Bough.rhythm(self, load: F64, wind: F64) -> Rhythm {
+  phase = Vector { x: @bend - @balance(load, wind), y: -@speed / @rate }
+  Rhythm { width: phase.length(), period: tau / @rate, cycles: phase.y.atan2(phase.x) / tau }
 }
 
 fn Bough.balance(self, load: F64, wind: F64) -> F64 { load + wind * @side.toward_gap }

@@ -1,18 +1,20 @@
 // The two trees and the wind between them. Gibbons reach them only by their weight and their kicks.
-import ./bough { Bough, lean }
+import ./bough { Bough, Rhythm, lean }
 import ./vector { Vector }
 import ./wind { wind_at }
 
-// How far a kilogram bends each bough. Those who have crossed sit close in to the far trunk, where
-// their weight counts for less.
-const near_give = 2.2
-const far_give = 0.6
+// Those who have crossed sit close in to the far trunk, where their weight counts for this share.
+const far_leverage = 0.25
+
+pub type Give = F64 where 1.0 <= it <= 5.0
 
 // - `width` is between the tips of the bare boughs, and `rise` is how much higher the far one is.
+// - `give` is how far a kilogram bends the near bough.
 // - Each period is the seconds that its tree takes to swing to and fro.
 // - `wind` is the most that a gust bends a bough.
 pub data Setting {
   width: F64,
+  give: Give = 2.0,
   rise: F64 = 0.0,
   near_period: F64 = 2.6,
   far_period: F64 = 2.6,
@@ -24,8 +26,11 @@ pub data Loads { near: F64, far: F64 }
 
 // The distance across from tip to tip, once the boughs have settled in still air.
 pub fn Setting.gap_at_rest(self, loads: Loads) -> F64 {
-  @width - lean * (loads.near * near_give + loads.far * far_give)
+  @width - lean * (@near_sag(loads) + @far_sag(loads))
 }
+
+fn Setting.near_sag(self, loads: Loads) -> F64 { loads.near * @give }
+fn Setting.far_sag(self, loads: Loads) -> F64 { loads.far * @give * far_leverage }
 
 pub type Clearing {
   pub readonly setting: Setting,
@@ -43,15 +48,15 @@ pub fn Clearing.new(setting: Setting, loads: Loads, now: Int = 0) -> Clearing {
   Clearing {
     setting,
     now,
-    near: Bough(:near, near_tip, setting.near_period, loads.near * near_give + near_wind),
-    far: Bough(:far, far_tip, setting.far_period, loads.far * far_give - far_wind),
+    near: Bough(:near, near_tip, setting.near_period, setting.near_sag(loads) + near_wind),
+    far: Bough(:far, far_tip, setting.far_period, setting.far_sag(loads) - far_wind),
   }
 }
 
 pub fn Clearing.tick(edit self, loads: Loads) {
   @now += 1
-  @near.sway(loads.near * near_give, @wind_on(@near))
-  @far.sway(loads.far * far_give, @wind_on(@far))
+  @near.sway(@setting.near_sag(loads), @wind_on(@near))
+  @far.sway(@setting.far_sag(loads), @wind_on(@far))
 }
 
 pub fn Clearing.kick_near(edit self, strength: F64) { @near.kick(strength) }
@@ -61,8 +66,11 @@ pub fn Clearing.gap(self) -> F64 { @far.tip().x - @near.tip().x }
 
 // How far the two boughs are swinging, added together. This is what there is to borrow.
 pub fn Clearing.swing(self, loads: Loads) -> F64 {
-  @near.swing(loads.near * near_give, @wind_on(@near))
-    + @far.swing(loads.far * far_give, @wind_on(@far))
+  @near_rhythm(loads).width + @far.rhythm(@setting.far_sag(loads), @wind_on(@far)).width
+}
+
+pub fn Clearing.near_rhythm(self, loads: Loads) -> Rhythm {
+  @near.rhythm(@setting.near_sag(loads), @wind_on(@near))
 }
 
 fn Clearing.wind_on(self, bough: Bough) -> F64 { wind_at(@setting.wind, @now, bough.bare_tip.x) }

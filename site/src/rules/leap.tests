@@ -1,24 +1,49 @@
 fn still_bough() -> Bough { Bough(:near, Vector {}, 2.5, 0.0) }
 
-test "a swing starts from hanging, and goes back before it goes forward" (gibbon: Gibbon) {
-  expect swing_after(gibbon, 0).angle == 0.0 and swing_after(gibbon, 0).speed == 0.0
-  expect swing_after(gibbon, 30).angle < 0.0
+const at_the_bottom = Swing { cycles: 0.5, effort: 1.0 }
+
+fn held_for(gibbon: Gibbon, ticks: Int) -> Swing {
+  var swing = Swing {}
+  for _ in 0..ticks {
+    swing = swing.next(gibbon, Rhythm { width: 0.0, period: 2.5, cycles: 0.0 })
+  }
+
+  swing
 }
 
-test "holding on never swings a gibbon over the top" (gibbon: Gibbon, ticks: u32) {
-  expect swing_after(gibbon, ticks).angle.abs() <= widest_angle
+test "a swing starts from hanging, and goes back before it goes forward" (gibbon: Gibbon) {
+  expect held_for(gibbon, 0).angle() == 0.0
+  expect held_for(gibbon, 30).angle() < 0.0
+}
+
+test "holding on keeps a gibbon swinging, but never over the top" (gibbon: Gibbon, ticks: u16) {
+  swing = held_for(gibbon, 100 + Int(ticks))
+  expect swing.effort == 1.0 and swing.angle().abs() <= widest_angle
+}
+
+test "only Little One falls into step with a swinging bough" (gibbon: Gibbon, start: u8) {
+  var swing = Swing { cycles: F64(start) / 256.0 }
+  for tick in 0..1200 {
+    swing = swing.next(gibbon, Rhythm { width: 50.0, period: 2.5, cycles: seconds(tick) / 2.5 })
+  }
+
+  if gibbon == :little_one {
+    expect swing.cycles.floor_mod(1.0).is_near(0.87, 0.01)
+  } else {
+    expect swing.cycles.is_near(F64(start) / 256.0 + 10.0 / gibbon.period, 1e-9)
+  }
 }
 
 test "a gibbon leaves from the end of its arm, along its swing and a little upward" {
-  flight = launch(:mother, Swing { angle: 0.0, speed: 300.0 }, still_bough())
-  expect flight.position == Vector { x: 0.0, y: 78.0 }
-  expect flight.velocity == Vector { x: 300.0, y: -120.0 }
+  flight = launch(:mother, at_the_bottom, still_bough())
+  expect (flight.position - Vector { x: 0.0, y: 78.0 }).length() < 1e-9
+  expect (flight.velocity - Vector { x: 420.0, y: -168.0 }).length() < 1e-9
 }
 
 test "a bough that's swinging toward the gap throws a gibbon farther" {
   var bough = still_bough()
   bough.kick(-100.0)
-  expect launch(:mother, Swing { angle: 0.0, speed: 300.0 }, bough).velocity.x.is_near(346.0, 1e-9)
+  expect launch(:little_one, at_the_bottom, bough).velocity.x.is_near(320.0 + 96.0, 1e-9)
 }
 
 test "a flight is a parabola" {

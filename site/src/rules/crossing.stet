@@ -1,0 +1,140 @@
+// One family's crossing, which moves on a tick at a time. All that the player does is hold or not.
+import ./clearing { Clearing, Loads, Setting }
+import ./gibbon { Gibbon, weight_of }
+import ./leap { Flight, Swing, launch }
+import ./troop { Troop }
+
+// The ticks that it takes to walk out to the tip, and to climb back after a fall.
+pub const stepping_ticks = 70
+pub const climbing_ticks = 420
+
+// A hold that's shorter than this is a slip of the finger, and the gibbon hangs on.
+pub const shortest_hold = 24
+
+// A bough gets this share of a gibbon's speed for each kilogram. The gibbon's arm adds `wrench` to
+// that speed, so that even a high, slow leap is felt.
+const kick_share = 0.04
+const wrench = 130.0
+
+// `members` is the order that they line up in. With less swing than `least_swing` in the boughs,
+// Little One stops hoping, and lets someone bigger go first.
+pub data Family { members: List<Gibbon>, setting: Setting, least_swing: F64 }
+
+// What the first in line is doing. Each `since` is a tick.
+pub type Turn =
+  | stepping_up(since: Int)
+  | hanging
+  | swinging(since: Int, swing: Swing)
+  | flying(since: Int, launched: Flight)
+
+pub type Event =
+  | took_off(Gibbon)
+  | caught(Gibbon, along: F64)
+  | missed(Gibbon)
+  | rejoined(Gibbon)
+  | went_back(Gibbon)
+  | stepped_aside
+
+pub type Crossing {
+  pub readonly clearing: Clearing,
+  pub readonly troop: Troop,
+  pub readonly turn: Turn = :hanging,
+  pub readonly leaps: Int = 0,
+  pub readonly least_swing: F64,
+}
+
+// The crossing starts at the tick `now`, which sets what the wind is doing.
+pub fn Crossing.new(family: Family, now: Int = 0) -> Crossing {
+  claim result.troop.family == family.members
+
+  troop = Troop(family.members)
+  Crossing {
+    clearing: Clearing(family.setting, resting_loads(troop), now: now),
+    troop,
+    least_swing: family.least_swing,
+  }
+}
+
+// The weight on each bough while nobody is swinging or flying.
+pub fn resting_loads(troop: Troop) -> Loads {
+  Loads { near: F64(weight_of(troop.line)), far: F64(weight_of(troop.across)) }
+}
+
+pub fn Crossing.now(self) -> Int { @clearing.now }
+pub fn Crossing.is_finished(self) -> Bool { @troop.is_across() }
+pub fn Crossing.swing(self) -> F64 { @clearing.swing(@loads()) }
+
+fn Crossing.loads(self) -> Loads {
+  resting = resting_loads(@troop)
+  gibbon = @troop.line.first() else return resting
+  extra = match @turn {
+    :stepping_up(_) | :hanging => 0.0
+    :swinging(_, swing) => swing.tug(gibbon)
+    :flying(_, _) => -F64(gibbon.weight)
+  }
+
+  Loads { ..resting, near: resting.near + extra }
+}
+
+pub fn Crossing.tick(edit self, is_held: Bool) -> Event? {
+  @clearing.tick(@loads())
+  event = @take_turn(is_held)
+  if event is none { @regroup() } else { event }
+}
+
+fn Crossing.take_turn(edit self, is_held: Bool) -> Event? {
+  gibbon = try @troop.line.first()
+  now = @now()
+  match @turn {
+    :stepping_up(since) => if now - since >= stepping_ticks { @turn = :hanging }
+    :hanging => if is_held { @turn = :swinging(now, Swing {}) }
+    :swinging(since, swing) if is_held => {
+      @turn = :swinging(since, swing.next(gibbon, @clearing.near_rhythm(@loads())))
+    }
+    :swinging(since, _) if now - since < shortest_hold => @turn = :hanging
+    :swinging(_, swing) => return @take_off(gibbon, swing)
+    :flying(since, launched) => return @fly(gibbon, launched.after(now - since))
+  }
+
+  none
+}
+
+fn Crossing.take_off(edit self, gibbon: Gibbon, swing: Swing) -> Event {
+  flight = launch(gibbon, swing, @clearing.near)
+  @clearing.kick_near(kick_of(gibbon, flight))
+  @turn = :flying(@now(), flight)
+  @leaps += 1
+  :took_off(gibbon)
+}
+
+fn Crossing.fly(edit self, gibbon: Gibbon, flight: Flight) -> Event? {
+  require not @troop.line.is_empty()
+
+  if flight.grip_on(gibbon, @clearing.far) is some(along) {
+    @clearing.kick_far(kick_of(gibbon, flight) * along * along)
+    @troop.land()
+    @call_next()
+    return :caught(gibbon, along)
+  }
+
+  if not flight.has_missed(@clearing.far) { return none }
+  @troop.fall(@now())
+  @call_next()
+  :missed(gibbon)
+}
+
+fn kick_of(gibbon: Gibbon, flight: Flight) -> F64 {
+  F64(gibbon.weight) * (flight.velocity.x + wrench) * kick_share
+}
+
+fn Crossing.call_next(edit self) { @turn = :stepping_up(@now()) }
+
+fn Crossing.regroup(edit self) -> Event? {
+  if @troop.climbers.first() is some(climber) and @now() - climber.since >= climbing_ticks {
+    if @troop.line.is_empty() { @call_next() }
+    @troop.rejoin()
+    return :rejoined(climber.gibbon)
+  }
+
+  none
+}

@@ -1,0 +1,94 @@
+import ./time { ticks_per_second }
+
+fn family_of(members: [Gibbon]) -> Crossing {
+  Crossing(Family { members, setting: Setting { width: 330.0, wind: 0.0 }, least_swing: 45.0 })
+}
+
+fn Crossing.run(edit self, ticks: Int, is_held: Bool = false) -> List<Event> {
+  var events = List<Event>()
+  for _ in 0..ticks {
+    if @tick(is_held) is some(event) { events.push(event) }
+  }
+
+  events
+}
+
+// Holds for `ticks`, lets go, and returns how the leap ended.
+fn Crossing.leap(edit self, ticks: Int) -> Event {
+  _ = @run(ticks, is_held: true)
+  expect @tick(false) is some(:took_off(_))
+  loop {
+    if @tick(false) is some(event) and event is (:caught(_, _) | :missed(_)) { return event }
+  }
+}
+
+// Mother comes forward through the bottom of her swing after 117 ticks.
+const good_hold = 132
+const backward_hold = 40
+
+test "nothing moves in still air until the player holds" {
+  var crossing = family_of([:mother, :little_one])
+  start = crossing.clearing.gap()
+  expect crossing.run(1000).is_empty()
+  expect crossing.clearing.gap() == start and crossing.turn == :hanging
+}
+
+test "a gibbon swings for as long as it's held" {
+  var crossing = family_of([:mother, :little_one])
+  expect crossing.run(30 * ticks_per_second, is_held: true).is_empty()
+  expect crossing.turn is :swinging(_, _) and crossing.leaps == 0
+}
+
+test "a tap isn't a leap" {
+  var crossing = family_of([:mother, :little_one])
+  _ = crossing.run(10, is_held: true)
+  expect crossing.run(200).is_empty() and crossing.turn == :hanging and crossing.leaps == 0
+}
+
+test "a takeoff kicks only the near bough, and the landing rocks the far one" {
+  var crossing = family_of([:mother, :little_one])
+  _ = crossing.run(good_hold, is_held: true)
+  expect crossing.tick(false) == :took_off(:mother)
+  expect crossing.clearing.near.speed < -100.0
+  while crossing.turn is :flying(_, _) {
+    expect crossing.clearing.far.speed == 0.0
+    _ = crossing.tick(false)
+  }
+
+  expect crossing.clearing.far.speed < -100.0
+  expect crossing.troop.across == [:mother] and crossing.leaps == 1
+}
+
+test "after a leap the gap closes for a moment, and then settles wider than it was" {
+  var crossing = family_of([:mother, :little_one])
+  start = crossing.clearing.gap()
+  _ = crossing.leap(good_hold)
+  var narrowest = start
+  for _ in 0..300 {
+    _ = crossing.tick(false)
+    narrowest = min(narrowest, crossing.clearing.gap())
+  }
+
+  expect narrowest < start - 50.0
+
+  // Her 8 kilograms bent the near bough by 16, and bend the far one by 4.
+  expect crossing.clearing.setting.gap_at_rest(resting_loads(crossing.troop))
+    .is_near(start + 12.0 * 0.96, 1e-9)
+}
+
+test "a gibbon that misses climbs back to the end of the line" {
+  var crossing = family_of([:mother, :father, :brother])
+  expect crossing.leap(backward_hold) == :missed(:mother)
+  expect crossing.run(climbing_ticks - 1).is_empty()
+  expect crossing.tick(false) == :rejoined(:mother)
+  expect crossing.troop.line == [:father, :brother, :mother]
+}
+
+test "a lone gibbon that misses gets another turn" {
+  var crossing = family_of([:mother])
+  _ = crossing.leap(backward_hold)
+  _ = crossing.run(60 * ticks_per_second)
+  expect not crossing.is_finished()
+  expect crossing.leap(good_hold) is :caught(:mother, _)
+  expect crossing.is_finished() and crossing.leaps == 2
+}
