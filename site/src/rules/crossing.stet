@@ -136,5 +136,26 @@ fn Crossing.regroup(edit self) -> Event? {
     return :rejoined(climber.gibbon)
   }
 
-  none
+  if @turn is :flying(_, _) or not @is_little_one_stuck() { return none }
+  if @troop.line.size > 1 and @turn == :hanging {
+    @troop.step_aside()
+    @call_next()
+    return :stepped_aside
+  }
+
+  @send_help()
+}
+
+// Whether Little One is the next to go, with too little swing left to borrow.
+pub fn Crossing.is_little_one_stuck(self) -> Bool {
+  next = @troop.line.first() else @troop.climbers.first()?.gibbon
+  next == :little_one and @swing() < @least_swing
+}
+
+// If Little One is the last one left, the heaviest goes back to lend it another swing.
+fn Crossing.send_help(edit self) -> Event? {
+  if @troop.line.size + @troop.climbers.size > 1 { return none }
+  helper = try @troop.across.max_by(gibbon => gibbon.weight)
+  @troop.go_back(try @troop.across.find(helper), @now())
+  :went_back(helper)
 }

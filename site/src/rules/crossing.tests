@@ -92,3 +92,30 @@ test "a lone gibbon that misses gets another turn" {
   expect crossing.leap(good_hold) is :caught(:mother, _)
   expect crossing.is_finished() and crossing.leaps == 2
 }
+
+test "once the swing has died, the heaviest goes back for Little One, and leaps first" {
+  var crossing = family_of([:mother, :father, :little_one])
+  _ = crossing.leap(good_hold)
+  _ = crossing.run(100 * ticks_per_second)
+  expect crossing.leap(good_hold + 6) is :caught(:father, _)
+  expect crossing.run(5 * ticks_per_second).is_empty()
+  expect crossing.run(100 * ticks_per_second)
+    == [:went_back(:father), :rejoined(:father), :stepped_aside]
+  expect crossing.troop.line == [:father, :little_one] and crossing.troop.across == [:mother]
+}
+
+test "Little One steps aside for one who missed, and nobody else goes back" {
+  var crossing = family_of([:mother, :father, :little_one])
+  _ = crossing.leap(good_hold)
+  _ = crossing.run(100 * ticks_per_second)
+  expect crossing.leap(backward_hold) == :missed(:father)
+  expect crossing.run(100 * ticks_per_second) == [:rejoined(:father), :stepped_aside]
+}
+
+test "Little One is never taken off the tip while it's held" {
+  var crossing = family_of([:mother, :little_one])
+  _ = crossing.leap(good_hold)
+  expect crossing.run(100 * ticks_per_second, is_held: true)
+    == [:went_back(:mother), :rejoined(:mother)]
+  expect crossing.tick(false) == :took_off(:little_one)
+}
