@@ -1,0 +1,36 @@
+// Searches for a sequence of releases that takes a family across. It found the ones in
+// families.stet, and the tests use it to look for dead ends.
+import ./crossing { Crossing }
+import ./forecast { after_catch, chances_within }
+import ./time { ticks_per_second }
+
+// The search takes only the middles of chances that last this many ticks, which a person can hit.
+pub const fair_chance = 10
+
+const patience = 7 * ticks_per_second
+
+pub data Leap { release: Int, landed: Crossing }
+
+// The ticks to let go at, for a player who holds at every other tick and never misses.
+pub fn solve(crossing: Crossing) -> List<Int>? {
+  if crossing.is_finished() { return some([]) }
+  for leap in fair_leaps(crossing) {
+    if solve(leap.landed) is some(rest) { return [leap.release] + rest }
+  }
+
+  none
+}
+
+// The leaps that the next gibbon could make soon, with those that leave the most swing first.
+pub fn fair_leaps(take crossing: Crossing) -> List<Leap> {
+  var leaps = List<Leap>()
+  for chance in chances_within(crossing, patience) {
+    if chance.size() < fair_chance { continue }
+    release = chance.middle()
+    while crossing.now() + 1 < release { _ = crossing.tick(true) }
+    landed = after_catch(copy crossing) else panic("a chance didn't end in a catch")
+    leaps.push(Leap { release, landed })
+  }
+
+  leaps.sorted_by(leap => -leap.landed.swing())
+}
