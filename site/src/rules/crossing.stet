@@ -2,7 +2,7 @@
 import ./clearing { Clearing, Loads, Setting }
 import ./gibbon { Gibbon, weight_of }
 import ./leap { Flight, Swing, launch }
-import ./troop { Troop }
+import ./troop { Climber, Troop }
 
 // The ticks that it takes to walk out to the tip, and to climb back after a fall.
 pub const stepping_ticks = 70
@@ -77,6 +77,27 @@ fn Crossing.loads(self) -> Loads {
 }
 
 pub fn Crossing.tick(edit self, is_held: Bool) -> Event? {
+  claim @troop.family == old @troop.family
+
+  // A gibbon that misses starts to climb, and joins the end of the line when its time is up.
+  claim if result is some(:missed(gibbon)) {
+    old @troop.line == [gibbon] + @troop.line
+      and @troop.climbers == old @troop.climbers + [Climber { gibbon, since: @now() }]
+  }
+
+  claim if result is some(:rejoined(gibbon)) {
+    @troop.line == old @troop.line + [gibbon] and old @troop.climbers[0].gibbon == gibbon
+  }
+
+  claim if old @troop.climbers.first() is some(climber)
+      and @now() - climber.since >= climbing_ticks {
+    result is some(:rejoined(_) | :took_off(_) | :caught(_, _) | :missed(_))
+  }
+
+  // Nobody gets across except by flying, and nobody flies while the player holds.
+  claim if @troop.across.size > old @troop.across.size { old @turn is :flying(_, _) }
+  claim if is_held and @turn is :flying(_, _) { old @turn is :flying(_, _) }
+
   @clearing.tick(@loads())
   event = @take_turn(is_held)
   if event is none { @regroup() } else { event }

@@ -1,0 +1,127 @@
+// What the brief promises of every family. Each test tries all seven.
+import ./checked { is_held }
+import ./crossing { Crossing, resting_loads }
+import ./forecast { chances_within }
+import ./gibbon { Gibbon }
+import ./solver { fair_leaps, solve }
+import ./time { ticks_per_second }
+import ./troop { Troop }
+
+fn Species.with_line(self, members: [Gibbon], now: Int = 0) -> Crossing {
+  Crossing(Family { ..@family(), members }, now: now)
+}
+
+fn Species.elders(self) -> List<Gibbon> {
+  @family().members.filter(gibbon => gibbon != :little_one)
+}
+
+test "Little One lines up last, and no role comes twice" {
+  members = each(Species.all).family().members
+  expect members.last() == :little_one
+  expect Set.of(members).size == members.size
+}
+
+test "the stored releases are the solver's, which a person could hit" {
+  species = each(Species.all)
+  expect solve(Crossing(species.family())) == species.checked().releases
+}
+
+test "every leap before the last brings the boughs closer than they ever are at rest" {
+  species = each(Species.all)
+  family = species.family()
+  narrowest = family.setting.gap_at_rest(resting_loads(Troop(family.members)))
+  var crossing = Crossing(family)
+  while crossing.troop.line.size > 1 {
+    if crossing.tick(is_held(species.checked().releases, crossing)) is not some(:caught(_, _)) {
+      continue
+    }
+
+    expect closest_gap(copy crossing) < narrowest - 20.0
+  }
+}
+
+fn closest_gap(take crossing: Crossing) -> F64 {
+  var closest = crossing.clearing.gap()
+  for _ in 0..4 * ticks_per_second {
+    _ = crossing.tick(false)
+    closest = min(closest, crossing.clearing.gap())
+  }
+
+  closest
+}
+
+test "Little One has no chance from boughs at rest, whoever weighs them down" (now: u16) {
+  for species in Species.all {
+    elders = species.elders()
+    for count in 0..=elders.size {
+      crossing = species.with_line([:little_one] + elders[..count], now: now)
+      expect chances_within(crossing, 3 * ticks_per_second).is_empty()
+    }
+  }
+}
+
+test "Little One can't work up enough swing by leaping alone, however it's timed" {
+  var crossing = each(Species.all).with_line([:little_one])
+  for _ in 0..8 {
+    expect chances_within(copy crossing, 6 * ticks_per_second).is_empty()
+    crossing = after_hardest_miss(crossing)
+  }
+}
+
+// Tries many times to wait and to hold, and keeps the one that leaves the most swing on its return.
+fn after_hardest_miss(crossing: Crossing) -> Crossing {
+  var best: Crossing? = none
+  for wait in 0..360 by 15 {
+    for hold in 120..340 by 8 {
+      var trial = copy crossing
+      for tick in 0..wait + hold { _ = trial.tick(tick >= wait) }
+      while trial.leaps == crossing.leaps and trial.turn is :swinging(_, _) {
+        _ = trial.tick(false)
+      }
+
+      if trial.leaps == crossing.leaps { continue }
+      while trial.tick(false) is not some(:rejoined(_)) { expect not trial.is_finished() }
+      if trial.swing() > (best?.swing() else 0.0) { best = trial }
+    }
+  }
+
+  best else panic("no trial leapt")
+}
+
+test "everyone else has a fair chance from rest, even at the widest gap" {
+  species = each(Species.all)
+  for gibbon in species.elders() {
+    expect not fair_leaps(species.with_line([gibbon])).is_empty()
+  }
+}
+
+data Fumble { wait: u8, hold: u8 }
+
+test "no run of mistakes strands a family" (species: Species, fumbles: List<Fumble>) {
+  set_time_limit(120s)
+  var crossing = Crossing(species.family())
+  for fumble in fumbles {
+    for _ in 0..Int(fumble.wait) * 3 { _ = crossing.tick(false) }
+    for _ in 0..Int(fumble.hold) + 60 { _ = crossing.tick(true) }
+  }
+
+  // From here on the player takes each good leap, and otherwise waits for the family to regroup.
+  for _ in 0..30 {
+    if crossing.is_finished() { break }
+    if fair_leaps(copy crossing).first() is some(leap) {
+      crossing = copy leap.landed
+    } else {
+      for _ in 0..30 * ticks_per_second { _ = crossing.tick(false) }
+    }
+  }
+
+  expect crossing.is_finished()
+}
+
+test "the boughs never touch, even when every leap adds all the swing that it can" {
+  var crossing = Crossing(each(Species.all).family())
+  while fair_leaps(copy crossing).first() is some(leap) {
+    crossing = copy leap.landed
+    expect closest_gap(copy crossing) > 60.0
+  }
+}

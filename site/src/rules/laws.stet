@@ -1,0 +1,68 @@
+// The brief's rules about the boughs, which compare one crossing with another. They're all proved.
+import ./clearing { Loads, Setting }
+import ./crossing { Crossing, resting_loads }
+import ./gibbon { weight_of }
+import ./troop { Troop }
+
+// Both crossings are in the same place, with the same wind blowing.
+spec fn share_the_weather(a: Crossing, b: Crossing) -> Bool {
+  identical(a.clearing.setting, b.clearing.setting) and a.clearing.now == b.clearing.now
+}
+
+// The near bough moves only by the wind, its own spring and the gibbons on it. Whatever else
+// differs between two crossings, it moves the same way in both.
+pub proof fn near_bough_feels_only_its_own(a: Crossing, b: Crossing, is_held: Bool) {
+  require share_the_weather(a, b) and identical(a.clearing.near, b.clearing.near)
+  require a.troop.line == b.troop.line and identical(a.turn, b.turn)
+
+  claim identical(ticked(a, is_held).clearing.near, ticked(b, is_held).clearing.near)
+}
+
+// So does the far bough, unless a gibbon lands on it. What the player does makes no difference.
+pub proof fn far_bough_feels_only_its_own(a: Crossing, b: Crossing, holds_a: Bool, holds_b: Bool) {
+  require share_the_weather(a, b) and identical(a.clearing.far, b.clearing.far)
+  require a.troop.across == b.troop.across
+  require not lands(a, holds_a) and not lands(b, holds_b)
+
+  claim identical(ticked(a, holds_a).clearing.far, ticked(b, holds_b).clearing.far)
+}
+
+fn ticked(take crossing: Crossing, is_held: Bool) -> Crossing {
+  _ = crossing.tick(is_held)
+  crossing
+}
+
+fn lands(take crossing: Crossing, is_held: Bool) -> Bool {
+  crossing.tick(is_held) is some(:caught(_, _))
+}
+
+// The gap at rest is wider after each gibbon that crosses.
+pub proof fn gap_widens(setting: Setting, troop: Troop) {
+  require not troop.line.is_empty()
+  require 0.0 <= setting.width <= 1000.0 and troop.family.size <= 6
+
+  claim setting.gap_at_rest(resting_loads(landed(troop)))
+    > setting.gap_at_rest(resting_loads(troop))
+
+  moving_weight_widens(
+    setting,
+    weight_of(troop.line),
+    weight_of(troop.across),
+    troop.line[0].weight,
+  )
+}
+
+proof fn moving_weight_widens(setting: Setting, near: Int, far: Int, moved: Int) {
+  require 0.0 <= setting.width <= 1000.0
+  require 1 <= moved <= near <= 100 and 0 <= far <= 100
+
+  claim setting.gap_at_rest(Loads { near: F64(near - moved), far: F64(far + moved) })
+    > setting.gap_at_rest(Loads { near: F64(near), far: F64(far) })
+}
+
+fn landed(take troop: Troop) -> Troop {
+  require not troop.line.is_empty()
+
+  troop.land()
+  troop
+}
