@@ -73,4 +73,6 @@ pub fn Clearing.near_rhythm(self, loads: Loads) -> Rhythm {
   @near.rhythm(@setting.near_sag(loads), @wind_on(@near))
 }
 
-fn Clearing.wind_on(self, bough: Bough) -> F64 { wind_at(@setting.wind, @now, bough.bare_tip.x) }
+pub fn Clearing.wind_on(self, bough: Bough) -> F64 {
+  wind_at(@setting.wind, @now, bough.bare_tip.x)
+}

@@ -53,11 +53,10 @@ pub data Flight { position: Vector, velocity: Vector }
 
 pub fn launch(gibbon: Gibbon, swing: Swing, bough: Bough) -> Flight {
   down = hanging_at(swing.angle())
-  forward = Vector { x: down.y, y: -down.x }
   speed = swing.pace() * gibbon.fling
   Flight {
     position: bough.tip() + down * gibbon.reach(),
-    velocity: forward * speed
+    velocity: down.turned() * speed
       + Vector { y: -lift * max(speed, 0.0) }
       + bough.tip_velocity() * gibbon.carry,
   }
