@@ -1,5 +1,6 @@
 import browser
 import ./art/camera { Camera }
+import ./art/cast { Cast }
 import ./art/scene { Scenery }
 import ./rules/crossing { Crossing }
 import ./rules/families { Species }
@@ -9,7 +10,8 @@ fn paint(canvas: HTMLCanvasElement) {
   canvas.width = canvas.client_width
   canvas.height = canvas.client_height
   scenery = Scenery(:lar, Camera(F64(canvas.width), F64(canvas.height)))
-  scenery.draw(pen, Crossing(Species.lar.family()))
+  crossing = Crossing(Species.lar.family())
+  scenery.draw(pen, crossing, Cast(crossing))
 }
 
 view Page() {

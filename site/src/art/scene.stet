@@ -5,6 +5,9 @@ import ../rules/families { Species }
 import ./backdrop { paint_backdrop }
 import ./brush { Pen, look_through }
 import ./camera { Camera }
+import ./cast { Cast }
+import ./coat { coat_of }
+import ./figure { draw_gibbon }
 import ./theme { theme_of }
 import ./thicket { paint_thicket }
 import ./tree { draw_tree }
@@ -36,12 +39,16 @@ fn layer(camera: Camera, paint: fn(Pen)) -> HTMLCanvasElement {
   canvas
 }
 
-pub fn Scenery.draw(self, pen: Pen, crossing: Crossing) {
+pub fn Scenery.draw(self, pen: Pen, crossing: Crossing, cast: Cast) {
   theme = theme_of(@species)
   clearing = crossing.clearing
   @lay(pen, @back)
   for bough in [clearing.near, clearing.far] {
     draw_tree(pen, bough, theme, clearing.wind_on(bough))
+  }
+
+  for _, actor in reverse cast.actors {
+    draw_gibbon(pen, actor.pose, actor.gibbon.size, coat_of(@species, actor.gibbon))
   }
 
   @lay(pen, @front)

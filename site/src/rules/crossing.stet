@@ -6,7 +6,7 @@ import ./troop { Climber, Troop }
 
 // The ticks that it takes to walk out to the tip, and to climb back after a fall.
 pub const stepping_ticks = 70
-pub const climbing_ticks = 420
+pub const climbing_ticks = 480
 
 // A hold that's shorter than this is a slip of the finger, and the gibbon hangs on.
 pub const shortest_hold = 24

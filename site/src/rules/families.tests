@@ -50,13 +50,15 @@ fn closest_gap(take crossing: Crossing) -> F64 {
   closest
 }
 
-test "Little One has no chance from boughs at rest, whoever weighs them down" (now: u16) {
-  for species in Species.all {
-    elders = species.elders()
-    for count in 0..=elders.size {
-      crossing = species.with_line([:little_one] + elders[..count], now: now)
-      expect chances_within(crossing, 3 * ticks_per_second).is_empty()
-    }
+test "Little One has no chance from boughs at rest, whoever weighs them down" {
+  species = each(Species.all)
+  elders = species.elders()
+
+  // The wind's two gusts come round in about 5 and 12 seconds.
+  now = each(0..20) * 150
+  for count in 0..=elders.size {
+    crossing = species.with_line([:little_one] + elders[..count], now: now)
+    expect chances_within(crossing, 3 * ticks_per_second).is_empty()
   }
 }
 

@@ -15,3 +15,6 @@ pub fn Vector.turned(self) -> Vector { Vector { x: @y, y: -@x } }
 pub fn Vector.unit(self) -> Vector {
   if @length() == 0.0 { self } else { self / @length() }
 }
+
+pub fn Vector.toward(self, other: Vector, share: F64) -> Vector { self + (other - self) * share }
+pub fn Vector.stretched(self, by: Vector) -> Vector { Vector { x: @x * by.x, y: @y * by.y } }
