@@ -2,6 +2,113 @@
 
 @palette { color: #f2b544; gray: warm }
 
+:root {
+  --font-heading: "Iowan Old Style", "Palatino Linotype", Palatino, Georgia, serif;
+  --cream: #fbf3df;
+  --gold: #ffc84a;
+}
+
 body { margin: 0; overflow: hidden; background: #0c1c1c }
-main { position: fixed; inset: 0 }
-#stage { display: block; width: 100%; height: 100% }
+main { position: fixed; inset: 0; color: var(--cream) }
+
+#stage {
+  display: block;
+  width: 100%;
+  height: 100%;
+  outline: none;
+  cursor: pointer;
+  touch-action: none;
+  -webkit-tap-highlight-color: transparent;
+  -webkit-touch-callout: none;
+}
+
+/* These lie over the forest, and a press goes through them to it. */
+.title, .hud { position: absolute; inset-inline: 0; pointer-events: none }
+#stage, .title, .hud { -webkit-user-select: none; user-select: none }
+
+.title {
+  top: 0;
+  padding: 1.1rem 1rem 3.5rem;
+  text-align: center;
+  background: linear-gradient(#06151799, #06151759 55%, transparent);
+  text-shadow: 0 1px 6px #06151780;
+
+  h1, h2, p { margin: 0; color: inherit }
+  h1 { font: 600 0.72rem var(--font-sans); letter-spacing: 0.24em; text-transform: uppercase }
+  h2 { font: 400 clamp(1.4rem, 4.6vmin, 2.2rem) / 1.35 var(--font-heading) }
+  small { font: 0.8rem var(--font-sans); color: inherit; white-space: nowrap }
+  p { font-size: 0.95rem; text-wrap: balance }
+}
+
+.hud {
+  bottom: 0;
+  display: grid;
+  grid-template-columns: 1fr minmax(0, 36rem) 1fr;
+  align-items: end;
+  gap: 0.7rem 1rem;
+  padding: 4rem 1.25rem max(0.9rem, env(safe-area-inset-bottom));
+  background: linear-gradient(transparent, #061517c0 55%, #061517ee);
+
+  p { margin: 0 }
+  nav { display: flex; justify-content: end; gap: 0.3rem }
+
+  button {
+    pointer-events: auto;
+    color: var(--cream);
+    background: #ffffff14;
+    border: 0;
+    border-radius: 50%;
+
+    &:hover { background: #ffffff33 }
+  }
+}
+
+.advice {
+  font: clamp(1.05rem, 3.2vmin, 1.45rem) / 1.25 var(--font-heading);
+  text-align: center;
+  text-wrap: balance;
+  text-shadow: 0 1px 8px #061517;
+}
+
+.gauge {
+  width: min(22rem, 100%);
+  margin: 0.6rem auto 0;
+
+  .track { position: relative; height: 6px; border-radius: 3px; background: #ffffff2b }
+  .level { height: 100%; border-radius: 3px; background: #b9c6bf; transition: width 0.15s linear }
+  &.enough .level { background: var(--gold); box-shadow: 0 0 10px #ffc84a90 }
+  .mark { position: absolute; top: -4px; width: 2px; height: 26px; background: var(--cream) }
+  p { position: relative; height: 1.3rem }
+  span { position: absolute; top: 3px; padding-left: 8px; font-size: 0.72rem; white-space: nowrap }
+}
+
+.roster {
+  ul { display: flex; align-items: end; gap: 0.45rem; margin: 0 0 0.4rem; padding: 0 }
+  p { font-size: 0.85rem; white-space: nowrap }
+
+  /* Each gibbon is a little face, as large as it is. */
+  li {
+    list-style: none;
+    width: calc(var(--size) * 1.5rem);
+    aspect-ratio: 1;
+    margin: 0;
+    border-radius: 50%;
+    background: radial-gradient(circle at 55% 55%, #241b1a 27%, #f7f0e1 30% 42%, var(--fur) 45%);
+    box-shadow: 0 0 0 1px #ffffff55;
+    transition: translate 0.3s, opacity 0.3s, box-shadow 0.3s;
+  }
+
+  .is-up { translate: 0 -0.4rem; box-shadow: 0 0 0 2px var(--cream) }
+  .is-climbing { opacity: 0.35 }
+  .is-across { box-shadow: 0 0 0 2px var(--gold), 0 0 10px var(--gold) }
+}
+
+@media (max-width: 60rem) and (min-height: 30rem) {
+  .hud { grid-template-columns: auto 1fr; padding-inline: 0.9rem }
+  .coach { grid-area: 1 / 1 / 2 / 3 }
+}
+
+@media (max-height: 30rem) {
+  .title { padding: 0.4rem 1rem 1.5rem; h1 { display: none } p { font-size: 0.8rem } }
+  .hud { grid-template-columns: auto 1fr auto; padding: 1.5rem 0.9rem 0.4rem }
+}

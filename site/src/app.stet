@@ -1,26 +1,33 @@
-import browser
-import ./art/camera { Camera }
-import ./art/cast { Cast }
-import ./art/scene { Scenery }
-import ./rules/crossing { Crossing }
-import ./rules/families { Species }
-
-fn paint(canvas: HTMLCanvasElement) {
-  pen = canvas.get_context("2d") else return
-  canvas.width = canvas.client_width
-  canvas.height = canvas.client_height
-  scenery = Scenery(:lar, Camera(F64(canvas.width), F64(canvas.height)))
-  crossing = Crossing(Species.lar.family())
-  scenery.draw(pen, crossing, Cast(crossing))
-}
+import icons { Icon }
+import ./game
+import ./hud { Advice, Gauge, Roster, Title }
+import ./stage { Stage }
 
 view Page() {
-  <main>
-    <canvas
-      id="stage"
-      role="img"
-      aria-label="Two trees lean over a gap"
-      on.mount={paint(element)}
-    ></canvas>
+  <main
+    class="dark"
+    on.keydown={
+      if event.key != " " { return }
+      event.prevent_default()
+      if not event.repeat { game.press(:space) }
+    }
+    on.keyup={if event.key == " " { game.release(:space) }}
+  >
+    <Stage/>
+    <Title/>
+    <footer class="hud">
+      <Roster/>
+      <div class="coach"><Advice/><Gauge/></div>
+      <Tools/>
+    </footer>
   </main>
+}
+
+// Space presses a button that has the focus, so each one hands the focus back to the forest.
+view Tools() {
+  <nav aria-label="Tools" on.keydown={event.stop_propagation()} on.click={Window.focus("stage")}>
+    <button class="icon" aria-label="Start over" on.click={game.start(game.session.species)}>
+      <Icon name={icons.rotate_ccw}/>
+    </button>
+  </nav>
 }

@@ -1,11 +1,95 @@
-import test_tabs { css, open_tab }
+import test_tabs { BrowserTab, becomes_true, css, wait }
+import ./player { advice_on, backward_hold, good_hold, hold_space, open_game, tally_on }
 
 with test_tabs
 
-test "the sky is light and the thicket is dark" {
-  tab = open_tab("/")
-  tab.resize(1280, 720)
-  tab.reload()
-  expect tab.color_at(css("#stage"), 640.0, 300.0).r > 200
-  expect tab.color_at(css("#stage"), 640.0, 715.0).r < 60
+const forest = "#stage"
+
+fn roster_on(tab: BrowserTab) -> List<Text> { tab.texts(css(".roster li")) }
+
+fn gauge_on(tab: BrowserTab) -> F64 {
+  tab.attribute(css("[role=meter]"), "aria-valuenow")?.to_float() else panic("there's no gauge")
+}
+
+test "holding Space swings Mother, and letting go sends her over and rocks the boughs" {
+  tab = open_game()
+  expect advice_on(tab) == "Hold to swing Mother." and tally_on(tab) == "0 of 2 over · 0 leaps"
+  expect roster_on(tab) == ["Mother: up", "Little One: waiting"]
+  expect gauge_on(tab) < 3.0 and tab.count(css(".gauge.enough")) == 0
+  hold_space(tab, good_hold)
+  wait(200ms)
+  expect advice_on(tab) == "Mother flies…"
+  wait(1s)
+  expect tally_on(tab) == "1 of 2 over · 1 leap"
+  expect roster_on(tab) == ["Mother: across", "Little One: up"]
+  expect 45.0 < gauge_on(tab) < 65.0 and tab.count(css(".gauge.enough")) == 1
+}
+
+test "a gibbon that misses climbs back to the end of the line" {
+  tab = open_game()
+  hold_space(tab, backward_hold)
+  wait(1500ms)
+  expect roster_on(tab) == ["Mother: climbing", "Little One: up"]
+  expect tally_on(tab) == "0 of 2 over · 1 leap"
+  expect becomes_true(15s, () => advice_on(tab) == "Hold to swing Mother.")
+  expect roster_on(tab) == ["Mother: up", "Little One: waiting"]
+}
+
+test "the mouse can hold, and can let go over a button without pressing it" {
+  tab = open_game()
+  tab.point_at(css(forest), 300.0, 300.0)
+  tab.pointer_down()
+  wait(good_hold)
+  tab.point_at("Start over", 10.0, 10.0)
+  tab.pointer_up()
+  wait(1200ms)
+  expect tally_on(tab) == "1 of 2 over · 1 leap"
+}
+
+test "with two fingers down, the gibbon flies when the second one lifts" {
+  tab = open_game()
+  tab.finger_down(css(forest), 200.0, 300.0, finger: 1)
+  tab.finger_down(css(forest), 400.0, 300.0, finger: 2)
+  wait(backward_hold)
+  tab.finger_up(finger: 1)
+  wait(good_hold - backward_hold)
+  expect tally_on(tab) == "0 of 2 over · 0 leaps"
+  tab.finger_up(finger: 2)
+  wait(1200ms)
+  expect tally_on(tab) == "1 of 2 over · 1 leap"
+}
+
+test "a touch that's canceled pauses the swing, and the next hold carries it on" {
+  tab = open_game()
+  tab.finger_down(css(forest), 200.0, 300.0)
+  wait(backward_hold)
+  tab.cancel_touch()
+  wait(700ms)
+  expect advice_on(tab) == "Paused. Hold to carry on."
+  hold_space(tab, good_hold - backward_hold)
+  wait(1200ms)
+  expect tally_on(tab) == "1 of 2 over · 1 leap"
+}
+
+test "leaving the window in the middle of a swing drops nobody" {
+  tab = open_game()
+  tab.key_down("space")
+  wait(backward_hold)
+  tab.hide()
+  tab.show()
+  tab.key_up("space")
+  wait(500ms)
+  expect advice_on(tab) == "Paused. Hold to carry on." and tally_on(tab) == "0 of 2 over · 0 leaps"
+}
+
+test "starting over in mid-flight puts everyone back, and Space then swings again" {
+  tab = open_game()
+  hold_space(tab, good_hold)
+  wait(200ms)
+  tab.click("Start over")
+  wait(1s)
+  expect tally_on(tab) == "0 of 2 over · 0 leaps" and gauge_on(tab) < 3.0
+  hold_space(tab, good_hold)
+  wait(1200ms)
+  expect tally_on(tab) == "1 of 2 over · 1 leap"
 }

@@ -41,6 +41,9 @@ pub type Crossing {
   pub readonly turn: Turn = :hanging,
   pub readonly leaps: Int = 0,
   pub readonly least_swing: F64,
+  // Once the swing has fallen below that, it counts as spent until the next leap. Otherwise Little
+  // One would change its mind at every gust, and whenever someone climbed onto the bough.
+  pub readonly is_swing_spent: Bool = true,
 }
 
 // The crossing starts at the tick `now`, which sets what the wind is doing.
@@ -125,6 +128,7 @@ fn Crossing.take_off(edit self, gibbon: Gibbon, swing: Swing) -> Event {
   @clearing.kick_near(kick_of(gibbon, flight))
   @turn = :flying(@now(), flight)
   @leaps += 1
+  @is_swing_spent = false
   :took_off(gibbon)
 }
 
@@ -157,7 +161,9 @@ fn Crossing.regroup(edit self) -> Event? {
     return :rejoined(climber.gibbon)
   }
 
-  if @turn is :flying(_, _) or not @is_little_one_stuck() { return none }
+  if @turn is :flying(_, _) { return none }
+  if @swing() < @least_swing { @is_swing_spent = true }
+  if not @is_little_one_stuck() { return none }
   if @troop.line.size > 1 and @turn == :hanging {
     @troop.step_aside()
     @call_next()
@@ -170,7 +176,7 @@ fn Crossing.regroup(edit self) -> Event? {
 // Whether Little One is the next to go, with too little swing left to borrow.
 pub fn Crossing.is_little_one_stuck(self) -> Bool {
   next = @troop.line.first() else @troop.climbers.first()?.gibbon
-  next == :little_one and @swing() < @least_swing
+  next == :little_one and @is_swing_spent
 }
 
 // If Little One is the last one left, the heaviest goes back to lend it another swing.

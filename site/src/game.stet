@@ -1,0 +1,53 @@
+// The page's state, and what the player can do to it.
+import ./rules/families { Species }
+import ./session { Session }
+
+// A longer gap between frames counts as this long, so that a stall can't skip a whole swing.
+const longest_frame_seconds = 0.1
+
+pub type Holder = space | pointer(id: Int)
+
+pub var session = Session(:lar)
+pub var is_paused = false
+
+// The gibbon flies when the last of these lets go.
+var holders: List<Holder> = []
+
+pub fn start(species: Species) {
+  @session = Session(species)
+  @holders.clear()
+  @is_paused = false
+}
+
+pub fn press(holder: Holder) {
+  if not @holders.has(holder) { @holders.push(holder) }
+  @is_paused = false
+  @session.hold()
+}
+
+pub fn release(holder: Holder) {
+  if not @holders.has(holder) { return }
+  @holders.retain(other => other != holder)
+  if @holders.is_empty() { @session.let_go() }
+}
+
+// A hold that's cut short wasn't the player's choice, so it mustn't drop a gibbon. The forest
+// stands still until the next press, which also saves the swing that's in the boughs.
+pub fn interrupt() {
+  crossing = @session.crossing
+  is_under_way = crossing.leaps > 0 or not @holders.is_empty()
+  if is_under_way and not crossing.is_finished() { @is_paused = true }
+  @holders.clear()
+}
+
+task pause_when_away {
+  loop {
+    await Window.wait_for(["blur"])
+    interrupt()
+  }
+}
+
+pub fn advance(seconds: F64) {
+  if @is_paused { return }
+  _ = @session.advance(min(seconds, longest_frame_seconds))
+}

@@ -1,0 +1,74 @@
+// The words and gauges that lie over the forest.
+import ./art/coat { coat_of }
+import ./game
+import ./rules/families { Species }
+import ./words { advice, whereabouts }
+
+// The gauge is full at this much swing.
+const gauge_top = 220.0
+
+live species = game.session.species
+live members = @species.family().members
+
+pub view Title() {
+  <header class="title">
+    <h1>"The Last Gibbon Over"</h1>
+    <h2>
+      "The {@species.title} family " <small>"{Int(@species) + 1} of {Species.all.size}"</small>
+    </h2>
+    <p>{@species.hint}</p>
+  </header>
+}
+
+pub view Roster() {
+  live across = game.session.crossing.troop.across.size
+  live leaps = game.session.crossing.leaps
+
+  <section class="roster" aria-label="The family">
+    <ul>
+      for gibbon in @members {
+        place = whereabouts(gibbon, game.session.crossing)
+        fur = coat_of(@species, gibbon).fur
+        <li
+          class="is-{place.name}"
+          title="{gibbon.title}: {place.name}"
+          style.--size={gibbon.size}
+          style.--fur="rgb({fur.red} {fur.green} {fur.blue})"
+        >
+          <span class="sr-only">"{gibbon.title}: {place.name}"</span>
+        </li>
+      }
+    </ul>
+    <p>"{@across} of {@members.size} over · {@leaps.with_noun("leap", "leaps")}"</p>
+  </section>
+}
+
+pub view Advice() {
+  live words = if game.is_paused {
+    "Paused. Hold to carry on."
+  } else {
+    advice(game.session.crossing)
+  }
+
+  <p class="advice" role="status">{@words}</p>
+}
+
+pub view Gauge() {
+  live percent = percent_of(game.session.crossing.swing())
+  live mark = percent_of(game.session.crossing.least_swing)
+
+  <div class="gauge" class.enough={@percent >= @mark and not game.session.crossing.is_swing_spent}>
+    <div
+      class="track"
+      role="meter"
+      aria-label="Swing in the boughs"
+      aria-valuenow={@percent.round()}
+    >
+      <div class="level" style.width="{@percent}%"></div>
+      <div class="mark" style.left="{@mark}%"></div>
+    </div>
+    <p><span style.left="{@mark}%">"Little One needs more swing than this"</span></p>
+  </div>
+}
+
+fn percent_of(swing: F64) -> F64 { min(swing / gauge_top * 100.0, 100.0).round_to(1) }

@@ -1,0 +1,25 @@
+// Steps that the page tests share.
+import test_tabs { BrowserTab, css, open_blank_tab, wait }
+
+// Every frame has to be painted, so the window is small and the frames are few.
+pub fn open_game() -> BrowserTab {
+  tab = open_blank_tab()
+  tab.resize(760, 720)
+  tab.visit("/")
+  tab.set_frame_rate(20)
+  wait(100ms)
+  tab
+}
+
+pub fn advice_on(tab: BrowserTab) -> Text { tab.texts(css(".advice")).join("") }
+pub fn tally_on(tab: BrowserTab) -> Text { tab.texts(css(".roster p")).join("") }
+
+pub fn hold_space(tab: BrowserTab, time: Duration) {
+  tab.key_down("space")
+  wait(time)
+  tab.key_up("space")
+}
+
+// Mother first comes forward through the bottom of her swing after 975 ms.
+pub const good_hold = 1100ms
+pub const backward_hold = 350ms

@@ -1,0 +1,52 @@
+// The canvas that the game is played on, and the loop that moves and draws it.
+import browser
+import ./art/camera { Camera }
+import ./art/scene { Scenery }
+import ./game
+
+// More pixels than this cost frames, and add nothing that shows.
+const most_pixels = 4_200_000.0
+
+fn animate(canvas: HTMLCanvasElement) {
+  pen = canvas.get_context("2d") else return
+  var scenery = Scenery(game.session.species, fit(canvas))
+  var last_frame = await Window.next_frame()
+  loop {
+    camera = fit(canvas)
+    if camera != scenery.camera or game.session.species != scenery.species {
+      scenery = Scenery(game.session.species, camera)
+    }
+
+    scenery.draw(pen, game.session.crossing, game.session.cast)
+    now = await Window.next_frame()
+    game.advance((now - last_frame) / 1000.0)
+    last_frame = now
+  }
+}
+
+// Gives the canvas as many pixels as it covers on the screen.
+fn fit(canvas: HTMLCanvasElement) -> Camera {
+  (across, down) = (F64(max(canvas.client_width, 1)), F64(max(canvas.client_height, 1)))
+  density = min(window.device_pixel_ratio, (most_pixels / (across * down)).sqrt())
+  (width, height) = ((across * density).ceil(), (down * density).ceil())
+  if F64(canvas.width) != width { canvas.width = width }
+  if F64(canvas.height) != height { canvas.height = height }
+  Camera(width, height)
+}
+
+pub view Stage() {
+  <canvas
+    id="stage"
+    role="application"
+    aria-label="Two trees lean over a gap. Hold Space to swing, and let go to leap."
+    tabindex="0"
+    autofocus
+    on.mount={await animate(element)}
+    on.pointerdown={if event.button == 0 { game.press(:pointer(event.id)) }}
+    // With this handler, the canvas hears a release that happens outside it.
+    on.pointermove={}
+    on.pointerup={game.release(:pointer(event.id))}
+    on.pointercancel={game.interrupt()}
+    on.contextmenu.prevent={}
+  ></canvas>
+}

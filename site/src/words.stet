@@ -1,0 +1,48 @@
+// What the page says about a crossing.
+import ./rules/crossing { Crossing }
+import ./rules/gibbon { Gibbon }
+
+pub type Whereabouts = waiting | up | climbing | across
+
+pub fn whereabouts(gibbon: Gibbon, crossing: Crossing) -> Whereabouts {
+  if crossing.troop.across.has(gibbon) { return :across }
+  match crossing.troop.line.find(gibbon) {
+    some(0) => :up
+    some(_) => :waiting
+    none => :climbing
+  }
+}
+
+// What the player should do next, or what they're waiting for.
+pub fn advice(crossing: Crossing) -> Text {
+  if crossing.is_finished() { return "Everyone is over." }
+  climber = crossing.troop.climbers.last()?.gibbon
+  gibbon = crossing.troop.line.first() else return climbing_news(climber)
+  if crossing.turn is :flying(_, _) { return "{gibbon.title} flies…" }
+  if crossing.is_little_one_stuck() { return stuck_advice(crossing) }
+  if crossing.turn is :swinging(_, _) { return "Let go on the way up." }
+  prompt = if gibbon == :little_one {
+    "Hold for Little One, while the boughs still swing!"
+  } else {
+    "Hold to swing {gibbon.title}."
+  }
+
+  if climber is none { prompt } else { "{climbing_news(climber)} {prompt}" }
+}
+
+fn climbing_news(climber: Gibbon?) -> Text {
+  gibbon = climber else return ""
+  "{gibbon.title} is climbing back."
+}
+
+fn stuck_advice(crossing: Crossing) -> Text {
+  if crossing.troop.line.size > 1 and crossing.turn is :swinging(_, _) {
+    return "There's too little swing. Let go, so that {crossing.troop.line[1].title} can lend some."
+  }
+
+  helper = crossing.troop.line.get(1) else crossing.troop.climbers.first()?.gibbon
+  match helper {
+    some(gibbon) => "There's too little swing. {gibbon.title} is coming to lend some."
+    none => "There's too little swing."
+  }
+}
