@@ -28,9 +28,9 @@ main { position: fixed; inset: 0; color: var(--cream) }
 
 .title {
   top: 0;
-  padding: 1.1rem 1rem 3.5rem;
+  padding: 1.1rem 1rem 5rem;
   text-align: center;
-  background: linear-gradient(#06151799, #06151759 55%, transparent);
+  background: linear-gradient(#06202866, #06202847 40%, #06202814 80%, transparent);
   text-shadow: 0 1px 6px #06151780;
 
   h1, h2, p { margin: 0; color: inherit }
@@ -46,8 +46,8 @@ main { position: fixed; inset: 0; color: var(--cream) }
   grid-template-columns: 1fr minmax(0, 36rem) 1fr;
   align-items: end;
   gap: 0.7rem 1rem;
-  padding: 4rem 1.25rem max(0.9rem, env(safe-area-inset-bottom));
-  background: linear-gradient(transparent, #061517c0 55%, #061517ee);
+  padding: 2rem 1.25rem max(0.9rem, env(safe-area-inset-bottom));
+  background: linear-gradient(transparent, #061517b8 45%, #061517ee);
 
   p { margin: 0 }
   nav { display: flex; justify-content: end; gap: 0.3rem }
@@ -82,6 +82,8 @@ main { position: fixed; inset: 0; color: var(--cream) }
   span { position: absolute; top: 3px; padding-left: 8px; font-size: 0.72rem; white-space: nowrap }
 }
 
+.face { display: block; width: 100% }
+
 .roster {
   ul { display: flex; align-items: end; gap: 0.45rem; margin: 0 0 0.4rem; padding: 0 }
   p { font-size: 0.85rem; white-space: nowrap }
@@ -89,11 +91,10 @@ main { position: fixed; inset: 0; color: var(--cream) }
   /* Each gibbon is a little face, as large as it is. */
   li {
     list-style: none;
-    width: calc(var(--size) * 1.5rem);
+    width: calc(var(--size) * 1.75rem);
     aspect-ratio: 1;
     margin: 0;
     border-radius: 50%;
-    background: radial-gradient(circle at 55% 55%, #241b1a 27%, #f7f0e1 30% 42%, var(--fur) 45%);
     box-shadow: 0 0 0 1px #ffffff55;
     transition: translate 0.3s, opacity 0.3s, box-shadow 0.3s;
   }

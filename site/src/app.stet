@@ -1,6 +1,7 @@
 import icons { Icon }
 import ./game
 import ./hud { Advice, Gauge, Roster, Title }
+import ./saved
 import ./stage { Stage }
 
 view Page() {
@@ -26,6 +27,14 @@ view Page() {
 // Space presses a button that has the focus, so each one hands the focus back to the forest.
 view Tools() {
   <nav aria-label="Tools" on.keydown={event.stop_propagation()} on.click={Window.focus("stage")}>
+    <button
+      class="icon"
+      aria-label="Guide"
+      aria-pressed={saved.shows_guide}
+      on.click={saved.toggle_guide()}
+    >
+      <Icon name={if saved.shows_guide { icons.eye } else { icons.eye_off }}/>
+    </button>
     <button class="icon" aria-label="Start over" on.click={game.start(game.session.species)}>
       <Icon name={icons.rotate_ccw}/>
     </button>

@@ -13,7 +13,8 @@ fn gauge_on(tab: BrowserTab) -> F64 {
 
 test "holding Space swings Mother, and letting go sends her over and rocks the boughs" {
   tab = open_game()
-  expect advice_on(tab) == "Hold to swing Mother." and tally_on(tab) == "0 of 2 over · 0 leaps"
+  expect advice_on(tab) == "Hold anywhere, or Space, to swing Mother."
+  expect tally_on(tab) == "0 of 2 over · 0 leaps"
   expect roster_on(tab) == ["Mother: up", "Little One: waiting"]
   expect gauge_on(tab) < 3.0 and tab.count(css(".gauge.enough")) == 0
   hold_space(tab, good_hold)
@@ -92,4 +93,28 @@ test "starting over in mid-flight puts everyone back, and Space then swings agai
   hold_space(tab, good_hold)
   wait(1200ms)
   expect tally_on(tab) == "1 of 2 over · 1 leap"
+}
+
+// At 760 by 720 a pixel is one unit, and the origin is at (380, 260). Under 10 kilograms, the near
+// tip is at about (249, 268). This point is on the fan's rim, 135 from there and 0.6 radians
+// forward.
+fn has_gold_fan(tab: BrowserTab) -> Bool {
+  any offset in -3..=3 {
+    color = tab.color_at(css(forest), 325.0 + F64(offset) * 2.0, 380.0 + F64(offset) * 2.0)
+    color.r == 255 and color.g == 168 and color.b == 0
+  }
+}
+
+test "the gold fan shows where to let go, unless the guide is turned off, which is remembered" {
+  tab = open_game()
+  expect not has_gold_fan(tab)
+  tab.key_down("space")
+  wait(600ms)
+  expect has_gold_fan(tab) and advice_on(tab) == "Let go in the fan. Gold lends the most swing."
+  tab.key_up("space")
+  tab.click("Guide")
+  tab.reload()
+  tab.key_down("space")
+  wait(600ms)
+  expect not has_gold_fan(tab) and advice_on(tab) == "Let go on the way up."
 }

@@ -1,5 +1,6 @@
 // The page's state, and what the player can do to it.
 import ./rules/families { Species }
+import ./saved
 import ./session { Session }
 
 // A longer gap between frames counts as this long, so that a stall can't skip a whole swing.
@@ -49,5 +50,5 @@ task pause_when_away {
 
 pub fn advance(seconds: F64) {
   if @is_paused { return }
-  _ = @session.advance(min(seconds, longest_frame_seconds))
+  _ = @session.advance(min(seconds, longest_frame_seconds), is_guided: saved.shows_guide)
 }

@@ -1,7 +1,8 @@
 // The words and gauges that lie over the forest.
-import ./art/coat { coat_of }
+import ./art/coat { Coat, coat_of }
 import ./game
 import ./rules/families { Species }
+import ./saved
 import ./words { advice, whereabouts }
 
 // The gauge is full at this much swing.
@@ -28,13 +29,8 @@ pub view Roster() {
     <ul>
       for gibbon in @members {
         place = whereabouts(gibbon, game.session.crossing)
-        fur = coat_of(@species, gibbon).fur
-        <li
-          class="is-{place.name}"
-          title="{gibbon.title}: {place.name}"
-          style.--size={gibbon.size}
-          style.--fur="rgb({fur.red} {fur.green} {fur.blue})"
-        >
+        <li class="is-{place.name}" title="{gibbon.title}: {place.name}" style.--size={gibbon.size}>
+          <Face coat={coat_of(@species, gibbon)}/>
           <span class="sr-only">"{gibbon.title}: {place.name}"</span>
         </li>
       }
@@ -43,11 +39,25 @@ pub view Roster() {
   </section>
 }
 
+pub view Face(coat: Coat) {
+  <svg class="face" viewBox="-10 -10 20 20" aria-hidden="true">
+    <circle r="10" fill="rgb({coat.fur.red} {coat.fur.green} {coat.fur.blue})"/>
+    <ellipse
+      cy="0.8"
+      rx="6.6"
+      ry="7"
+      fill="rgb({coat.trim.red} {coat.trim.green} {coat.trim.blue})"
+    />
+    <path d="M-2.2 -0.5h4.4M0 1v2" stroke="#241b1a" stroke-width="6" stroke-linecap="round"/>
+    <path d="M-2.2 -0.5h0M2.2 -0.5h0" stroke="#fff8ec" stroke-width="1.7" stroke-linecap="round"/>
+  </svg>
+}
+
 pub view Advice() {
   live words = if game.is_paused {
     "Paused. Hold to carry on."
   } else {
-    advice(game.session.crossing)
+    advice(game.session.crossing, is_guided: saved.shows_guide)
   }
 
   <p class="advice" role="status">{@words}</p>

@@ -2,12 +2,16 @@
 import ./art/cast { Cast }
 import ./rules/crossing { Crossing, Event }
 import ./rules/families { Species }
+import ./rules/guide { Guide }
 import ./rules/time { tick_seconds }
 
 pub type Session {
   pub readonly species: Species,
   pub readonly crossing: Crossing,
   pub readonly cast: Cast,
+  pub readonly guide: Guide = Guide(),
+  // How fast the forest's time runs, where 1 is as fast as the player's.
+  pace: F64 = 1.0,
   // Time that has passed, but doesn't yet make a whole tick.
   spare_seconds: F64 = 0.0,
   is_held: Bool = false,
@@ -28,9 +32,10 @@ pub fn Session.let_go(edit self) {
 }
 
 // Lets `seconds` pass, and returns what happened.
-pub fn Session.advance(edit self, seconds: F64) -> List<Event> {
+pub fn Session.advance(edit self, seconds: F64, is_guided: Bool = false) -> List<Event> {
   var events = List<Event>()
-  @spare_seconds += seconds
+  @pace += (@wanted_pace(is_guided) - @pace) * min(seconds * 14.0, 1.0)
+  @spare_seconds += seconds * @pace
   while @spare_seconds >= tick_seconds {
     @spare_seconds -= tick_seconds
     if @tick() is some(event) { events.push(event) }
@@ -39,9 +44,19 @@ pub fn Session.advance(edit self, seconds: F64) -> List<Event> {
   events
 }
 
+// The guide slows time while there's an opening, most of all for Little One, whose are the
+// briefest. Little One's flight is slowed too, since it's what everything has led up to.
+fn Session.wanted_pace(self, is_guided: Bool) -> F64 {
+  is_little_one = @crossing.troop.line.first() == :little_one
+  if is_little_one and @crossing.turn is :flying(_, _) { return 0.6 }
+  if not is_guided or not @guide.opens_within(@crossing.now(), 14) { return 1.0 }
+  if is_little_one { 0.45 } else { 0.75 }
+}
+
 fn Session.tick(edit self) -> Event? {
   event = @crossing.tick(@is_held and not @has_let_go)
   @has_let_go = false
   @cast.follow(@crossing, event)
+  @guide.follow(@crossing)
   event
 }

@@ -17,3 +17,25 @@ test "a release isn't lost if the player presses again before the next frame" {
   session.hold()
   expect session.advance(0.02) == [:took_off(:mother)]
 }
+
+// The seconds of the player's own time for which the first opening stays open.
+fn opening_seconds(take session: Session, is_guided: Bool) -> F64 {
+  session.hold()
+  var seconds = 0.0
+  while seconds == 0.0 or session.guide.is_open(session.crossing.now()) {
+    _ = session.advance(0.005, is_guided: is_guided)
+    if session.guide.is_open(session.crossing.now()) { seconds += 0.005 }
+  }
+
+  seconds
+}
+
+test "with the guide, Little One's opening lasts a quarter of a second" {
+  var session = Session(:lar)
+  session.hold()
+  _ = session.advance(1.1)
+  session.let_go()
+  _ = session.advance(1.0)
+  expect opening_seconds(session, true) > 0.25
+  expect opening_seconds(session, false) < 0.15
+}

@@ -3,6 +3,7 @@ import browser
 import ./art/camera { Camera }
 import ./art/scene { Scenery }
 import ./game
+import ./saved
 
 // More pixels than this cost frames, and add nothing that shows.
 const most_pixels = 4_200_000.0
@@ -17,7 +18,9 @@ fn animate(canvas: HTMLCanvasElement) {
       scenery = Scenery(game.session.species, camera)
     }
 
-    scenery.draw(pen, game.session.crossing, game.session.cast)
+    session = game.session
+    guide = if saved.shows_guide { some(session.guide) } else { none }
+    scenery.draw(pen, session.crossing, session.cast, guide)
     now = await Window.next_frame()
     game.advance((now - last_frame) / 1000.0)
     last_frame = now

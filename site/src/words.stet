@@ -14,13 +14,14 @@ pub fn whereabouts(gibbon: Gibbon, crossing: Crossing) -> Whereabouts {
 }
 
 // What the player should do next, or what they're waiting for.
-pub fn advice(crossing: Crossing) -> Text {
+pub fn advice(crossing: Crossing, is_guided: Bool = false) -> Text {
   if crossing.is_finished() { return "Everyone is over." }
   climber = crossing.troop.climbers.last()?.gibbon
   gibbon = crossing.troop.line.first() else return climbing_news(climber)
   if crossing.turn is :flying(_, _) { return "{gibbon.title} flies…" }
   if crossing.is_little_one_stuck() { return stuck_advice(crossing) }
-  if crossing.turn is :swinging(_, _) { return "Let go on the way up." }
+  if crossing.turn is :swinging(_, _) { return swinging_advice(gibbon, is_guided) }
+  if crossing.leaps == 0 { return "Hold anywhere, or Space, to swing {gibbon.title}." }
   prompt = if gibbon == :little_one {
     "Hold for Little One, while the boughs still swing!"
   } else {
@@ -28,6 +29,15 @@ pub fn advice(crossing: Crossing) -> Text {
   }
 
   if climber is none { prompt } else { "{climbing_news(climber)} {prompt}" }
+}
+
+fn swinging_advice(gibbon: Gibbon, is_guided: Bool) -> Text {
+  if not is_guided { return "Let go on the way up." }
+  if gibbon == :little_one {
+    return "Keep holding until the gold fan appears, and let go in it."
+  }
+
+  "Let go in the fan. Gold lends the most swing."
 }
 
 fn climbing_news(climber: Gibbon?) -> Text {

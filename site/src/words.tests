@@ -13,7 +13,7 @@ fn Crossing.said(edit self, ticks: Int, is_held: Bool) -> List<Text> {
 
 test "the advice follows a family whose swing is left to die" {
   var crossing = Crossing(Species.lar.family())
-  expect advice(crossing) == "Hold to swing Mother."
+  expect advice(crossing) == "Hold anywhere, or Space, to swing Mother."
   expect crossing.said(132, true) == ["Let go on the way up."]
   expect crossing.said(4000, false) == [
     "Mother flies…",

@@ -18,7 +18,7 @@ pub fn paint_backdrop(pen: Pen, camera: Camera, theme: Theme) {
 }
 
 fn paint_sky(pen: Pen, camera: Camera, theme: Theme) {
-  sky = pen.create_linear_gradient(0, min(camera.top(), -330.0), 0, 190)
+  sky = pen.create_linear_gradient(0, min(camera.top(), -260.0), 0, 190)
   sky.add_color_stop(0, theme.sky.css())
   sky.add_color_stop(1, theme.mist.css())
   pen.fill_style = sky
@@ -41,11 +41,11 @@ fn paint_stars(pen: Pen, camera: Camera, theme: Theme) {
 
 fn paint_sun(pen: Pen, theme: Theme) {
   at = theme.sun_at
-  glow = pen.create_radial_gradient(at.x, at.y, 110, at.x, at.y, 460)
-  glow.add_color_stop(0, theme.sun.css(alpha: 0.42))
+  glow = pen.create_radial_gradient(at.x, at.y, 110, at.x, at.y, 340)
+  glow.add_color_stop(0, theme.sun.css(alpha: 0.36))
   glow.add_color_stop(1, theme.sun.css(alpha: 0.0))
   pen.fill_style = glow
-  dot(pen, at, 460.0)
+  dot(pen, at, 340.0)
   pen.fill_style = theme.sun.css(alpha: 0.85)
   dot(pen, at, 112.0)
 }

@@ -2,11 +2,13 @@
 import browser
 import ../rules/crossing { Crossing }
 import ../rules/families { Species }
+import ../rules/guide { Guide }
 import ./backdrop { paint_backdrop }
 import ./brush { Pen, look_through }
 import ./camera { Camera }
 import ./cast { Cast }
 import ./coat { coat_of }
+import ./fan { draw_fan }
 import ./figure { draw_gibbon }
 import ./theme { theme_of }
 import ./thicket { paint_thicket }
@@ -39,7 +41,7 @@ fn layer(camera: Camera, paint: fn(Pen)) -> HTMLCanvasElement {
   canvas
 }
 
-pub fn Scenery.draw(self, pen: Pen, crossing: Crossing, cast: Cast) {
+pub fn Scenery.draw(self, pen: Pen, crossing: Crossing, cast: Cast, guide: read Guide?) {
   theme = theme_of(@species)
   clearing = crossing.clearing
   @lay(pen, @back)
@@ -47,6 +49,7 @@ pub fn Scenery.draw(self, pen: Pen, crossing: Crossing, cast: Cast) {
     draw_tree(pen, bough, theme, clearing.wind_on(bough))
   }
 
+  if guide is some(shown) { draw_fan(pen, crossing, shown) }
   for _, actor in reverse cast.actors {
     draw_gibbon(pen, actor.pose, actor.gibbon.size, coat_of(@species, actor.gibbon))
   }

@@ -18,7 +18,7 @@ pub data Theme {
 pub fn theme_of(species: Species) -> Theme {
   match species {
     :lar => Theme {
-      sky: hex(0x7fb0ad),
+      sky: hex(0x4b8f96),
       mist: hex(0xfbd9ae),
       shade: hex(0x12302f),
       leaf: hex(0x3f7d55),
@@ -26,7 +26,7 @@ pub fn theme_of(species: Species) -> Theme {
       sun_at: Vector { x: 10.0, y: 40.0 },
     }
     :agile => Theme {
-      sky: hex(0x5fa8bd),
+      sky: hex(0x3c8fb0),
       mist: hex(0xe2efcf),
       shade: hex(0x0f3129),
       leaf: hex(0x4c9148),
@@ -34,7 +34,7 @@ pub fn theme_of(species: Species) -> Theme {
       sun_at: Vector { x: -70.0, y: -110.0 },
     }
     :yellow_cheeked => Theme {
-      sky: hex(0x6d9fc4),
+      sky: hex(0x4a83b8),
       mist: hex(0xf3e6c0),
       shade: hex(0x1f2f22),
       leaf: hex(0x7c9436),
@@ -51,7 +51,7 @@ pub fn theme_of(species: Species) -> Theme {
       has_rain: true,
     }
     :pileated => Theme {
-      sky: hex(0xc9946a),
+      sky: hex(0xb5673f),
       mist: hex(0xfbdf9f),
       shade: hex(0x2e2616),
       leaf: hex(0x8c7c2a),

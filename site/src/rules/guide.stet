@@ -1,0 +1,54 @@
+// Looks half a swing ahead of a gibbon that's being held, to show the player when to let go.
+import ./crossing { Crossing }
+import ./forecast { after_catch }
+import ./time { ticks_per_second }
+
+// Swing fades while Little One gets ready, so a leap has to leave this many times its least.
+const plenty = 1.8
+
+// Letting go at the tick `release`, from `angle`, would catch the far bough. It `lends_enough`
+// unless it would leave Little One behind with little swing.
+pub data Opening { release: Int, angle: F64, lends_enough: Bool }
+
+// `ahead` is the crossing as it will be if the player holds on. `openings` has those that are
+// coming, and the ones just gone that belong with them.
+pub type Guide { ahead: Crossing? = none, pub readonly openings: List<Opening> = [] }
+
+pub fn Guide.new() -> Guide { Guide {} }
+
+// Call it after each tick.
+pub fn Guide.follow(edit self, crossing: Crossing) {
+  if crossing.turn is not :swinging(_, _) {
+    self = Guide()
+    return
+  }
+
+  now = crossing.now()
+  if @openings.last() is some(last) and last.release <= now { @openings.clear() }
+  horizon = (crossing.troop.line[0].period / 2.0 * F64(ticks_per_second)).to_int_clamped()
+  var ahead = @ahead.take() else copy crossing
+  while ahead.now() < now + horizon {
+    if opening_at(ahead) is some(opening) { @openings.push(opening) }
+    _ = ahead.tick(true)
+  }
+
+  @ahead = ahead
+}
+
+// Whether letting go at the next tick would catch the far bough.
+pub fn Guide.is_open(self, now: Int) -> Bool { @opens_within(now, 1) }
+
+pub fn Guide.opens_within(self, now: Int, ticks: Int) -> Bool {
+  @openings.any(opening => now < opening.release <= now + ticks)
+}
+
+fn opening_at(crossing: Crossing) -> Opening? {
+  :swinging(_, swing) = crossing.turn else return none
+  landed = try after_catch(crossing)
+  Opening {
+    release: crossing.now() + 1,
+    angle: swing.angle(),
+    lends_enough: landed.troop.across.has(:little_one)
+      or landed.swing() >= plenty * landed.least_swing,
+  }
+}
