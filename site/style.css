@@ -57,7 +57,7 @@ main { position: fixed; inset: 0; color: var(--cream) }
     color: var(--cream);
     background: #ffffff14;
     border: 0;
-    border-radius: 50%;
+    border-radius: 2rem;
 
     &:hover { background: #ffffff33 }
   }
@@ -102,6 +102,28 @@ main { position: fixed; inset: 0; color: var(--cream) }
   .is-up { translate: 0 -0.4rem; box-shadow: 0 0 0 2px var(--cream) }
   .is-climbing { opacity: 0.35 }
   .is-across { box-shadow: 0 0 0 2px var(--gold), 0 0 10px var(--gold) }
+}
+
+.reopen { display: block; margin: 0.3rem auto 0 }
+
+dialog.finale {
+  width: min(100vw - 1rem, (100dvh - 6.5rem) * 1.71, 80rem);
+  max-width: none;
+  max-height: calc(100dvh - 1rem);
+  padding: 0;
+  border-color: #ffffff1f;
+  background: #070a14;
+
+  canvas { display: block; width: 100%; height: auto; outline: none }
+
+  footer {
+    display: flex;
+    flex-wrap: wrap;
+    justify-content: center;
+    gap: 0.5rem;
+    margin: 0;
+    padding: 0.75rem;
+  }
 }
 
 @media (max-width: 60rem) and (min-height: 30rem) {

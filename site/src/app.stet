@@ -1,4 +1,5 @@
 import icons { Icon }
+import ./finale { Finale }
 import ./game
 import ./hud { Advice, Gauge, Roster, Title }
 import ./saved
@@ -18,9 +19,17 @@ view Page() {
     <Title/>
     <footer class="hud">
       <Roster/>
-      <div class="coach"><Advice/><Gauge/></div>
+      <div class="coach">
+        <Advice/>
+        if game.session.crossing.is_finished() {
+          <button class="reopen" on.click={game.open_panel(:study)}>"See the motion study"</button>
+        } else {
+          <Gauge/>
+        }
+      </div>
       <Tools/>
     </footer>
+    if game.panel == :study { <Finale/> }
   </main>
 }
 

@@ -6,10 +6,17 @@ import ./session { Session }
 // A longer gap between frames counts as this long, so that a stall can't skip a whole swing.
 const longest_frame_seconds = 0.1
 
+const settling_ticks = 300
+
 pub type Holder = space | pointer(id: Int)
+
+pub type Panel = study
 
 pub var session = Session(:lar)
 pub var is_paused = false
+
+// The dialog that's open. The forest stands still behind it.
+pub var panel: Panel? = none
 
 // The gibbon flies when the last of these lets go.
 var holders: List<Holder> = []
@@ -18,6 +25,26 @@ pub fn start(species: Species) {
   @session = Session(species)
   @holders.clear()
   @is_paused = false
+  close_panel()
+}
+
+pub fn open_panel(chosen: Panel) {
+  interrupt()
+  @panel = chosen
+}
+
+pub fn close_panel() {
+  @panel = none
+  Window.focus("stage")
+}
+
+// The study comes up once the last gibbon has had time to settle.
+task show_study {
+  run while @session.crossing.is_finished()
+
+  landed_at = @session.crossing.now()
+  await until @session.crossing.now() > landed_at + settling_ticks
+  open_panel(:study)
 }
 
 pub fn press(holder: Holder) {
@@ -49,6 +76,6 @@ task pause_when_away {
 }
 
 pub fn advance(seconds: F64) {
-  if @is_paused { return }
+  if @is_paused or @panel is not none { return }
   _ = @session.advance(min(seconds, longest_frame_seconds), is_guided: saved.shows_guide)
 }

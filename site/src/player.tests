@@ -23,3 +23,10 @@ pub fn hold_space(tab: BrowserTab, time: Duration) {
 // Mother first comes forward through the bottom of her swing after 975 ms.
 pub const good_hold = 1100ms
 pub const backward_hold = 350ms
+
+// Both leaps of the first family. Little One's first opening comes 1.85 s after Mother's leap.
+pub fn cross_first_family(tab: BrowserTab) {
+  hold_space(tab, good_hold)
+  wait(950ms)
+  hold_space(tab, 900ms)
+}

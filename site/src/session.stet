@@ -1,5 +1,6 @@
 // One go at one family: the crossing, and all that follows it tick by tick.
 import ./art/cast { Cast }
+import ./art/study { Study }
 import ./rules/crossing { Crossing, Event }
 import ./rules/families { Species }
 import ./rules/guide { Guide }
@@ -10,6 +11,7 @@ pub type Session {
   pub readonly crossing: Crossing,
   pub readonly cast: Cast,
   pub readonly guide: Guide = Guide(),
+  pub readonly study: Study = Study(),
   // How fast the forest's time runs, where 1 is as fast as the player's.
   pace: F64 = 1.0,
   // Time that has passed, but doesn't yet make a whole tick.
@@ -58,5 +60,6 @@ fn Session.tick(edit self) -> Event? {
   @has_let_go = false
   @cast.follow(@crossing, event)
   @guide.follow(@crossing)
+  @study.follow(@crossing, @cast, event)
   event
 }

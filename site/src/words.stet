@@ -56,3 +56,10 @@ fn stuck_advice(crossing: Crossing) -> Text {
     none => "There's too little swing."
   }
 }
+
+// The line under a motion study.
+pub fn summary(crossing: Crossing) -> Text {
+  size = crossing.troop.family.size
+  praise = if crossing.leaps == size { ", and not one wasted" } else { "" }
+  "{size} gibbons over in {crossing.leaps} leaps{praise}"
+}

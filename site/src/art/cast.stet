@@ -5,7 +5,7 @@ import ../rules/gibbon { Gibbon }
 import ../rules/leap { Flight }
 import ../rules/time { seconds, tick_seconds }
 import ../rules/vector { Vector }
-import ./pose { Pose, climbing, flying, hanging, sitting, walking }
+import ./pose { Pose, climbing, dangling, flying, hanging, sitting, walking }
 import ./tree { bark_at, outward }
 
 // Distances along a bough are from its root, at 0, to its tip, at 1.
@@ -130,8 +130,8 @@ fn Actor.arrive(edit self, crossing: Crossing, place: Int) -> Pose {
   grip = bough.point(@along)
   arrival = @flight.position - grip
   time = seconds(crossing.now() - @since)
-  angle = -(-arrival.x).atan2(arrival.y).clamp(-1.0, 1.9) * (time * 5.5).cos() * (-time * 1.5).exp()
-  hanging(angle).placed(grip, @gibbon.size)
+  angle = -(-arrival.x).atan2(arrival.y).clamp(-1.0, 1.6) * (time * 5.5).cos() * (-time * 1.5).exp()
+  dangling(angle).placed(grip, @gibbon.size)
 }
 
 fn Actor.fall_and_climb(edit self, crossing: Crossing, place: Int) -> Pose {

@@ -64,6 +64,17 @@ pub fn hanging(angle: F64) -> Pose {
   }
 }
 
+// The same, by the lead hand, which is the one that catches. The other arm sweeps round behind.
+pub fn dangling(angle: F64) -> Pose {
+  pose = hanging(angle)
+  Pose {
+    ..pose,
+    head: pose.head - hanging_at(angle).turned() * 16.0,
+    lead_hand: Vector {},
+    trail_hand: pose.chest + hanging_at(-1.1 + angle * 0.8) * 62.0,
+  }
+}
+
 // In the air, with the middle of the body at the origin. It leans back as it rises, and reaches
 // higher as it comes down.
 pub fn flying(flight: Flight) -> Pose {

@@ -1,0 +1,58 @@
+import ../rules/checked { is_held }
+import ../rules/families { Species }
+
+data Shoot { crossing: Crossing, cast: Cast, study: Study = Study() }
+
+fn Shoot.new(species: Species) -> Shoot {
+  crossing = Crossing(species.family())
+  Shoot { cast: Cast(crossing), crossing }
+}
+
+fn Shoot.run(edit self, ticks: Int, is_held: Bool) {
+  for _ in 0..ticks {
+    event = @crossing.tick(is_held)
+    @cast.follow(@crossing, event)
+    @study.follow(@crossing, @cast, event)
+  }
+}
+
+test "each gibbon's take runs without a break from the near tip to the far bough" {
+  species = each(Species.all)
+  var shoot = Shoot(species)
+  for _ in 0..3000 {
+    shoot.run(1, is_held(species.checked().releases, shoot.crossing))
+  }
+
+  expect shoot.study.crossings.map(it => it.gibbon) == species.family().members
+  expect shoot.study.spares.is_empty()
+  for leap in shoot.study.crossings {
+    [first, .., last] = leap.exposures else panic("a take is too short")
+    expect (first.pose.trail_hand - first.near.tip()).length() < 1e-6
+    expect last.pose.lead_hand.x >= last.far.tip().x - 1e-6
+    for index in 1..leap.exposures.size {
+      expect (leap.exposures[index].pose.chest - leap.exposures[index - 1].pose.chest).length()
+        < 45.0
+    }
+  }
+}
+
+test "the leap of one who goes back becomes a spare" {
+  var shoot = Shoot(:lar)
+  shoot.run(132, true)
+  shoot.run(200, false)
+  expect shoot.study.crossings.size == 1
+  shoot.run(3000, false)
+  expect shoot.study.crossings.is_empty() and shoot.study.spares.map(it => it.gibbon) == [:mother]
+}
+
+test "long holds and many misses don't pile up" {
+  var shoot = Shoot(:hainan)
+  shoot.run(5000, true)
+  expect shoot.study.rolling.size == 34
+  while shoot.crossing.leaps < 30 {
+    shoot.run(1, false)
+    shoot.run(40, true)
+  }
+
+  expect shoot.study.spares.size == 10
+}

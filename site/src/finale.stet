@@ -1,0 +1,67 @@
+// The dialog that shows a finished crossing's motion study.
+import browser
+import icons { Icon }
+import widgets/dialog
+import ./art/plate { Caption, draw_plate, plate_height, plate_width }
+import ./game
+import ./words { summary }
+
+const developing_ms = 2600.0
+
+live species = game.session.species
+
+live caption = Caption {
+  title: "The {@species.title} family",
+  detail: summary(game.session.crossing),
+}
+
+fn develop(canvas: HTMLCanvasElement) {
+  pen = canvas.get_context("2d") else return
+  start = await Window.next_frame()
+  var developed = if Window.matches_media("(prefers-reduced-motion: reduce)") { 1.0 } else { 0.0 }
+  while developed < 1.0 {
+    draw_plate(pen, game.session.study, @caption, developed)
+    developed = (await Window.next_frame() - start) / developing_ms
+  }
+
+  draw_plate(pen, game.session.study, @caption, 1.0)
+}
+
+// The picture is drawn afresh, so it's whole even if the one on the screen is still developing.
+action save_picture() {
+  skip if running
+
+  name = "gibbons-{@species.name}.png"
+  canvas = document.create_element("canvas")
+  canvas.width = plate_width
+  canvas.height = plate_height
+  pen = canvas.get_context("2d") else return
+  draw_plate(pen, game.session.study, @caption, 1.0)
+  if await canvas.blob("image/png") is some(picture) { Files.download(File([picture], name)) }
+}
+
+pub view Finale() {
+  <dialog.Dialog class="finale" aria-label="Motion study" on.close={game.close_panel()}>
+    // The picture takes the focus, so that a Space that's still down can't press a button.
+    <canvas
+      id="plate"
+      width={plate_width}
+      height={plate_height}
+      role="img"
+      aria-label="{@caption.title}. {@caption.detail}"
+      tabindex="-1"
+      autofocus
+      on.mount={await develop(element)}
+    ></canvas>
+    <footer>
+      <button on.click={save_picture()}><Icon name={icons.download}/>"Save the picture"</button>
+      <button on.click={game.start(@species)}><Icon name={icons.rotate_ccw}/>"Cross again"</button>
+      if @species.next() is some(next) {
+        <button class="primary" on.click={game.start(next)}>
+          "Next family"
+          <Icon name={icons.arrow_right}/>
+        </button>
+      }
+    </footer>
+  </dialog.Dialog>
+}

@@ -1,0 +1,64 @@
+import test_tabs { BrowserTab, becomes_true, css, wait }
+import ./player { advice_on, cross_first_family, open_game, tally_on }
+
+with test_tabs
+
+fn open_study() -> BrowserTab {
+  tab = open_game()
+  cross_first_family(tab)
+  expect becomes_true(6s, () => tab.count(css("#plate")) == 1)
+  tab
+}
+
+// How many of a grid of points on the plate are Little One's gold, on its left and its right half.
+fn gold_points(tab: BrowserTab) -> [Int; 2] {
+  box = tab.bounding_box(css("#plate"))
+  var counts = [0, 0]
+  for column in 0..40 {
+    for row in 5..12 {
+      color =
+        tab.color_at(css("#plate"), box.width * F64(column) / 40.0, box.height * F64(row) / 20.0)
+      if (color.r, color.g, color.b) == (255, 200, 74) { counts[column / 20] += 1 }
+    }
+  }
+
+  counts
+}
+
+test "a finished crossing is drawn as a study, with Little One on both sides of the gap" {
+  set_time_limit(120s)
+  tab = open_study()
+  expect tab.attribute(css("#plate"), "aria-label")
+    == "The Lar family. 2 gibbons over in 2 leaps, and not one wasted"
+  expect gold_points(tab) == [0, 0]
+  wait(3s)
+  expect gold_points(tab).all(count => count > 0)
+}
+
+test "the study can be saved, closed and seen again, and leads on to the next family" {
+  set_time_limit(120s)
+  tab = open_study()
+  tab.press("space")
+  tab.click("Save the picture")
+  expect becomes_true(5s, () => tab.downloads().size == 1)
+  picture = tab.downloads()[0]
+  expect picture.name == "gibbons-lar.png" and picture.body[1..4] == "PNG".bytes
+
+  tab.press("escape")
+  wait(500ms)
+  expect tab.count(css("#plate")) == 0 and advice_on(tab) == "Everyone is over."
+  tab.click("See the motion study")
+  tab.click("Next family")
+  expect tab.texts(css(".title h2")) == ["The Agile family 2 of 7"]
+  expect tally_on(tab) == "0 of 3 over · 0 leaps" and tab.is_focused(css("#stage"))
+}
+
+test "starting over before the study comes up cancels it" {
+  set_time_limit(120s)
+  tab = open_game()
+  cross_first_family(tab)
+  expect becomes_true(3s, () => advice_on(tab) == "Everyone is over.")
+  tab.click("Start over")
+  wait(8s)
+  expect tab.count(css("#plate")) == 0
+}
