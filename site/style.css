@@ -126,6 +126,43 @@ dialog.finale {
   }
 }
 
+dialog > header { display: flex; align-items: center; justify-content: space-between }
+dialog h2 { margin: 0; font: 400 1.6rem var(--font-heading) }
+
+dialog.album {
+  width: min(100vw - 1rem, 54rem);
+  max-width: none;
+
+  ul {
+    display: grid;
+    grid-template-columns: repeat(auto-fill, minmax(min(11rem, 45%), 1fr));
+    gap: 0.9rem 0.75rem;
+    padding: 0;
+    list-style: none;
+  }
+
+  li { margin: 0 }
+  li button { display: grid; grid-template-columns: 100%; gap: 0; width: 100%; text-align: start }
+  strong { margin-top: 0.4rem; font: 1.1rem var(--font-heading) }
+  .perfect { color: var(--gold) }
+
+  .portrait {
+    display: flex;
+    align-items: end;
+    justify-content: center;
+    gap: 2px;
+    height: 5.5rem;
+    padding: 0.7rem 0.4rem;
+    border-radius: 0.6rem;
+    background: linear-gradient(var(--sky), var(--mist));
+
+    span { width: calc(var(--size) * 2.1rem) }
+  }
+
+  button:hover .portrait { filter: brightness(1.12) }
+  [aria-current="true"] .portrait { box-shadow: inset 0 0 0 3px var(--gold) }
+}
+
 @media (max-width: 60rem) and (min-height: 30rem) {
   .hud { grid-template-columns: auto 1fr; padding-inline: 0.9rem }
   .coach { grid-area: 1 / 1 / 2 / 3 }

@@ -1,4 +1,5 @@
 import icons { Icon }
+import ./album { Album }
 import ./finale { Finale }
 import ./game
 import ./hud { Advice, Gauge, Roster, Title }
@@ -29,13 +30,20 @@ view Page() {
       </div>
       <Tools/>
     </footer>
-    if game.panel == :study { <Finale/> }
+    match game.panel {
+      some(:study) => <Finale/>
+      some(:families) => <Album/>
+      none => {}
+    }
   </main>
 }
 
 // Space presses a button that has the focus, so each one hands the focus back to the forest.
 view Tools() {
   <nav aria-label="Tools" on.keydown={event.stop_propagation()} on.click={Window.focus("stage")}>
+    <button class="icon" aria-label="Families" on.click={game.open_panel(:families)}>
+      <Icon name={icons.layout_grid}/>
+    </button>
     <button
       class="icon"
       aria-label="Guide"

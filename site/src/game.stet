@@ -10,9 +10,9 @@ const settling_ticks = 300
 
 pub type Holder = space | pointer(id: Int)
 
-pub type Panel = study
+pub type Panel = study | families
 
-pub var session = Session(:lar)
+pub var session = Session(saved.scores.first_not_crossed())
 pub var is_paused = false
 
 // The dialog that's open. The forest stands still behind it.
@@ -38,10 +38,11 @@ pub fn close_panel() {
   Window.focus("stage")
 }
 
-// The study comes up once the last gibbon has had time to settle.
-task show_study {
+// The score is saved at once, and the study comes up when the last gibbon has had time to settle.
+task celebrate {
   run while @session.crossing.is_finished()
 
+  saved.record(@session.species, @session.crossing.leaps)
   landed_at = @session.crossing.now()
   await until @session.crossing.now() > landed_at + settling_ticks
   open_panel(:study)

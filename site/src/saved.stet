@@ -1,12 +1,18 @@
 // What the browser remembers between visits.
 import json { Json }
 import storage
+import ./rules/families { Species }
+import ./scores { Scores }
 
 data Choices { shows_guide: Bool = true }
 Choices is Json
 
 live choices = storage.slot("choices", Choices {})
+live score_slot = storage.slot("scores", Scores {})
 
+pub live scores = @score_slot.value
 pub live shows_guide = @choices.value.shows_guide
 
 pub fn toggle_guide() { @choices.change(it => it.shows_guide = not it.shows_guide) }
+
+pub fn record(species: Species, leaps: Int) { @score_slot.change(it => it.record(species, leaps)) }
