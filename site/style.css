@@ -163,6 +163,17 @@ dialog.album {
   [aria-current="true"] .portrait { box-shadow: inset 0 0 0 3px var(--gold) }
 }
 
+dialog.help {
+  width: min(100vw - 1rem, 36rem);
+
+  ol { padding-left: 1.3rem }
+  li { margin-block: 0.45rem }
+  strong { color: var(--gold) }
+}
+
+/* There are no keys to tell a finger about. */
+@media (hover: none) { dialog.help dl.shortcuts { display: none } }
+
 @media (max-width: 60rem) and (min-height: 30rem) {
   .hud { grid-template-columns: auto 1fr; padding-inline: 0.9rem }
   .coach { grid-area: 1 / 1 / 2 / 3 }

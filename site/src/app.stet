@@ -1,19 +1,25 @@
-import icons { Icon }
+import widgets/shortcuts
+import widgets/tooltips
 import ./album { Album }
 import ./finale { Finale }
 import ./game
+import ./help { Help }
 import ./hud { Advice, Gauge, Roster, Title }
-import ./saved
-import ./stage { Stage }
+import ./stage { Stage, hold_by_key }
+import ./tools { Tools, commands, use_tool }
+
+var listener = shortcuts.Listener()
+
+fn press_key(event: KeyEvent) {
+  // Space still swings when nothing has the focus, but a button that has it keeps its Space.
+  if event.target_is_self { hold_by_key(event) }
+  if not event.repeat and @listener.press(event, commands) is some(tool) { use_tool(tool) }
+}
 
 view Page() {
   <main
     class="dark"
-    on.keydown={
-      if event.key != " " { return }
-      event.prevent_default()
-      if not event.repeat { game.press(:space) }
-    }
+    on.keydown={press_key(event)}
     on.keyup={if event.key == " " { game.release(:space) }}
   >
     <Stage/>
@@ -33,27 +39,9 @@ view Page() {
     match game.panel {
       some(:study) => <Finale/>
       some(:families) => <Album/>
+      some(:help) => <Help/>
       none => {}
     }
+    <tooltips.Tooltips/>
   </main>
-}
-
-// Space presses a button that has the focus, so each one hands the focus back to the forest.
-view Tools() {
-  <nav aria-label="Tools" on.keydown={event.stop_propagation()} on.click={Window.focus("stage")}>
-    <button class="icon" aria-label="Families" on.click={game.open_panel(:families)}>
-      <Icon name={icons.layout_grid}/>
-    </button>
-    <button
-      class="icon"
-      aria-label="Guide"
-      aria-pressed={saved.shows_guide}
-      on.click={saved.toggle_guide()}
-    >
-      <Icon name={if saved.shows_guide { icons.eye } else { icons.eye_off }}/>
-    </button>
-    <button class="icon" aria-label="Start over" on.click={game.start(game.session.species)}>
-      <Icon name={icons.rotate_ccw}/>
-    </button>
-  </nav>
 }

@@ -55,13 +55,24 @@ pub view Finale() {
     ></canvas>
     <footer>
       <button on.click={save_picture()}><Icon name={icons.download}/>"Save the picture"</button>
-      <button on.click={game.start(@species)}><Icon name={icons.rotate_ccw}/>"Cross again"</button>
-      if @species.next() is some(next) {
-        <button class="primary" on.click={game.start(next)}>
-          "Next family"
-          <Icon name={icons.arrow_right}/>
-        </button>
-      }
+      <Onward/>
     </footer>
   </dialog.Dialog>
+}
+
+view Onward() {
+  if game.session.is_demo {
+    <button class="primary" on.click={game.start(@species)}>"Your turn"</button>
+    return
+  }
+
+  <button on.click={game.start(@species)}><Icon name={icons.rotate_ccw}/>"Cross again"</button>
+  if @species.next() is some(next) {
+    <button class="primary" on.click={game.start(next)}>
+      "Next family"
+      <Icon name={icons.arrow_right}/>
+    </button>
+  } else {
+    <button class="primary" on.click={game.open_panel(:families)}>"All the families"</button>
+  }
 }

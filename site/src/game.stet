@@ -10,7 +10,7 @@ const settling_ticks = 300
 
 pub type Holder = space | pointer(id: Int)
 
-pub type Panel = study | families
+pub type Panel = study | families | help
 
 pub var session = Session(saved.scores.first_not_crossed())
 pub var is_paused = false
@@ -21,8 +21,8 @@ pub var panel: Panel? = none
 // The gibbon flies when the last of these lets go.
 var holders: List<Holder> = []
 
-pub fn start(species: Species) {
-  @session = Session(species)
+pub fn start(species: Species, is_demo: Bool = false) {
+  @session = Session(species, is_demo: is_demo)
   @holders.clear()
   @is_paused = false
   close_panel()
@@ -42,13 +42,14 @@ pub fn close_panel() {
 task celebrate {
   run while @session.crossing.is_finished()
 
-  saved.record(@session.species, @session.crossing.leaps)
+  if not @session.is_demo { saved.record(@session.species, @session.crossing.leaps) }
   landed_at = @session.crossing.now()
   await until @session.crossing.now() > landed_at + settling_ticks
   open_panel(:study)
 }
 
 pub fn press(holder: Holder) {
+  if @session.is_demo and not @session.crossing.is_finished() { start(@session.species) }
   if not @holders.has(holder) { @holders.push(holder) }
   @is_paused = false
   @session.hold()
@@ -65,7 +66,7 @@ pub fn release(holder: Holder) {
 pub fn interrupt() {
   crossing = @session.crossing
   is_under_way = crossing.leaps > 0 or not @holders.is_empty()
-  if is_under_way and not crossing.is_finished() { @is_paused = true }
+  if is_under_way and not crossing.is_finished() and not @session.is_demo { @is_paused = true }
   @holders.clear()
 }
 

@@ -56,6 +56,8 @@ pub view Face(coat: Coat) {
 pub view Advice() {
   live words = if game.is_paused {
     "Paused. Hold to carry on."
+  } else if game.session.is_demo and not game.session.crossing.is_finished() {
+    "This is one way across. Hold to try it yourself."
   } else {
     advice(game.session.crossing, is_guided: saved.shows_guide)
   }

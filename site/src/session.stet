@@ -1,6 +1,7 @@
 // One go at one family: the crossing, and all that follows it tick by tick.
 import ./art/cast { Cast }
 import ./art/study { Study }
+import ./rules/checked
 import ./rules/crossing { Crossing, Event }
 import ./rules/families { Species }
 import ./rules/guide { Guide }
@@ -8,6 +9,8 @@ import ./rules/time { tick_seconds }
 
 pub type Session {
   pub readonly species: Species,
+  // In a demonstration, the family's checked releases take the player's place.
+  pub readonly is_demo: Bool,
   pub readonly crossing: Crossing,
   pub readonly cast: Cast,
   pub readonly guide: Guide = Guide(),
@@ -21,9 +24,9 @@ pub type Session {
   has_let_go: Bool = false,
 }
 
-pub fn Session.new(species: Species) -> Session {
+pub fn Session.new(species: Species, is_demo: Bool = false) -> Session {
   crossing = Crossing(species.family())
-  Session { species, cast: Cast(crossing), crossing }
+  Session { species, is_demo, cast: Cast(crossing), crossing }
 }
 
 pub fn Session.hold(edit self) { @is_held = true }
@@ -56,7 +59,13 @@ fn Session.wanted_pace(self, is_guided: Bool) -> F64 {
 }
 
 fn Session.tick(edit self) -> Event? {
-  event = @crossing.tick(@is_held and not @has_let_go)
+  is_held = if @is_demo {
+    checked.is_held(@species.checked().releases, @crossing)
+  } else {
+    @is_held and not @has_let_go
+  }
+
+  event = @crossing.tick(is_held)
   @has_let_go = false
   @cast.follow(@crossing, event)
   @guide.follow(@crossing)

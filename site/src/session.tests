@@ -39,3 +39,14 @@ test "with the guide, Little One's opening lasts a quarter of a second" {
   expect opening_seconds(session, true) > 0.25
   expect opening_seconds(session, false) < 0.15
 }
+
+test "a demonstration takes its family across without a miss, whatever the player does" {
+  species = each(Species.all)
+  var session = Session(species, is_demo: true)
+  for frame in 0..1800 {
+    if frame % 50 == 0 { session.let_go() } else { session.hold() }
+    _ = session.advance(1.0 / 60.0, is_guided: true)
+  }
+
+  expect session.crossing.is_finished() and session.crossing.leaps == species.family().members.size
+}

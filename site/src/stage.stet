@@ -37,6 +37,12 @@ fn fit(canvas: HTMLCanvasElement) -> Camera {
   Camera(width, height)
 }
 
+pub fn hold_by_key(event: KeyEvent) {
+  if event.key != " " { return }
+  event.prevent_default()
+  if not event.repeat { game.press(:space) }
+}
+
 pub view Stage() {
   <canvas
     id="stage"
@@ -45,6 +51,7 @@ pub view Stage() {
     tabindex="0"
     autofocus
     on.mount={await animate(element)}
+    on.keydown={hold_by_key(event)}
     on.pointerdown={if event.button == 0 { game.press(:pointer(event.id)) }}
     // With this handler, the canvas hears a release that happens outside it.
     on.pointermove={}

@@ -121,9 +121,11 @@ fn draw_boughs(pen: Pen, exposures: [Exposure], strength: F64) {
 
 fn draw_arms(pen: Pen, exposures: [Exposure], gibbon: Gibbon, strength: F64) {
   light = light_of(gibbon)
-  for exposure in exposures {
+  for index, exposure in exposures {
+    // A crowded plate shows every other arm of the elders, so that each can still be made out.
+    if strength < 0.55 and gibbon != :little_one and index % 2 == 1 { continue }
     for arm in arms_of(exposure.pose, gibbon.size) {
-      pen.stroke_style = light.css(alpha: 0.36 * strength)
+      pen.stroke_style = light.css(alpha: 0.42 * strength)
       stroke_line(pen, arm, 2.6 * gibbon.size)
       pen.fill_style = light.toward(cream, 0.4).css(alpha: 0.7 * strength)
       dot(pen, arm[2], 1.9 * gibbon.size)

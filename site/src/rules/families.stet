@@ -56,13 +56,13 @@ fn Species.draft(self) -> Family {
 // The ticks to let go at. If the rules are retuned, solver.tests can find new ones.
 fn Species.releases(self) -> List<Int> {
   match self {
-    :lar => [832, 1042]
-    :agile => [636, 905, 1130]
-    :yellow_cheeked => [389, 660, 1293, 1517]
-    :silvery => [683, 1340, 1630, 1838]
-    :pileated => [635, 879, 1357, 1617, 1853]
-    :hoolock => [388, 1145, 1471, 1718, 2046]
-    :hainan => [389, 660, 921, 1542, 2140, 2374]
+    :lar => [137, 350]
+    :agile => [144, 413, 635]
+    :yellow_cheeked => [144, 417, 1051, 1277]
+    :silvery => [156, 406, 652, 898]
+    :pileated => [144, 391, 871, 1131, 1365]
+    :hoolock => [142, 430, 1226, 1527, 1782]
+    :hainan => [144, 418, 680, 1300, 1897, 2130]
   }
 }
 

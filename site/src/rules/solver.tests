@@ -21,7 +21,8 @@ pub fn solve(crossing: Crossing) -> List<Int>? {
   none
 }
 
-// The leaps that the next gibbon could make soon, with those that leave the most swing first.
+// The leaps that the next gibbon could make soon, with the best first. A leap is better for the
+// swing that it leaves, and worse for the wait.
 pub fn fair_leaps(take crossing: Crossing) -> List<Leap> {
   var leaps = List<Leap>()
   for chance in chances_within(crossing, patience) {
@@ -32,5 +33,5 @@ pub fn fair_leaps(take crossing: Crossing) -> List<Leap> {
     leaps.push(Leap { release, landed })
   }
 
-  leaps.sorted_by(leap => -leap.landed.swing())
+  leaps.sorted_by(leap => F64(leap.release) * 0.04 - leap.landed.swing())
 }

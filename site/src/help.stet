@@ -1,0 +1,41 @@
+import icons { Icon }
+import widgets/dialog
+import widgets/shortcuts
+import ./game
+import ./tools { commands }
+
+pub view Help() {
+  <dialog.Dialog class="help" aria-label="How to play" on.close={game.close_panel()}>
+    <header>
+      <h2>"How to play"</h2>
+      <button class="icon ghost" aria-label="Close" on.click={game.close_panel()}>
+        <Icon name={icons.x}/>
+      </button>
+    </header>
+    <ol>
+      <li>
+        <strong>"Hold to swing, and let go to leap. "</strong>
+        "Use a finger, the mouse or Space. Letting go inside the fan always catches the far bough."
+      </li>
+      <li>
+        <strong>"Every leap rocks the boughs. "</strong>
+        "The gold part of the fan leaves them swinging well. The white part gets over, but lends less."
+      </li>
+      <li>
+        <strong>"Little One needs that swing, "</strong>
+        "and it doesn't last. If it dies away, someone bigger comes to lend another."
+      </li>
+      <li>
+        <strong>"Nobody is ever lost. "</strong>
+        "One who misses climbs back to the end of the line. A perfect crossing takes one leap each."
+      </li>
+    </ol>
+    <shortcuts.Sheet commands={commands}/>
+    <footer>
+      <button on.click={game.start(game.session.species, is_demo: true)}>
+        <Icon name={icons.play}/>
+        "Watch this family cross"
+      </button>
+    </footer>
+  </dialog.Dialog>
+}

@@ -1,0 +1,53 @@
+import test_tabs { BrowserTab, becomes_true, css, wait }
+import ./player { advice_on, good_hold, hold_space, open_game, tally_on }
+
+with test_tabs
+
+fn watch_demo() -> BrowserTab {
+  tab = open_game()
+  tab.press("?")
+  tab.click("Watch this family cross")
+  expect advice_on(tab) == "This is one way across. Hold to try it yourself."
+  tab
+}
+
+test "a demonstration ends in a study, earns no score, and hands over to the player" {
+  set_time_limit(120s)
+  tab = watch_demo()
+  expect becomes_true(10s, () => tab.is_visible("Your turn"))
+  expect tally_on(tab) == "2 of 2 over · 2 leaps"
+  tab.click("Your turn")
+  expect advice_on(tab) == "Hold anywhere, or Space, to swing Mother."
+  tab.press("f")
+  expect tab.texts(css(".album small"))[0] == "2 to cross"
+}
+
+test "holding during a demonstration starts the player's own crossing" {
+  tab = watch_demo()
+  wait(2500ms)
+  expect tally_on(tab) == "1 of 2 over · 1 leap"
+  hold_space(tab, good_hold)
+  expect tally_on(tab) == "0 of 2 over · 0 leaps"
+  wait(1200ms)
+  expect advice_on(tab) == "Hold for Little One, while the boughs still swing!"
+}
+
+test "the keys do what the help says" {
+  tab = open_game()
+  tab.press("g")
+  expect tab.attribute("Guide", "aria-pressed") == "false"
+  hold_space(tab, good_hold)
+  wait(200ms)
+  expect tally_on(tab) == "0 of 2 over · 1 leap"
+  tab.press("r")
+  expect tally_on(tab) == "0 of 2 over · 0 leaps"
+}
+
+test "Space presses a button that's been tabbed to, and swings nobody" {
+  tab = open_game()
+  tab.focus("Guide")
+  hold_space(tab, good_hold)
+  wait(200ms)
+  expect tab.attribute("Guide", "aria-pressed") == "false"
+  expect tally_on(tab) == "0 of 2 over · 0 leaps"
+}

@@ -1,0 +1,58 @@
+// The buttons in the corner, and the keys that do the same things.
+import icons { Icon }
+import widgets/shortcuts { Command }
+import ./game
+import ./saved
+
+pub type Tool = families | guide | restart | help
+
+pub const commands: List<Command<Tool>> = [
+  Command { id: :families, label: "Families", keys: "f" },
+  Command { id: :guide, label: "Guide", keys: "g" },
+  Command { id: :restart, label: "Start over", keys: "r" },
+  Command { id: :help, label: "How to play", keys: "?" },
+]
+
+pub fn use_tool(tool: Tool) {
+  match tool {
+    :families => game.open_panel(:families)
+    :guide => saved.toggle_guide()
+    :restart => game.start(game.session.species)
+    :help => game.open_panel(:help)
+  }
+}
+
+// Space presses a button that has the focus, so each one hands the focus back to the forest.
+pub view Tools() {
+  <nav aria-label="Tools" on.click={Window.focus("stage")}>
+    for command in commands key command.id {
+      <button
+        class="icon"
+        aria-label={command.label}
+        aria-pressed={is_on(command.id)}
+        data-tip={command.label}
+        data-tip-keys={command.keys.upper_ascii()}
+        on.click={use_tool(command.id)}
+      >
+        <ToolIcon tool={command.id}/>
+      </button>
+    }
+  </nav>
+}
+
+// It's none for a tool that isn't a switch.
+fn is_on(tool: Tool) -> Bool? {
+  match tool {
+    :guide => saved.shows_guide
+    else => none
+  }
+}
+
+view ToolIcon(tool: Tool) {
+  match tool {
+    :families => <Icon name={icons.layout_grid}/>
+    :guide => <Icon name={if saved.shows_guide { icons.eye } else { icons.eye_off }}/>
+    :restart => <Icon name={icons.rotate_ccw}/>
+    :help => <Icon name={icons.circle_question_mark}/>
+  }
+}
