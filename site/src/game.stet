@@ -1,7 +1,9 @@
 // The page's state, and what the player can do to it.
+import ./calls { notes_for, song_of }
 import ./rules/families { Species }
 import ./saved
 import ./session { Session }
+import ./sound
 
 // A longer gap between frames counts as this long, so that a stall can't skip a whole swing.
 const longest_frame_seconds = 0.1
@@ -43,6 +45,7 @@ task celebrate {
   run while @session.crossing.is_finished()
 
   if not @session.is_demo { saved.record(@session.species, @session.crossing.leaps) }
+  sound.play(song_of(@session.crossing.troop.family))
   landed_at = @session.crossing.now()
   await until @session.crossing.now() > landed_at + settling_ticks
   open_panel(:study)
@@ -53,12 +56,14 @@ pub fn press(holder: Holder) {
   if not @holders.has(holder) { @holders.push(holder) }
   @is_paused = false
   @session.hold()
+  sound.wake()
 }
 
 pub fn release(holder: Holder) {
   if not @holders.has(holder) { return }
   @holders.retain(other => other != holder)
   if @holders.is_empty() { @session.let_go() }
+  sound.wake()
 }
 
 // A hold that's cut short wasn't the player's choice, so it mustn't drop a gibbon. The forest
@@ -79,5 +84,6 @@ task pause_when_away {
 
 pub fn advance(seconds: F64) {
   if @is_paused or @panel is not none { return }
-  _ = @session.advance(min(seconds, longest_frame_seconds), is_guided: saved.shows_guide)
+  events = @session.advance(min(seconds, longest_frame_seconds), is_guided: saved.shows_guide)
+  for event in events { sound.play(notes_for(event)) }
 }

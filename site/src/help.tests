@@ -51,3 +51,12 @@ test "Space presses a button that's been tabbed to, and swings nobody" {
   expect tab.attribute("Guide", "aria-pressed") == "false"
   expect tally_on(tab) == "0 of 2 over · 0 leaps"
 }
+
+test "the sound can be turned off, and stays off" {
+  tab = open_game()
+  expect tab.attribute("Sound", "aria-pressed") == "true"
+  tab.click("Sound")
+  tab.reload()
+  expect tab.attribute("Sound", "aria-pressed") == "false"
+  expect tab.attribute("Guide", "aria-pressed") == "true"
+}

@@ -3,12 +3,14 @@ import icons { Icon }
 import widgets/shortcuts { Command }
 import ./game
 import ./saved
+import ./sound
 
-pub type Tool = families | guide | restart | help
+pub type Tool = families | guide | sound | restart | help
 
 pub const commands: List<Command<Tool>> = [
   Command { id: :families, label: "Families", keys: "f" },
   Command { id: :guide, label: "Guide", keys: "g" },
+  Command { id: :sound, label: "Sound", keys: "s" },
   Command { id: :restart, label: "Start over", keys: "r" },
   Command { id: :help, label: "How to play", keys: "?" },
 ]
@@ -17,9 +19,12 @@ pub fn use_tool(tool: Tool) {
   match tool {
     :families => game.open_panel(:families)
     :guide => saved.toggle_guide()
+    :sound => saved.toggle_sound()
     :restart => game.start(game.session.species)
     :help => game.open_panel(:help)
   }
+
+  sound.wake()
 }
 
 // Space presses a button that has the focus, so each one hands the focus back to the forest.
@@ -44,6 +49,7 @@ pub view Tools() {
 fn is_on(tool: Tool) -> Bool? {
   match tool {
     :guide => saved.shows_guide
+    :sound => saved.has_sound
     else => none
   }
 }
@@ -52,6 +58,7 @@ view ToolIcon(tool: Tool) {
   match tool {
     :families => <Icon name={icons.layout_grid}/>
     :guide => <Icon name={if saved.shows_guide { icons.eye } else { icons.eye_off }}/>
+    :sound => <Icon name={if saved.has_sound { icons.volume_2 } else { icons.volume_x }}/>
     :restart => <Icon name={icons.rotate_ccw}/>
     :help => <Icon name={icons.circle_question_mark}/>
   }
