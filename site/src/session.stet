@@ -1,4 +1,5 @@
 // One go at one family: the crossing, and all that follows it tick by tick.
+import ./art/air { Air }
 import ./art/cast { Cast }
 import ./art/study { Study }
 import ./rules/checked
@@ -13,6 +14,7 @@ pub type Session {
   pub readonly is_demo: Bool,
   pub readonly crossing: Crossing,
   pub readonly cast: Cast,
+  pub readonly air: Air = Air(),
   pub readonly guide: Guide = Guide(),
   pub readonly study: Study = Study(),
   // How fast the forest's time runs, where 1 is as fast as the player's.
@@ -68,6 +70,7 @@ fn Session.tick(edit self) -> Event? {
   event = @crossing.tick(is_held)
   @has_let_go = false
   @cast.follow(@crossing, event)
+  @air.follow(@crossing, @cast, event)
   @guide.follow(@crossing)
   @study.follow(@crossing, @cast, event)
   event

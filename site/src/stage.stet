@@ -1,9 +1,9 @@
 // The canvas that the game is played on, and the loop that moves and draws it.
 import browser
 import ./art/camera { Camera }
-import ./art/scene { Scenery }
 import ./game
 import ./saved
+import ./scene { Scenery }
 
 // More pixels than this cost frames, and add nothing that shows.
 const most_pixels = 4_200_000.0
@@ -18,9 +18,7 @@ fn animate(canvas: HTMLCanvasElement) {
       scenery = Scenery(game.session.species, camera)
     }
 
-    session = game.session
-    guide = if saved.shows_guide { some(session.guide) } else { none }
-    scenery.draw(pen, session.crossing, session.cast, guide)
+    scenery.draw(pen, game.session, saved.shows_guide)
     now = await Window.next_frame()
     game.advance((now - last_frame) / 1000.0)
     last_frame = now

@@ -5,7 +5,7 @@ import ../rules/gibbon { Gibbon }
 import ../rules/leap { Flight }
 import ../rules/time { seconds, tick_seconds }
 import ../rules/vector { Vector }
-import ./pose { Pose, climbing, dangling, flying, hanging, sitting, walking }
+import ./pose { Pose, climbing, dangling, flying, hanging, singing, sitting, walking }
 import ./tree { bark_at, outward }
 
 // Distances along a bough are from its root, at 0, to its tip, at 1.
@@ -17,7 +17,7 @@ const foot_of_trunk = 0.1
 const dangling_ticks = 130
 const falling_ticks = 220
 
-pub type Act = sits | walks | hangs | flies | dangles | falls | climbs
+pub type Act = sits | sings | walks | hangs | flies | dangles | falls | climbs
 
 // - `since` is when the act began, and `from` is the pose that it's easing out of.
 // - `along` is its place on the bough that it's on.
@@ -160,9 +160,10 @@ fn Actor.walk_to(edit self, seat: F64, bough: Bough, crossing: Crossing) -> Pose
   @along += step
   feet = bark_at(bough, @along)
   if step.abs() < limit / 100.0 {
-    @begin(:sits, crossing)
+    @begin(if crossing.is_finished() { :sings } else { :sits }, crossing)
     time = seconds(crossing.now()) + F64(Int(@gibbon)) * 1.7
-    return sitting(time).placed(feet, @gibbon.size, facing: bough.side.toward_gap)
+    pose = if @act == :sings { singing(time) } else { sitting(time) }
+    return pose.placed(feet, @gibbon.size, facing: bough.side.toward_gap)
   }
 
   @begin(:walks, crossing)

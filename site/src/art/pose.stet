@@ -107,6 +107,18 @@ pub fn sitting(time: F64) -> Pose {
   }
 }
 
+// Sitting, with its head back and both arms waving.
+pub fn singing(time: F64) -> Pose {
+  pose = sitting(time)
+  wave = (time * 7.0).sin()
+  Pose {
+    ..pose,
+    head: Vector { x: 2.0, y: -51.0 - wave },
+    lead_hand: pose.chest + hanging_at(2.55 + wave * 0.15) * 60.0,
+    trail_hand: pose.chest + hanging_at(-2.55 + wave * 0.15) * 60.0,
+  }
+}
+
 // Gibbons walk along a branch upright, with their arms held high for balance.
 pub fn walking(stride: F64) -> Pose {
   bob = -2.5 * stride.cos().abs()

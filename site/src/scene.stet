@@ -1,18 +1,16 @@
 // Puts a whole frame together.
 import browser
-import ../rules/crossing { Crossing }
-import ../rules/families { Species }
-import ../rules/guide { Guide }
-import ./backdrop { paint_backdrop }
-import ./brush { Pen, look_through }
-import ./camera { Camera }
-import ./cast { Cast }
-import ./coat { coat_of }
-import ./fan { draw_fan }
-import ./figure { draw_gibbon }
-import ./theme { theme_of }
-import ./thicket { paint_thicket }
-import ./tree { draw_tree }
+import ./art/backdrop { paint_backdrop }
+import ./art/brush { Pen, look_through }
+import ./art/camera { Camera }
+import ./art/coat { coat_of }
+import ./art/fan { draw_fan }
+import ./art/figure { draw_gibbon }
+import ./art/theme { theme_of }
+import ./art/thicket { paint_thicket }
+import ./art/tree { draw_tree }
+import ./rules/families { Species }
+import ./session { Session }
 
 // The still layers, painted for one family's forest at one size.
 pub type Scenery {
@@ -41,19 +39,20 @@ fn layer(camera: Camera, paint: fn(Pen)) -> HTMLCanvasElement {
   canvas
 }
 
-pub fn Scenery.draw(self, pen: Pen, crossing: Crossing, cast: Cast, guide: read Guide?) {
+pub fn Scenery.draw(self, pen: Pen, session: Session, shows_guide: Bool) {
   theme = theme_of(@species)
-  clearing = crossing.clearing
+  clearing = session.crossing.clearing
   @lay(pen, @back)
   for bough in [clearing.near, clearing.far] {
     draw_tree(pen, bough, theme, clearing.wind_on(bough))
   }
 
-  if guide is some(shown) { draw_fan(pen, crossing, shown) }
-  for _, actor in reverse cast.actors {
+  if shows_guide { draw_fan(pen, session.crossing, session.guide) }
+  for _, actor in reverse session.cast.actors {
     draw_gibbon(pen, actor.pose, actor.gibbon.size, coat_of(@species, actor.gibbon))
   }
 
+  session.air.draw(pen, @camera, theme)
   @lay(pen, @front)
 }
 
