@@ -56,13 +56,13 @@ pub fn press(holder: Holder) {
   if not @holders.has(holder) { @holders.push(holder) }
   @is_paused = false
   @session.hold()
-  sound.wake()
 }
 
 pub fn release(holder: Holder) {
   if not @holders.has(holder) { return }
   @holders.retain(other => other != holder)
-  if @holders.is_empty() { @session.let_go() }
+  if not @holders.is_empty() { return }
+  @session.let_go()
   sound.wake()
 }
 

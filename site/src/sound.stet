@@ -4,7 +4,7 @@ import ./saved
 
 var audio: AudioContext? = none
 
-// A browser allows sound only after a press, and for a finger only once it has lifted.
+// A browser allows sound only after a gesture, and a touch counts only once it has ended.
 pub action wake() {
   overlap if running
 
@@ -12,13 +12,13 @@ pub action wake() {
   if @audio is none { @audio = AudioContext() }
   context = @audio else return
 
-  // If the browser refuses, the game goes on in silence, and the next press asks again.
+  // If the browser refuses, the game goes on in silence, and the next gesture asks again.
   await context.resume() catch _ { return }
 }
 
 pub fn play(notes: [Note]) {
   context = @audio else return
-  if not saved.has_sound or context.state != :running { return }
+  if not saved.has_sound { return }
   for note in notes { play_note(context, note) }
 }
 

@@ -62,7 +62,7 @@ fn paint_ridge(pen: Pen, camera: Camera, theme: Theme, layer: Int) {
   var outline: List<Vector> = [Vector { x: camera.left(), y: camera.bottom() }]
   var x = (camera.left() / 4.0).floor() * 4.0
   while x < camera.right() + 4.0 {
-    outline.push(Vector { x, y: foot - ridge_height(x, layer) })
+    outline.push(Vector { x, y: foot - ridge_height(x, layer, theme.hills) })
     x += 4.0
   }
 
@@ -72,8 +72,8 @@ fn paint_ridge(pen: Pen, camera: Camera, theme: Theme, layer: Int) {
 }
 
 // The hills stand lower behind the gap, so that a leap is seen against the sky.
-fn ridge_height(x: F64, layer: Int) -> F64 {
-  shift = F64(layer) * 2.3
+fn ridge_height(x: F64, layer: Int, hills: F64) -> F64 {
+  shift = hills + F64(layer) * 2.3
   peaks = 0.5 + 0.3 * (x / 61.0 + shift).sin() + 0.2 * (x / 137.0 + shift * 3.0).sin()
   treetops = (x / 7.0 + 2.0 * (x / 23.0).sin()).sin().abs() * F64(layer) * 1.8
   valley = 0.4 + min(x.abs() / 520.0, 1.0)

@@ -11,6 +11,8 @@ pub data Theme {
   leaf: Color,
   sun: Color,
   sun_at: Vector,
+  // Any other number gives another skyline.
+  hills: F64 = 0.0,
   has_rain: Bool = false,
   has_stars: Bool = false,
 }
@@ -31,7 +33,8 @@ pub fn theme_of(species: Species) -> Theme {
       shade: hex(0x0f3129),
       leaf: hex(0x4c9148),
       sun: hex(0xfffbe3),
-      sun_at: Vector { x: -70.0, y: -110.0 },
+      sun_at: Vector { x: -50.0, y: 0.0 },
+      hills: 1.0,
     }
     :yellow_cheeked => Theme {
       sky: hex(0x4a83b8),
@@ -39,7 +42,8 @@ pub fn theme_of(species: Species) -> Theme {
       shade: hex(0x1f2f22),
       leaf: hex(0x7c9436),
       sun: hex(0xfffdf0),
-      sun_at: Vector { x: 90.0, y: -150.0 },
+      sun_at: Vector { x: 40.0, y: -10.0 },
+      hills: 2.2,
     }
     :silvery => Theme {
       sky: hex(0x4f6f78),
@@ -47,7 +51,8 @@ pub fn theme_of(species: Species) -> Theme {
       shade: hex(0x0d2628),
       leaf: hex(0x2f7561),
       sun: hex(0xcfdfd6),
-      sun_at: Vector { x: 40.0, y: -90.0 },
+      sun_at: Vector { x: 20.0, y: 10.0 },
+      hills: 3.5,
       has_rain: true,
     }
     :pileated => Theme {
@@ -56,7 +61,8 @@ pub fn theme_of(species: Species) -> Theme {
       shade: hex(0x2e2616),
       leaf: hex(0x8c7c2a),
       sun: hex(0xfff6cf),
-      sun_at: Vector { x: 80.0, y: -20.0 },
+      sun_at: Vector { x: 60.0, y: 50.0 },
+      hills: 4.6,
     }
     :hoolock => Theme {
       sky: hex(0x5d5391),
@@ -65,6 +71,7 @@ pub fn theme_of(species: Species) -> Theme {
       leaf: hex(0x6b4a6e),
       sun: hex(0xffddab),
       sun_at: Vector { x: 0.0, y: 110.0 },
+      hills: 5.9,
     }
     :hainan => Theme {
       sky: hex(0x16284d),
@@ -73,6 +80,7 @@ pub fn theme_of(species: Species) -> Theme {
       leaf: hex(0x25566a),
       sun: hex(0xe9f0ea),
       sun_at: Vector { x: 0.0, y: 0.0 },
+      hills: 8.0,
       has_stars: true,
     }
   }
