@@ -91,7 +91,7 @@ main { position: fixed; inset: 0; color: var(--cream) }
   /* Each gibbon is a little face, as large as it is. */
   li {
     list-style: none;
-    width: calc(var(--size) * 1.75rem);
+    width: calc(var(--size) * min(1.75rem, 7vw));
     aspect-ratio: 1;
     margin: 0;
     border-radius: 50%;
@@ -115,6 +115,7 @@ dialog.finale {
   background: #070a14;
 
   canvas { display: block; width: 100%; height: auto; outline: none }
+  p { margin: 0.5rem 0 0; font: italic 1rem var(--font-heading); text-align: center }
 
   footer {
     display: flex;
@@ -177,6 +178,12 @@ dialog.help {
 @media (max-width: 60rem) and (min-height: 30rem) {
   .hud { grid-template-columns: auto 1fr; padding-inline: 0.9rem }
   .coach { grid-area: 1 / 1 / 2 / 3 }
+}
+
+@media (max-width: 32rem) {
+  .hud { grid-template-columns: 100%; justify-items: center; gap: 0.6rem }
+  .coach { grid-area: auto; width: 100% }
+  .roster { display: flex; align-items: end; gap: 0.8rem; ul { margin: 0; gap: 0.35rem } }
 }
 
 @media (max-height: 30rem) {

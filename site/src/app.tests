@@ -1,4 +1,4 @@
-import test_tabs { BrowserTab, becomes_true, css, wait }
+import test_tabs { BrowserTab, becomes_true, css, open_blank_tab, wait }
 import ./player { advice_on, backward_hold, good_hold, hold_space, open_game, tally_on }
 
 with test_tabs
@@ -117,4 +117,46 @@ test "the gold fan shows where to let go, unless the guide is turned off, which 
   tab.key_down("space")
   wait(600ms)
   expect not has_gold_fan(tab) and advice_on(tab) == "Let go on the way up."
+}
+
+test "on a small phone, the largest family and every button fit side by side" {
+  tab = open_blank_tab()
+  tab.add_touch_screen()
+  tab.resize(340, 640)
+  tab.visit("/")
+  tab.tap("Families")
+
+  // A second tap in the same place and the same instant would be ignored as a double press.
+  wait(1s)
+  tab.tap(css(".album strong", text: "Hainan"))
+  boxes = tab.bounding_boxes(css(".title, .advice, .gauge span, .roster li, .roster p, nav button"))
+  expect boxes.size == 15
+  for index, box in boxes {
+    expect 0.0 <= box.x and box.x + box.width <= 340.0 and box.y + box.height <= 640.0
+    expect not boxes[..index].any(other => other.overlaps(box))
+  }
+}
+
+// Nothing else in the first forest is the brown of Mother's coat.
+fn has_mother_between(tab: BrowserTab, left: Int, right: Int, y: F64) -> Bool {
+  any step in 0..(right - left) / 4 {
+    color = tab.color_at(css(forest), F64(left + step * 4), y)
+    (color.r, color.g, color.b) == (0xa9, 0x6f, 0x3a)
+  }
+}
+
+test "Mother is drawn under the near tip, then over the gap, and then on the far side" {
+  tab = open_game()
+  expect has_mother_between(tab, 230, 270, 350.0)
+  hold_space(tab, good_hold)
+  wait(300ms)
+  expect not has_mother_between(tab, 200, 300, 350.0)
+  expect any y in [260.0, 275.0, 290.0] { has_mother_between(tab, 350, 450, y) }
+  wait(700ms)
+  expect has_mother_between(tab, 540, 660, 330.0)
+}
+
+test "random clicks and keys never break the page" {
+  set_time_limit(120s)
+  open_game().run_random_steps(40)
 }

@@ -53,6 +53,8 @@ pub view Finale() {
       autofocus
       on.mount={await develop(element)}
     ></canvas>
+    // On a phone, the picture's own caption is too small to read.
+    <p class="narrow-only" aria-hidden="true">{@caption.detail}</p>
     <footer>
       <button on.click={save_picture()}><Icon name={icons.download}/>"Save the picture"</button>
       <Onward/>

@@ -8,7 +8,7 @@ import ./sound
 // A longer gap between frames counts as this long, so that a stall can't skip a whole swing.
 const longest_frame_seconds = 0.1
 
-const settling_ticks = 300
+const settling_ticks = 340
 
 pub type Holder = space | pointer(id: Int)
 
@@ -46,8 +46,7 @@ task celebrate {
 
   if not @session.is_demo { saved.record(@session.species, @session.crossing.leaps) }
   sound.play(song_of(@session.crossing.troop.family))
-  landed_at = @session.crossing.now()
-  await until @session.crossing.now() > landed_at + settling_ticks
+  await until @session.ticks_since_finish > settling_ticks
   open_panel(:study)
 }
 

@@ -4,6 +4,7 @@ import ./art/backdrop { paint_backdrop }
 import ./art/brush { Pen, look_through }
 import ./art/camera { Camera }
 import ./art/coat { coat_of }
+import ./art/easing { ease }
 import ./art/fan { draw_fan }
 import ./art/figure { draw_gibbon }
 import ./art/theme { theme_of }
@@ -22,8 +23,9 @@ pub type Scenery {
 
 pub fn Scenery.new(species: Species, camera: Camera) -> Scenery {
   theme = theme_of(species)
-  back = layer(camera, pen => paint_backdrop(pen, camera, theme))
-  front = layer(camera, pen => paint_thicket(pen, camera, theme))
+  wide = camera.panorama()
+  back = layer(wide, pen => paint_backdrop(pen, wide, theme))
+  front = layer(wide, pen => paint_thicket(pen, wide, theme))
   Scenery { species, camera, back, front }
 }
 
@@ -42,7 +44,8 @@ fn layer(camera: Camera, paint: fn(Pen)) -> HTMLCanvasElement {
 pub fn Scenery.draw(self, pen: Pen, session: Session, shows_guide: Bool) {
   theme = theme_of(@species)
   clearing = session.crossing.clearing
-  @lay(pen, @back)
+  pan = (@camera.room_to_pan() * pan_after(session.ticks_since_finish)).round()
+  @lay(pen, @back, pan)
   for bough in [clearing.near, clearing.far] {
     draw_tree(pen, bough, theme, clearing.wind_on(bough))
   }
@@ -52,12 +55,15 @@ pub fn Scenery.draw(self, pen: Pen, session: Session, shows_guide: Bool) {
     draw_gibbon(pen, actor.pose, actor.gibbon.size, coat_of(@species, actor.gibbon))
   }
 
-  session.air.draw(pen, @camera, theme)
-  @lay(pen, @front)
+  session.air.draw(pen, @camera.panorama(), theme)
+  @lay(pen, @front, pan)
 }
 
-fn Scenery.lay(self, pen: Pen, canvas: HTMLCanvasElement) {
+// Once the family is over, the view drifts across to it.
+fn pan_after(ticks: Int) -> F64 { ease(F64(ticks) / 200.0) }
+
+fn Scenery.lay(self, pen: Pen, canvas: HTMLCanvasElement, pan: F64) {
   pen.reset_transform()
-  pen.draw_image(canvas, 0, 0)
-  look_through(pen, @camera)
+  pen.draw_image(canvas, -pan, 0)
+  look_through(pen, @camera.panned(pan))
 }

@@ -17,6 +17,7 @@ pub type Session {
   pub readonly air: Air = Air(),
   pub readonly guide: Guide = Guide(),
   pub readonly study: Study = Study(),
+  pub readonly ticks_since_finish: Int = 0,
   // How fast the forest's time runs, where 1 is as fast as the player's.
   pace: F64 = 1.0,
   // Time that has passed, but doesn't yet make a whole tick.
@@ -69,6 +70,7 @@ fn Session.tick(edit self) -> Event? {
 
   event = @crossing.tick(is_held)
   @has_let_go = false
+  if @crossing.is_finished() { @ticks_since_finish += 1 }
   @cast.follow(@crossing, event)
   @air.follow(@crossing, @cast, event)
   @guide.follow(@crossing)

@@ -5,6 +5,7 @@ import ../rules/gibbon { Gibbon }
 import ../rules/leap { Flight }
 import ../rules/time { seconds, tick_seconds }
 import ../rules/vector { Vector }
+import ./easing { ease }
 import ./pose { Pose, climbing, dangling, flying, hanging, singing, sitting, walking }
 import ./tree { bark_at, outward }
 
@@ -52,8 +53,8 @@ pub fn Cast.follow(edit self, crossing: Crossing, event: Event?) {
   for edit actor in @actors {
     if event is some(happened) { actor.react(happened, crossing) }
     target = actor.perform(crossing)
-    progress = min(F64(crossing.now() - actor.since) / easing_ticks(actor.act), 1.0)
-    actor.pose = actor.from.toward(target, progress * progress * (3.0 - 2.0 * progress))
+    progress = F64(crossing.now() - actor.since) / easing_ticks(actor.act)
+    actor.pose = actor.from.toward(target, ease(progress))
   }
 }
 

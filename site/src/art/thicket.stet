@@ -15,7 +15,8 @@ pub fn paint_thicket(pen: Pen, camera: Camera, theme: Theme) {
     pen.fill_style = theme.haze(0.2 - F64(row) * 0.1).css()
     pen.fill_rect(camera.left(), ground, camera.right() - camera.left(), camera.bottom())
     first = (camera.left() / 46.0).to_int_clamped() - 2
-    for plant in first..=-first {
+    last = (camera.right() / 46.0).to_int_clamped() + 2
+    for plant in first..=last {
       x = (F64(plant) + scatter(plant, row)) * 46.0
       height = (44.0 + 42.0 * scatter(plant, row + 5)) * (0.8 + min(x.abs() / 700.0, 0.8))
       paint_fern(pen, Vector { x, y: ground + 8.0 }, height, plant * 3 + row)
