@@ -96,11 +96,11 @@ test "starting over in mid-flight puts everyone back, and Space then swings agai
 }
 
 // At 760 by 720 a pixel is one unit, and the origin is at (380, 260). Under 10 kilograms, the near
-// tip is at about (249, 268). This point is on the fan's rim, 135 from there and 0.6 radians
+// tip is at about (249, 268). This point is on the fan's rim, 157 from there and 0.6 radians
 // forward.
 fn has_gold_fan(tab: BrowserTab) -> Bool {
   any offset in -3..=3 {
-    color = tab.color_at(css(forest), 325.0 + F64(offset) * 2.0, 380.0 + F64(offset) * 2.0)
+    color = tab.color_at(css(forest), 338.0 + F64(offset) * 2.0, 398.0 + F64(offset) * 2.0)
     color.r == 255 and color.g == 168 and color.b == 0
   }
 }

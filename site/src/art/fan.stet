@@ -2,11 +2,11 @@
 import browser
 import math { pi }
 import ../rules/crossing { Crossing }
-import ../rules/guide { Guide }
+import ../rules/guide { Blade, Guide }
 import ../rules/leap { launch, widest_angle }
 import ../rules/vector { Vector, hanging_at }
 import ./brush { Pen, dot }
-import ./color { Color, hex }
+import ./color { hex }
 
 const gold = hex(0xffa800)
 const silver = hex(0xffffff)
@@ -16,15 +16,10 @@ pub fn draw_fan(pen: Pen, crossing: Crossing, guide: Guide) {
   :swinging(_, swing) = crossing.turn else return
   gibbon = crossing.troop.line[0]
   tip = crossing.clearing.near.tip()
-  radius = gibbon.reach() * 1.3 + 34.0
+  radius = gibbon.reach() * 1.5 + 40.0
   pen.stroke_style = ink.css(alpha: 0.22 * swing.effort)
   stroke_arc(pen, tip, radius, -widest_angle, widest_angle, 1.5)
-  for lends_enough in [false, true] {
-    angles = guide.openings.filter(it => it.lends_enough == lends_enough).map(it => it.angle)
-    from = angles.first() else continue
-    color = if lends_enough { gold } else { silver }
-    draw_blade(pen, tip, radius, from, angles[angles.size - 1], color)
-  }
+  for blade in guide.blades() { draw_blade(pen, tip, radius, blade) }
 
   // A bead runs round the rim, since it's easier to time than a whole gibbon.
   is_open = guide.is_open(crossing.now())
@@ -36,7 +31,9 @@ pub fn draw_fan(pen: Pen, crossing: Crossing, guide: Guide) {
   if is_open { draw_path(pen, crossing) }
 }
 
-fn draw_blade(pen: Pen, tip: Vector, radius: F64, from: F64, to: F64, color: Color) {
+fn draw_blade(pen: Pen, tip: Vector, radius: F64, blade: Blade) {
+  (from, to) = (blade.from, blade.to)
+  color = if blade.lends_enough { gold } else { silver }
   glow = pen.create_radial_gradient(tip.x, tip.y, 0, tip.x, tip.y, radius)
   glow.add_color_stop(0, color.css(alpha: 0.05))
   glow.add_color_stop(1, color.css(alpha: 0.7))

@@ -42,6 +42,28 @@ pub fn Guide.opens_within(self, now: Int, ticks: Int) -> Bool {
   @openings.any(opening => now < opening.release <= now + ticks)
 }
 
+// Openings that follow one another tick by tick, and are of one kind. The angles are in radians.
+pub data Blade { from: F64, to: F64, lends_enough: Bool }
+
+pub fn Guide.blades(self) -> List<Blade> {
+  var blades = List<Blade>(), last_release = 0
+  for opening in @openings {
+    is_joined = opening.release == last_release + 1 and not blades.is_empty()
+    if is_joined { blades[blades.size - 1].to = opening.angle }
+    if not is_joined or blades[blades.size - 1].lends_enough != opening.lends_enough {
+      blades.push(Blade {
+        from: opening.angle,
+        to: opening.angle,
+        lends_enough: opening.lends_enough,
+      })
+    }
+
+    last_release = opening.release
+  }
+
+  blades
+}
+
 fn opening_at(crossing: Crossing) -> Opening? {
   :swinging(_, swing) = crossing.turn else return none
   landed = try after_catch(crossing)

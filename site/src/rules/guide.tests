@@ -48,3 +48,15 @@ test "Father can lend enough from still boughs, but Sister can't" {
   expect father.openings.any(opening => opening.lends_enough)
   expect not sister.openings.is_empty() and sister.openings.all(opening => not opening.lends_enough)
 }
+
+test "a blade never covers a release that would miss" {
+  openings = [(10, true), (11, true), (12, false), (13, false), (16, false), (17, false)].map(
+    ((release, lends_enough)) => Opening { release, angle: F64(release), lends_enough }
+  )
+
+  expect Guide { openings }.blades() == [
+    Blade { from: 10.0, to: 12.0, lends_enough: true },
+    Blade { from: 12.0, to: 13.0, lends_enough: false },
+    Blade { from: 16.0, to: 17.0, lends_enough: false },
+  ]
+}
