@@ -17,6 +17,10 @@ test "holding Space swings Mother, and letting go sends her over and rocks the b
   expect tally_on(tab) == "0 of 2 over · 0 leaps"
   expect roster_on(tab) == ["Mother: up", "Little One: waiting"]
   expect gauge_on(tab) < 3.0 and tab.count(css(".gauge.enough")) == 0
+
+  // This family's mark is at 46, on a gauge that goes up to 220.
+  (track, mark) = (tab.bounding_box(css(".track")), tab.bounding_box(css(".mark")))
+  expect ((mark.x - track.x) / track.width).is_near(46.0 / 220.0, 0.005)
   hold_space(tab, good_hold)
   wait(200ms)
   expect advice_on(tab) == "Mother flies…"

@@ -62,3 +62,15 @@ test "starting over before the study comes up cancels it" {
   wait(8s)
   expect tab.count(css("#plate")) == 0
 }
+
+test "a study that's opened early and closed doesn't come up again by itself" {
+  set_time_limit(120s)
+  tab = open_game()
+  cross_first_family(tab)
+  expect becomes_true(3s, () => advice_on(tab) == "Everyone is over.")
+  tab.click("See the motion study")
+  expect tab.count(css("#plate")) == 1
+  tab.press("escape")
+  wait(5s)
+  expect tab.count(css("#plate")) == 0
+}

@@ -46,7 +46,7 @@ task celebrate {
 
   if not @session.is_demo { saved.record(@session.species, @session.crossing.leaps) }
   sound.play(song_of(@session.crossing.troop.family))
-  await until @session.ticks_since_finish > settling_ticks
+  await until @session.ticks_since_finish > settling_ticks or @panel == :study
   open_panel(:study)
 }
 

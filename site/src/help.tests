@@ -1,5 +1,6 @@
 import test_tabs { BrowserTab, becomes_true, css, wait }
 import ./player { advice_on, good_hold, hold_space, open_game, tally_on }
+import ./rules/families { Species }
 
 with test_tabs
 
@@ -59,4 +60,21 @@ test "the sound can be turned off, and stays off" {
   tab.reload()
   expect tab.attribute("Sound", "aria-pressed") == "false"
   expect tab.attribute("Guide", "aria-pressed") == "true"
+}
+
+test "every family's releases work in the browser too" {
+  set_time_limit(240s)
+  tab = open_game()
+  tab.resize(480, 360)
+  tab.set_frame_rate(10)
+  for species in Species.all {
+    size = species.family().members.size
+    tab.press("f")
+    tab.click(css(".album strong", text: species.title))
+    tab.press("?")
+    wait(1s)
+    tab.click("Watch this family cross")
+    expect becomes_true(30s, () => advice_on(tab) == "Everyone is over.")
+    expect tally_on(tab) == "{size} of {size} over · {size} leaps"
+  }
 }

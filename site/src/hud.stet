@@ -79,7 +79,7 @@ pub view Gauge() {
       <div class="level" style.width="{@percent}%"></div>
       <div class="mark" style.left="{@mark}%"></div>
     </div>
-    <p><span style.left="{@mark}%">"Little One needs more swing than this"</span></p>
+    <p><span style.left="{@mark}%">"Lend Little One at least this much swing"</span></p>
   </div>
 }
 

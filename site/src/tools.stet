@@ -29,7 +29,7 @@ pub fn use_tool(tool: Tool) {
 
 // Space presses a button that has the focus, so each one hands the focus back to the forest.
 pub view Tools() {
-  <nav aria-label="Tools" on.click={Window.focus("stage")}>
+  <nav aria-label="Tools">
     for command in commands key command.id {
       <button
         class="icon"
@@ -37,7 +37,10 @@ pub view Tools() {
         aria-pressed={is_on(command.id)}
         data-tip={command.label}
         data-tip-keys={command.keys.upper_ascii()}
-        on.click={use_tool(command.id)}
+        on.click={
+          Window.focus("stage")
+          use_tool(command.id)
+        }
       >
         <ToolIcon tool={command.id}/>
       </button>

@@ -1,3 +1,4 @@
+import ./rules/crossing { Family }
 import ./rules/families { Species }
 
 // Holds or doesn't for `ticks`, and returns each new thing that's said meanwhile.
@@ -36,4 +37,14 @@ test "one who holds Little One for too long is told to let go" {
   _ = crossing.said(1, false)
   expect crossing.said(6000, true).last()
     == "There's too little swing. Let go, so that Mother can lend some."
+}
+
+test "the summary counts a miss as a leap" {
+  var crossing = Crossing(Family { ..Species.lar.family(), members: [:father, :mother] })
+  for hold in [40, 135, 140] {
+    _ = crossing.said(hold, true)
+    _ = crossing.said(12_000, false)
+  }
+
+  expect crossing.is_finished() and summary(crossing) == "2 gibbons over in 3 leaps"
 }

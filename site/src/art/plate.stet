@@ -2,7 +2,7 @@
 import browser
 import ../rules/gibbon { Gibbon }
 import ../rules/vector { Vector }
-import ./brush { Pen, dot, look_through, stroke_line, trace_line }
+import ./brush { Pen, dot, look_through, stroke_line }
 import ./camera { Camera }
 import ./coat { Coat }
 import ./color { Color, hex }
@@ -35,10 +35,11 @@ pub fn draw_plate(pen: Pen, study: Study, caption: Caption, developed: F64) {
   draw_caption(pen, caption, study)
   look_through(pen, framing(study))
 
-  // The more leaps share the plate, the less light each one gets.
   count = study.crossings.size
-  strength = 1.0 / F64(max(count, 1)).sqrt()
-  for leap in study.crossings { draw_boughs(pen, shown_of(leap, developed), strength) }
+  for leap in study.crossings {
+    draw_boughs(pen, shown_of(leap, developed), strength_of(count))
+  }
+
   for order, leap in study.crossings {
     if leap.gibbon == :little_one { continue }
     draw_bodies(pen, shown_of(leap, developed), leap.gibbon, first: order * 9, gap: 9 * count)
@@ -47,7 +48,7 @@ pub fn draw_plate(pen: Pen, study: Study, caption: Caption, developed: F64) {
   pen.global_composite_operation = :lighter
   for spare in study.spares { draw_spare(pen, shown_of(spare, developed), spare.gibbon) }
   for leap in study.crossings {
-    draw_arms(pen, shown_of(leap, developed), leap.gibbon, strength)
+    draw_arms(pen, shown_of(leap, developed), leap.gibbon, count)
   }
 
   pen.global_composite_operation = :source_over
@@ -56,12 +57,15 @@ pub fn draw_plate(pen: Pen, study: Study, caption: Caption, developed: F64) {
   }
 }
 
+// The more leaps share the plate, the less light each one gets.
+fn strength_of(count: Int) -> F64 { 1.0 / F64(count).sqrt() }
+
 fn shown_of(leap: Take, developed: F64) -> [Exposure] {
   leap.exposures[..(F64(leap.exposures.size) * developed).to_int_clamped(0, leap.exposures.size)]
 }
 
 // The closest view that has every successful leap in it, above the caption.
-pub fn framing(study: Study) -> Camera {
+fn framing(study: Study) -> Camera {
   var low = Vector { x: -200.0, y: -60.0 }, high = Vector { x: 200.0, y: 100.0 }
   for leap in study.crossings {
     for exposure in leap.exposures {
@@ -119,11 +123,12 @@ fn draw_boughs(pen: Pen, exposures: [Exposure], strength: F64) {
   }
 }
 
-fn draw_arms(pen: Pen, exposures: [Exposure], gibbon: Gibbon, strength: F64) {
+fn draw_arms(pen: Pen, exposures: [Exposure], gibbon: Gibbon, count: Int) {
+  strength = strength_of(count)
   light = light_of(gibbon)
   for index, exposure in exposures {
     // A crowded plate shows every other arm of the elders, so that each can still be made out.
-    if strength < 0.55 and gibbon != :little_one and index % 2 == 1 { continue }
+    if count > 3 and gibbon != :little_one and index % 2 == 1 { continue }
     for arm in arms_of(exposure.pose, gibbon.size) {
       pen.stroke_style = light.css(alpha: 0.42 * strength)
       stroke_line(pen, arm, 2.6 * gibbon.size)
