@@ -1,5 +1,7 @@
 import test_tabs { BrowserTab, becomes_true, css, open_blank_tab, wait }
-import ./player { advice_on, backward_hold, good_hold, hold_space, open_game, tally_on }
+import ./player {
+  advice_on, backward_hold, cross_first_family, good_hold, hold_space, open_game, tally_on,
+}
 
 with test_tabs
 
@@ -163,4 +165,32 @@ test "Mother is drawn under the near tip, then over the gap, and then on the far
 test "random clicks and keys never break the page" {
   set_time_limit(120s)
   open_game().run_random_steps(40)
+}
+
+// Whether anything dark is drawn in this column, near the height of the tips.
+fn has_wood_at(tab: BrowserTab, x: F64) -> Bool {
+  any y in 245..285 { tab.color_at(css(forest), x, F64(y)).r < 70 }
+}
+
+test "a leap is seen to swing both boughs into the gap, past where they rested" {
+  tab = open_game()
+  tab.click("Guide")
+
+  // The tips rest at about 249 and 540, and their leaves reach about 25 farther.
+  expect has_wood_at(tab, 225.0) and has_wood_at(tab, 565.0)
+  expect not has_wood_at(tab, 280.0) and not has_wood_at(tab, 505.0)
+  hold_space(tab, good_hold)
+  wait(1500ms)
+  expect becomes_true(2s, () => has_wood_at(tab, 280.0))
+  expect becomes_true(2s, () => has_wood_at(tab, 505.0))
+}
+
+test "a narrow window pans to the family once it's over" {
+  tab = open_game()
+  cross_first_family(tab)
+
+  // Mother's seat is about 230 in from the far tip, which is past the window's edge.
+  expect not has_mother_between(tab, 500, 640, 205.0)
+  wait(3500ms)
+  expect has_mother_between(tab, 500, 640, 205.0)
 }

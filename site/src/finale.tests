@@ -1,4 +1,4 @@
-import test_tabs { BrowserTab, becomes_true, css, wait }
+import test_tabs { BrowserTab, TestColor, becomes_true, css, wait }
 import ./player { advice_on, cross_first_family, open_game, tally_on }
 
 with test_tabs
@@ -10,29 +10,35 @@ fn open_study() -> BrowserTab {
   tab
 }
 
-// How many of a grid of points on the plate are Little One's gold, on its left and its right half.
-fn gold_points(tab: BrowserTab) -> [Int; 2] {
+fn is_gold(color: TestColor) -> Bool { (color.r, color.g, color.b) == (255, 200, 74) }
+
+// Only Mother's arms are this bright and this pink. Her body is dimmer.
+fn is_pink(color: TestColor) -> Bool { color.r > 130 and color.b > color.g and color.r > color.b }
+
+// How many of a grid of points on the plate have such a color, on its left and its right half.
+fn count_points(tab: BrowserTab, matches: fn(TestColor) -> Bool) -> [Int; 2] {
   box = tab.bounding_box(css("#plate"))
   var counts = [0, 0]
   for column in 0..40 {
     for row in 5..12 {
       color =
         tab.color_at(css("#plate"), box.width * F64(column) / 40.0, box.height * F64(row) / 20.0)
-      if (color.r, color.g, color.b) == (255, 200, 74) { counts[column / 20] += 1 }
+      if matches(color) { counts[column / 20] += 1 }
     }
   }
 
   counts
 }
 
-test "a finished crossing is drawn as a study, with Little One on both sides of the gap" {
+test "a finished crossing is drawn as a study, with each gibbon on both sides of the gap" {
   set_time_limit(120s)
   tab = open_study()
   expect tab.attribute(css("#plate"), "aria-label")
     == "The Lar family. 2 gibbons over in 2 leaps, and not one wasted"
-  expect gold_points(tab) == [0, 0]
+  expect count_points(tab, is_gold) == [0, 0]
   wait(3s)
-  expect gold_points(tab).all(count => count > 0)
+  expect count_points(tab, is_gold).all(count => count > 0)
+  expect count_points(tab, is_pink).all(count => count > 0)
 }
 
 test "the study can be saved, closed and seen again, and leads on to the next family" {
