@@ -13,7 +13,9 @@ fn open_study() -> BrowserTab {
 fn is_gold(color: TestColor) -> Bool { (color.r, color.g, color.b) == (255, 200, 74) }
 
 // Only Mother's arms are this bright and this pink. Her body is dimmer.
-fn is_pink(color: TestColor) -> Bool { color.r > 130 and color.b > color.g and color.r > color.b }
+fn is_pink(color: TestColor) -> Bool {
+  color.r > 130 and color.b > color.g + 10 and color.r > color.b + 35
+}
 
 // How many of a grid of points on the plate have such a color, on its left and its right half.
 fn count_points(tab: BrowserTab, matches: fn(TestColor) -> Bool) -> [Int; 2] {
