@@ -12,6 +12,7 @@ import ./tree { fill_wood }
 
 pub const plate_width = 1800.0
 pub const plate_height = 1050.0
+const caption_top = 900.0
 
 const cream = hex(0xfbf3df)
 const night = hex(0x111a2e)
@@ -33,8 +34,18 @@ pub fn draw_plate(pen: Pen, study: Study, caption: Caption, developed: F64) {
   pen.reset_transform()
   draw_ground(pen)
   draw_caption(pen, caption, study)
-  look_through(pen, framing(study))
 
+  // A miss's trail stops short of the caption.
+  pen.save()
+  pen.begin_path()
+  pen.rect(0, 0, plate_width, caption_top)
+  pen.clip()
+  look_through(pen, framing(study))
+  draw_exposures(pen, study, developed)
+  pen.restore()
+}
+
+fn draw_exposures(pen: Pen, study: Study, developed: F64) {
   count = study.crossings.size
   for leap in study.crossings {
     draw_boughs(pen, shown_of(leap, developed), strength_of(count))
@@ -92,7 +103,7 @@ fn draw_ground(pen: Pen) {
 
   // The first motion studies were taken against a measuring grid.
   pen.fill_style = cream.css(alpha: 0.045)
-  for line in 1..24 { pen.fill_rect(F64(line) * 75.0, 0, 1, 900) }
+  for line in 1..24 { pen.fill_rect(F64(line) * 75.0, 0, 1, caption_top) }
   for line in 1..=12 { pen.fill_rect(0, F64(line) * 75.0, plate_width, 1) }
 }
 
