@@ -50,3 +50,16 @@ test "a demonstration takes its family across without a miss, whatever the playe
 
   expect session.crossing.is_finished() and session.crossing.leaps == species.family().members.size
 }
+
+test "the boughs on the page move by the rules alone, however long a crossing takes" {
+  species = each(Species.all)
+  var session = Session(species), crossing = Crossing(species.family())
+  for frame in 0..900 {
+    // A leap every three seconds catches now and then, and misses otherwise.
+    is_held = frame % 30 < 12
+    if is_held { session.hold() } else { session.let_go() }
+    _ = session.advance(0.1, is_guided: true)
+    while crossing.now() < session.crossing.now() { _ = crossing.tick(is_held) }
+    expect session.crossing == crossing
+  }
+}

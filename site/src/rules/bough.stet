@@ -22,7 +22,7 @@ pub type Bough {
   // Where the tip is when the bough is bare and the air is still.
   pub readonly bare_tip: Vector,
   // The spring's rate, in radians a second.
-  rate: F64,
+  pub readonly rate: F64,
   pub readonly bend: F64,
   pub readonly speed: F64,
 }

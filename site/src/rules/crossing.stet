@@ -124,6 +124,9 @@ fn Crossing.take_turn(edit self, is_held: Bool) -> Event? {
 }
 
 fn Crossing.take_off(edit self, gibbon: Gibbon, swing: Swing) -> Event {
+  claim @turn is :flying(_, launched)
+    and identical(@clearing.near.speed, old @clearing.near.speed - kick_of(gibbon, launched))
+
   flight = launch(gibbon, swing, @clearing.near)
   @clearing.kick_near(kick_of(gibbon, flight))
   @turn = :flying(@now(), flight)
@@ -155,6 +158,9 @@ fn kick_of(gibbon: Gibbon, flight: Flight) -> F64 {
 fn Crossing.call_next(edit self) { @turn = :stepping_up(@now()) }
 
 fn Crossing.regroup(edit self) -> Event? {
+  claim identical(@clearing, old @clearing)
+  claim result is (none | some(:rejoined(_) | :stepped_aside | :went_back(_)))
+
   if @troop.climbers.first() is some(climber) and @now() - climber.since >= climbing_ticks {
     if @troop.line.is_empty() { @call_next() }
     @troop.rejoin()

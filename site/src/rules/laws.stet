@@ -1,7 +1,7 @@
 // The brief's rules about the boughs, which compare one crossing with another. They're all proved.
 import ./bough { Bough }
 import ./clearing { Loads, Setting }
-import ./crossing { Crossing, resting_loads }
+import ./crossing { Crossing, Event, resting_loads }
 import ./gibbon { weight_of }
 import ./troop { Troop }
 import ./wind { wind_at }
@@ -62,13 +62,18 @@ pub proof fn far_bough_feels_only_the_one_who_lands(
   claim identical(ticked(a, holds_a).clearing.far, ticked(b, holds_b).clearing.far)
 }
 
-fn ticked(take crossing: Crossing, is_held: Bool) -> Crossing {
-  _ = crossing.tick(is_held)
-  crossing
+// A crossing after its next tick, and what happened in it.
+pub data Outcome { after: Crossing, event: Event? }
+
+pub fn outcome(take crossing: Crossing, is_held: Bool) -> Outcome {
+  event = crossing.tick(is_held)
+  Outcome { after: crossing, event }
 }
 
-fn lands(take crossing: Crossing, is_held: Bool) -> Bool {
-  crossing.tick(is_held) is some(:caught(_, _))
+pub fn ticked(crossing: Crossing, is_held: Bool) -> Crossing { outcome(crossing, is_held).after }
+
+fn lands(crossing: Crossing, is_held: Bool) -> Bool {
+  outcome(crossing, is_held).event is some(:caught(_, _))
 }
 
 // The gap at rest is wider after each gibbon that crosses.

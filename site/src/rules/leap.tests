@@ -64,3 +64,11 @@ test "a gibbon that flies over the tip catches the bough farther in" {
   flight = Flight { position: Vector { x: 330.0, y: -50.0 }, velocity: Vector {} }
   expect flight.grip_on(:little_one, bough) is some(along) and along < 0.95
 }
+
+test "a swinging gibbon tugs by at most half its weight, and by nothing over a whole swing" {
+  gibbon = each(Gibbon.all)
+  tugs = List.filled_by(100, i => Swing { cycles: F64(i) / 100.0, effort: 1.0 }.tug(gibbon))
+  expect tugs.all(tug => tug.abs() <= F64(gibbon.weight) / 2.0) and tugs.sum().is_near(0.0, 1e-9)
+  expect at_the_bottom.tug(gibbon).is_near(F64(gibbon.weight) / 2.0, 1e-9)
+  expect Swing {}.tug(gibbon) == 0.0
+}
