@@ -67,7 +67,7 @@ pub fn Crossing.now(self) -> Int { @clearing.now }
 pub fn Crossing.is_finished(self) -> Bool { @troop.is_across() }
 pub fn Crossing.swing(self) -> F64 { @clearing.swing(@loads()) }
 
-fn Crossing.loads(self) -> Loads {
+pub fn Crossing.loads(self) -> Loads {
   resting = resting_loads(@troop)
   gibbon = @troop.line.first() else return resting
   extra = match @turn {

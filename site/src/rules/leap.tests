@@ -72,3 +72,17 @@ test "a swinging gibbon tugs by at most half its weight, and by nothing over a w
   expect at_the_bottom.tug(gibbon).is_near(F64(gibbon.weight) / 2.0, 1e-9)
   expect Swing {}.tug(gibbon) == 0.0
 }
+
+test "a gibbon catches whenever the outer bough is well within its reach" {
+  gibbon = each(Gibbon.all)
+  bough = Bough(:far, Vector { x: 200.0 }, 2.5, each(-100.0, 0.0, 100.0))
+  for x in -50..650 by 10 {
+    for y in -250..250 by 10 {
+      position = Vector { x: F64(x), y: F64(y) }
+      distances = List.filled_by(25, i => (bough.point(0.76 + F64(i) / 100.0) - position).length())
+      if distances.any(distance => distance < gibbon.reach() - 4.0) {
+        expect Flight { position, velocity: Vector {} }.grip_on(gibbon, bough) is not none
+      }
+    }
+  }
+}

@@ -1,5 +1,5 @@
 // Where each member of a family is. Every gibbon is in the line, climbing back to it, or across.
-import ./gibbon { Gibbon }
+import ./gibbon { Gibbon, weight_of }
 
 pub data Climber { gibbon: Gibbon, since: Int }
 
@@ -69,7 +69,7 @@ pub fn Troop.rejoin(edit self) {
 pub fn Troop.step_aside(edit self) {
   require not @line.is_empty()
 
-  claim @line == old @line[1..] + [old @line[0]]
+  claim @line == old @line[1..] + [old @line[0]] and weight_of(@line) == weight_of(old @line)
   claim @climbers == old @climbers and @across == old @across and @family == old @family
 
   first = @line.remove(0)

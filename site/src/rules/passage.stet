@@ -1,0 +1,111 @@
+// The only way over is a leap that reaches, and the only way back is to help Little One.
+import ./bough { Bough }
+import ./clearing { Loads }
+import ./crossing { Crossing }
+import ./gibbon { Gibbon }
+import ./laws { outcome, ticked }
+import ./leap { launch }
+import ./troop { Climber }
+import ./vector { Vector }
+
+// A leap starts when the first in line is let go, from its own swing under the near bough. Nothing
+// steers it after that.
+pub proof fn flights_start_from_a_swing(before: Crossing, is_held: Bool) {
+  after = ticked(before, is_held)
+  unkicked = ticked(before, true).clearing.near
+
+  claim if after.turn is :flying(since, launched) {
+    if before.turn is :swinging(_, swing) {
+      not is_held
+        and since == after.now()
+        and identical(launched, launch(before.troop.line[0], swing, unkicked))
+    } else {
+      identical(after.turn, before.turn)
+    }
+  }
+}
+
+// Whether the outer quarter of `bough` has a place, `along` it, that the gibbon's arm reaches.
+spec fn reaches(gibbon: Gibbon, position: Vector, bough: Bough, along: F64) -> Bool {
+  0.75 <= along <= 1.0 and (bough.point(along) - position).length() <= gibbon.reach()
+}
+
+// One who gets across was first in line and in the air, with the far bough within its reach.
+pub proof fn only_a_catch_gets_across(before: Crossing, is_held: Bool) {
+  after = ticked(before, is_held)
+
+  claim match outcome(before, is_held).event {
+    some(:caught(gibbon, along)) => before.troop.line.first() == gibbon
+      and after.troop.across == before.troop.across + [gibbon]
+      and before.turn is :flying(since, launched)
+      and reaches(gibbon, launched.after(after.now() - since).position, after.clearing.far, along)
+    some(:went_back(_)) => true
+    else => after.troop.across == before.troop.across
+  }
+}
+
+// Little One is the only one who isn't across, and isn't in the air.
+spec fn is_left_behind(crossing: Crossing) -> Bool {
+  troop = crossing.troop
+  troop.line + troop.climbers.map(climber => climber.gibbon) == [:little_one]
+    and not troop.across.is_empty()
+    and crossing.turn is not :flying(_, _)
+}
+
+// One who's across goes back only if Little One is left behind with the swing spent. It's the
+// heaviest, and it goes alone.
+pub proof fn only_a_helper_goes_back(before: Crossing, is_held: Bool) {
+  after = ticked(before, is_held)
+
+  claim if outcome(before, is_held).event is some(:went_back(_)) {
+    is_left_behind(before) and after.is_swing_spent
+  }
+
+  claim if outcome(before, is_held).event is some(:went_back(helper)) {
+    before.troop.across.has(helper)
+      and before.troop.across.all(other => other.weight <= helper.weight)
+      and after.troop.across.size == before.troop.across.size - 1
+      and after.troop.climbers
+        == before.troop.climbers + [Climber { gibbon: helper, since: after.now() }]
+      and after.troop.line == before.troop.line
+  }
+}
+
+// Help doesn't fail to come, unless Little One leaps or gets back to the line at that very tick.
+pub proof fn help_comes(before: Crossing, is_held: Bool) {
+  require is_left_behind(before) and before.is_swing_spent
+
+  claim outcome(before, is_held).event
+    is some(:went_back(_) | :took_off(:little_one) | :rejoined(:little_one))
+}
+
+// The swing counts as spent from when it falls below the mark until the next leap.
+pub proof fn swing_is_spent_below_the_mark(before: Crossing, is_held: Bool) {
+  after = ticked(before, is_held)
+  was_spent = before.is_swing_spent
+
+  claim identical(after.least_swing, before.least_swing)
+  claim match outcome(before, is_held).event {
+    some(:took_off(_)) => not after.is_swing_spent
+    some(:caught(_, _) | :missed(_) | :rejoined(_)) => after.is_swing_spent == was_spent
+    some(:stepped_aside) =>
+      after.is_swing_spent and (was_spent or is_under_the_mark(after, after.loads()))
+    // The swing is measured before the helper's weight leaves the far bough.
+    some(:went_back(_)) =>
+      was_spent or is_under_the_mark(after, Loads { ..after.loads(), far: before.loads().far })
+    none => after.is_swing_spent == (was_spent or is_under_the_mark(after, after.loads()))
+  }
+}
+
+// While a gibbon is in the air, its landing may yet add to the swing.
+spec fn is_under_the_mark(crossing: Crossing, loads: Loads) -> Bool {
+  crossing.turn is not :flying(_, _) and crossing.clearing.swing(loads) < crossing.least_swing
+}
+
+// Nothing can spoil a finished crossing.
+pub proof fn finished_stays_finished(before: Crossing, is_held: Bool) {
+  require before.is_finished()
+
+  claim identical(ticked(before, is_held).troop, before.troop)
+  claim ticked(before, is_held).leaps == before.leaps
+}
