@@ -102,11 +102,11 @@ test "starting over in mid-flight puts everyone back, and Space then swings agai
 }
 
 // At 760 by 720 a pixel is one unit, and the origin is at (380, 260). Under 10 kilograms, the near
-// tip is at about (249, 268). This point is on the fan's rim, 157 from there and 0.6 radians
+// tip is at about (246, 268). This point is on the fan's rim, 157 from there and 0.6 radians
 // forward.
 fn has_gold_fan(tab: BrowserTab) -> Bool {
   any offset in -3..=3 {
-    color = tab.color_at(css(forest), 338.0 + F64(offset) * 2.0, 398.0 + F64(offset) * 2.0)
+    color = tab.color_at(css(forest), 335.0 + F64(offset) * 2.0, 398.0 + F64(offset) * 2.0)
     color.r == 255 and color.g == 168 and color.b == 0
   }
 }
@@ -176,7 +176,7 @@ test "a leap is seen to swing both boughs into the gap, past where they rested" 
   tab = open_game()
   tab.click("Guide")
 
-  // The tips rest at about 249 and 540, and their leaves reach about 25 farther.
+  // The tips rest at about 246 and 543, and their leaves reach about 25 farther.
   expect has_wood_at(tab, 225.0) and has_wood_at(tab, 565.0)
   expect not has_wood_at(tab, 280.0) and not has_wood_at(tab, 505.0)
   hold_space(tab, good_hold)

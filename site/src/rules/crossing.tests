@@ -119,3 +119,8 @@ test "Little One is never taken off the tip while it's held" {
     == [:went_back(:mother), :rejoined(:mother)]
   expect crossing.tick(false) == :took_off(:little_one)
 }
+
+// The same crossing with another mark, so that a test can choose when help sets out.
+pub fn with_mark(crossing: Crossing, least_swing: F64) -> Crossing {
+  Crossing { ..crossing, least_swing }
+}

@@ -17,7 +17,7 @@ fn Species.draft(self) -> Family {
   match self {
     :lar => Family {
       members: [:mother, :little_one],
-      setting: Setting { width: 320.0, give: 3.0, wind: 3.0 },
+      setting: Setting { width: 325.0, give: 3.0, wind: 3.0 },
       least_swing: 46.0,
     }
     :agile => Family {
@@ -56,7 +56,7 @@ fn Species.draft(self) -> Family {
 // The ticks to let go at. If the rules are retuned, solver.tests can find new ones.
 fn Species.releases(self) -> List<Int> {
   match self {
-    :lar => [137, 350]
+    :lar => [136, 348]
     :agile => [144, 413, 635]
     :yellow_cheeked => [144, 417, 1051, 1277]
     :silvery => [156, 406, 652, 898]

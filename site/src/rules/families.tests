@@ -71,7 +71,7 @@ test "Little One can't work up enough swing by leaping alone, however it's timed
 }
 
 // Tries many times to wait and to hold, and keeps the one that leaves the most swing on its return.
-fn after_hardest_miss(crossing: Crossing) -> Crossing {
+pub fn after_hardest_miss(crossing: Crossing) -> Crossing {
   var best: Crossing? = none
   for wait in 0..360 by 15 {
     for hold in 120..340 by 8 {

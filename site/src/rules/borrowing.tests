@@ -1,0 +1,100 @@
+// Little One can cross only on a swing that someone else's leap has lent it. These tests try that
+// as it comes up in play, with the others across and the swing dead.
+import ./checked { is_held }
+import ./crossing { Crossing, Family, with_mark }
+import ./families { Species, after_hardest_miss }
+import ./forecast { after_catch, chances_within }
+import ./time { ticks_per_second }
+
+// The wind's two gusts come round in about 5 and 12 seconds, so moments this far apart differ.
+const between_winds = 150
+
+// In this time a swing fades to a 4,000th.
+const dying_ticks = 100 * ticks_per_second
+
+fn Crossing.run(edit self, ticks: Int, is_held: Bool = false) {
+  for _ in 0..ticks { _ = @tick(is_held) }
+}
+
+// Everyone but Little One has crossed, by the family's own releases.
+fn others_across(species: Species, family: Family) -> Crossing {
+  var crossing = Crossing(family)
+  while crossing.troop.line.size > 1 {
+    _ = crossing.tick(is_held(species.checked().releases, crossing))
+  }
+
+  crossing
+}
+
+// The swing has died too. With a mark of 0, nobody has gone back to help.
+fn left_alone(species: Species) -> Crossing {
+  var crossing = others_across(species, Family { ..species.family(), least_swing: 0.0 })
+  crossing.run(dying_ticks)
+  expect crossing.troop.line == [:little_one] and crossing.troop.climbers.is_empty()
+  crossing
+}
+
+test "Little One has no chance once the others are across and the swing has died" {
+  var crossing = left_alone(each(Species.all))
+  for _ in 0..20 {
+    expect chances_within(copy crossing, 3 * ticks_per_second).is_empty()
+    crossing.run(between_winds)
+  }
+}
+
+test "nor can it work one up there by its own misses" {
+  var crossing = left_alone(each(Species.all))
+  for _ in 0..8 {
+    crossing = after_hardest_miss(crossing)
+    expect chances_within(copy crossing, 6 * ticks_per_second).is_empty()
+  }
+}
+
+test "nor does holding on for over a minute give it one, once its helper is back in line" {
+  species = each(Species.all)
+  var crossing = others_across(species, species.family())
+  crossing.run(dying_ticks, is_held: true)
+  expect crossing.troop.line.size == 2 and crossing.troop.line[0] == :little_one
+  expect chances_within(crossing, 20 * ticks_per_second).is_empty()
+}
+
+// Whether the bounce of a helper climbing onto the near bough gives Little One a chance, if it
+// starts to swing `late` ticks after the helper has set out.
+fn has_chance_from_bounce(species: Species, alone: Crossing, late: Int) -> Bool {
+  var crossing = with_mark(alone, species.family().least_swing)
+  expect crossing.tick(false) is some(:went_back(_))
+  crossing.run(late)
+  while crossing.tick(true) is not some(:rejoined(_)) {}
+  not chances_within(crossing, 2 * ticks_per_second).is_empty()
+}
+
+test "nor does the weight of a helper who climbs back, and hasn't leapt yet" {
+  set_time_limit(120s)
+  species = each(Species.all)
+  var alone = left_alone(species)
+  for _ in 0..20 {
+    for late in 0..440 by 20 { expect not has_chance_from_bounce(species, alone, late) }
+    alone.run(between_winds)
+  }
+}
+
+data Fumble { wait: u8, hold: u8 }
+
+test "however the game is played, Little One has no chance with under half the mark's swing" (
+  species: Species,
+  fumbles: List<Fumble>,
+) {
+  set_time_limit(120s)
+  var crossing = others_across(species, species.family())
+  for fumble in fumbles[..min(fumbles.size, 12)] {
+    crossing.run(Int(fumble.wait) * 8)
+    for _ in 0..Int(fumble.hold) * 4 {
+      is_faint = crossing.swing() < crossing.least_swing / 2.0
+      if is_faint and crossing.troop.line.first() == :little_one {
+        expect after_catch(copy crossing) is none
+      }
+
+      _ = crossing.tick(true)
+    }
+  }
+}
