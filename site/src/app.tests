@@ -116,7 +116,7 @@ test "the gold fan shows where to let go, unless the guide is turned off, which 
   expect not has_gold_fan(tab)
   tab.key_down("space")
   wait(600ms)
-  expect has_gold_fan(tab) and advice_on(tab) == "Let go in the fan. Gold lends the most swing."
+  expect has_gold_fan(tab) and advice_on(tab) == "Let go in the fan. Gold lends the best swing."
   tab.key_up("space")
   tab.click("Guide")
   tab.reload()

@@ -37,7 +37,7 @@ fn swinging_advice(gibbon: Gibbon, is_guided: Bool) -> Text {
     return "Keep holding until the gold fan appears, and let go in it."
   }
 
-  "Let go in the fan. Gold lends the most swing."
+  "Let go in the fan. Gold lends the best swing."
 }
 
 fn climbing_news(climber: Gibbon?) -> Text {

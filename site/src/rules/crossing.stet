@@ -179,11 +179,13 @@ fn Crossing.regroup(edit self) -> Event? {
   @send_help()
 }
 
-// Whether Little One is the next to go, with too little swing left to borrow.
-pub fn Crossing.is_little_one_stuck(self) -> Bool {
+pub fn Crossing.is_little_one_next(self) -> Bool {
   next = @troop.line.first() else @troop.climbers.first()?.gibbon
-  next == :little_one and @is_swing_spent
+  next == :little_one
 }
+
+// Whether Little One is the next to go, with too little swing left to borrow.
+pub fn Crossing.is_little_one_stuck(self) -> Bool { @is_little_one_next() and @is_swing_spent }
 
 // If Little One is the last one left, the heaviest goes back to lend it another swing.
 fn Crossing.send_help(edit self) -> Event? {

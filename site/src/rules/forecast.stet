@@ -2,6 +2,9 @@
 // playing copies of the crossing, so it can't disagree with the rules.
 import ./crossing { Crossing }
 
+// A person can hit a chance that lasts this many ticks.
+pub const fair_chance = 10
+
 // A run of ticks at which a release would catch the far bough. It includes `first` and `last`.
 pub data Chance { first: Int, last: Int }
 
@@ -37,4 +40,36 @@ pub fn chances_within(take crossing: Crossing, ticks: Int) -> List<Chance> {
   }
 
   chances
+}
+
+// The first chance of at least `size` ticks that holding on would bring, within `patience` ticks
+// and before the swing is spent. It's quick enough for play, since it tries few of the releases.
+pub fn next_chance(take crossing: Crossing, size: Int, patience: Int) -> Chance? {
+  require size >= 1
+
+  claim if result is some(chance) { chance.last - chance.first + 1 >= size }
+
+  deadline = crossing.now() + patience
+  while crossing.now() < deadline and not crossing.is_swing_spent {
+    // If a long enough chance starts in the next `size` ticks, it includes the last of them.
+    probe = held_for(copy crossing, size - 1)
+    if not would_catch(probe) {
+      crossing = held_for(probe, 1)
+      continue
+    }
+
+    first = crossing.now() + 1
+    while would_catch(crossing) { _ = crossing.tick(true) }
+    if crossing.now() - first + 1 >= size { return Chance { first, last: crossing.now() } }
+    _ = crossing.tick(true)
+  }
+
+  none
+}
+
+fn would_catch(crossing: Crossing) -> Bool { after_catch(copy crossing) is not none }
+
+fn held_for(take crossing: Crossing, ticks: Int) -> Crossing {
+  for _ in 0..ticks { _ = crossing.tick(true) }
+  crossing
 }

@@ -1,13 +1,16 @@
 // Looks half a swing ahead of a gibbon that's being held, to show the player when to let go.
 import ./crossing { Crossing }
-import ./forecast { after_catch }
+import ./forecast { after_catch, fair_chance, next_chance }
 import ./time { ticks_per_second }
 
 // Swing fades while Little One gets ready, so a leap has to leave this many times its least.
 const plenty = 1.8
 
-// Letting go at the tick `release`, from `angle`, would catch the far bough. It `lends_enough`
-// unless it would leave Little One behind with little swing.
+// After a gold leap, Little One's chance comes within this many ticks of the landing.
+const longest_wait = 5 * ticks_per_second
+
+// Letting go at the tick `release`, from `angle`, would catch the far bough. If it `lends_enough`,
+// it's drawn in gold.
 pub data Opening { release: Int, angle: F64, lends_enough: Bool }
 
 // `ahead` is the crossing as it will be if the player holds on. `openings` has those that are
@@ -67,10 +70,13 @@ pub fn Guide.blades(self) -> List<Blade> {
 fn opening_at(crossing: Crossing) -> Opening? {
   :swinging(_, swing) = crossing.turn else return none
   landed = try after_catch(crossing)
-  Opening {
-    release: crossing.now() + 1,
-    angle: swing.angle(),
-    lends_enough: landed.troop.across.has(:little_one)
-      or landed.swing() >= plenty * landed.least_swing,
-  }
+  Opening { release: crossing.now() + 1, angle: swing.angle(), lends_enough: lends_enough(landed) }
+}
+
+// Plenty of swing is no use if the boughs are out of step. So when Little One is next, there also
+// has to be a fair chance ahead, for a player who takes hold by the time that it reaches the tip.
+fn lends_enough(landed: Crossing) -> Bool {
+  if landed.troop.across.has(:little_one) { return true }
+  if landed.swing() < plenty * landed.least_swing { return false }
+  not landed.is_little_one_next() or next_chance(copy landed, fair_chance, longest_wait) is not none
 }

@@ -1,5 +1,7 @@
 import ./crossing { Family }
 import ./families { Species }
+import ./forecast { chances_within }
+import ./plays { after_catches, played }
 
 data Fumble { wait: u8, hold: u8 }
 
@@ -59,4 +61,54 @@ test "a blade never covers a release that would miss" {
     Blade { from: 12.0, to: 13.0, lends_enough: false },
     Blade { from: 16.0, to: 17.0, lends_enough: false },
   ]
+}
+
+// The crossing at the landing, if the player holds until `release`.
+fn landing(take crossing: Crossing, release: Int) -> Crossing {
+  while crossing.tick(crossing.now() + 1 != release) is not some(:caught(_, _)) {}
+  crossing
+}
+
+// Every opening that the guide shows in the next `ticks` of holding.
+fn openings_shown(take crossing: Crossing, ticks: Int) -> List<Opening> {
+  var guide = Guide(), shown = List<Opening>()
+  for _ in 0..ticks {
+    _ = crossing.tick(true)
+    guide.follow(crossing)
+    shown.extend(guide.openings.filter(opening => opening.release == crossing.now() + 1))
+  }
+
+  shown
+}
+
+test "after a gold leap just ahead of it, Little One gets a twelfth of a second within five" (
+  species: Species,
+  seed: u32,
+) {
+  set_time_limit(120s)
+  crossing = after_catches(species, species.family().members.size - 2, seed)
+  for opening in openings_shown(copy crossing, 500) {
+    if not opening.lends_enough { continue }
+    landed = landing(copy crossing, opening.release)
+    expect landed.troop.line == [:little_one]
+    expect chances_within(copy landed, 640)
+      .any(chance => chance.size() >= 10 and chance.first <= landed.now() + 600)
+  }
+}
+
+test "a leap that leaves plenty of swing isn't gold if the boughs are out of step" {
+  crossing = played(:pileated, [141, 562, 1089], 1300)
+  landed = landing(copy crossing, 1372)
+  expect landed.swing().is_near(98.0, 0.5) and chances_within(landed, 840).is_empty()
+  expect openings_shown(crossing, 100)
+    .any(opening => opening.release == 1372 and not opening.lends_enough)
+}
+
+test "each family's own releases are gold from the last lender on" {
+  species = each(Species.all)
+  releases = species.checked().releases
+  for release in releases[releases.size - 2..] {
+    shown = openings_shown(played(species, releases, release - 20), 20)
+    expect shown.any(opening => opening.release == release and opening.lends_enough)
+  }
 }

@@ -1,11 +1,8 @@
 // Searches for a sequence of releases that takes a family across. It found the ones in
 // families.stet, and the tests use it to look for dead ends.
 import ./crossing { Crossing }
-import ./forecast { after_catch, chances_within }
+import ./forecast { after_catch, chances_within, fair_chance }
 import ./time { ticks_per_second }
-
-// The search takes only the middles of chances that last this many ticks, which a person can hit.
-pub const fair_chance = 10
 
 const patience = 7 * ticks_per_second
 
@@ -21,8 +18,8 @@ pub fn solve(crossing: Crossing) -> List<Int>? {
   none
 }
 
-// The leaps that the next gibbon could make soon, with the best first. A leap is better for the
-// swing that it leaves, and worse for the wait.
+// The leaps that the next gibbon could make soon, from the middles of fair chances, with the best
+// first. A leap is better for the swing that it leaves, and worse for the wait.
 pub fn fair_leaps(take crossing: Crossing) -> List<Leap> {
   var leaps = List<Leap>()
   for chance in chances_within(crossing, patience) {
