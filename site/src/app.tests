@@ -42,6 +42,23 @@ test "a gibbon that misses climbs back to the end of the line" {
   expect roster_on(tab) == ["Mother: up", "Little One: waiting"]
 }
 
+test "once Little One's last chance has gone by, the gauge goes dark and the advice says so" {
+  set_time_limit(120s)
+  tab = open_game()
+  tab.set_frame_rate(10)
+  hold_space(tab, good_hold)
+  wait(950ms)
+  tab.key_down("space")
+  wait(1s)
+  expect advice_on(tab) == "Keep holding until the gold fan appears, and let go in it."
+  expect tab.count(css(".gauge.enough")) == 1
+  expect becomes_true(20s, () => tab.count(css(".gauge.enough")) == 0)
+  expect advice_on(tab) == "There's no good chance on this swing. Help comes once it dies down."
+
+  // The swing is still above the mark, at 46 of 220.
+  expect gauge_on(tab) > 21.0
+}
+
 test "the mouse can hold, and can let go over a button without pressing it" {
   tab = open_game()
   tab.point_at(css(forest), 300.0, 300.0)

@@ -59,7 +59,7 @@ pub view Advice() {
   } else if game.session.is_demo and not game.session.crossing.is_finished() {
     "This is one way across. Hold to try it yourself."
   } else {
-    advice(game.session.crossing, is_guided: saved.shows_guide)
+    advice(game.session.crossing, game.session.outlook, is_guided: saved.shows_guide)
   }
 
   <p class="advice" role="status">{@words}</p>
@@ -69,7 +69,7 @@ pub view Gauge() {
   live percent = percent_of(game.session.crossing.swing())
   live mark = percent_of(game.session.crossing.least_swing)
 
-  <div class="gauge" class.enough={@percent >= @mark and not game.session.crossing.is_swing_spent}>
+  <div class="gauge" class.enough={game.session.outlook.is_swing_enough(game.session.crossing)}>
     <div
       class="track"
       role="meter"

@@ -6,6 +6,7 @@ import ./rules/checked
 import ./rules/crossing { Crossing, Event }
 import ./rules/families { Species }
 import ./rules/guide { Guide }
+import ./rules/outlook { Outlook }
 import ./rules/time { tick_seconds }
 
 pub type Session {
@@ -16,6 +17,7 @@ pub type Session {
   pub readonly cast: Cast,
   pub readonly air: Air = Air(),
   pub readonly guide: Guide = Guide(),
+  pub readonly outlook: Outlook = :not_asked,
   pub readonly study: Study = Study(),
   pub readonly ticks_since_finish: Int = 0,
   // How fast the forest's time runs, where 1 is as fast as the player's.
@@ -74,6 +76,7 @@ fn Session.tick(edit self) -> Event? {
   @cast.follow(@crossing, event)
   @air.follow(@crossing, @cast, event)
   @guide.follow(@crossing)
+  @outlook.follow(@crossing)
   @study.follow(@crossing, @cast, event)
   event
 }

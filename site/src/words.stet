@@ -1,6 +1,7 @@
 // What the page says about a crossing.
 import ./rules/crossing { Crossing }
 import ./rules/gibbon { Gibbon }
+import ./rules/outlook { Outlook }
 
 pub type Whereabouts = waiting | up | climbing | across
 
@@ -14,12 +15,16 @@ pub fn whereabouts(gibbon: Gibbon, crossing: Crossing) -> Whereabouts {
 }
 
 // What the player should do next, or what they're waiting for.
-pub fn advice(crossing: Crossing, is_guided: Bool = false) -> Text {
+pub fn advice(crossing: Crossing, outlook: Outlook, is_guided: Bool = false) -> Text {
   if crossing.is_finished() { return "Everyone is over." }
   climber = crossing.troop.climbers.last()?.gibbon
   gibbon = crossing.troop.line.first() else return climbing_news(climber)
   if crossing.turn is :flying(_, _) { return "{gibbon.title} flies…" }
   if crossing.is_little_one_stuck() { return stuck_advice(crossing) }
+  if outlook == :no_chance {
+    return "There's no good chance on this swing. Help comes once it dies down."
+  }
+
   if crossing.turn is :swinging(_, _) { return swinging_advice(gibbon, is_guided) }
   if crossing.leaps == 0 { return "Hold anywhere, or Space, to swing {gibbon.title}." }
   prompt = if gibbon == :little_one {

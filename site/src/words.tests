@@ -1,12 +1,15 @@
 import ./rules/crossing { Family }
 import ./rules/families { Species }
+import ./rules/plays { played }
 
 // Holds or doesn't for `ticks`, and returns each new thing that's said meanwhile.
-fn Crossing.said(edit self, ticks: Int, is_held: Bool) -> List<Text> {
-  var lines = List<Text>()
+fn Crossing.said(edit self, ticks: Int, is_held: Bool, is_guided: Bool = false) -> List<Text> {
+  var lines = List<Text>(), outlook = Outlook.not_asked
   for _ in 0..ticks {
     _ = @tick(is_held)
-    if lines.last() != advice(self) { lines.push(advice(self)) }
+    outlook.follow(self)
+    line = advice(self, outlook, is_guided: is_guided)
+    if lines.last() != line { lines.push(line) }
   }
 
   lines
@@ -14,11 +17,12 @@ fn Crossing.said(edit self, ticks: Int, is_held: Bool) -> List<Text> {
 
 test "the advice follows a family whose swing is left to die" {
   var crossing = Crossing(Species.lar.family())
-  expect advice(crossing) == "Hold anywhere, or Space, to swing Mother."
+  expect advice(crossing, :not_asked) == "Hold anywhere, or Space, to swing Mother."
   expect crossing.said(132, true) == ["Let go on the way up."]
   expect crossing.said(4000, false) == [
     "Mother flies…",
     "Hold for Little One, while the boughs still swing!",
+    "There's no good chance on this swing. Help comes once it dies down.",
     "There's too little swing. Mother is coming to lend some.",
     "Hold to swing Mother.",
   ]
@@ -37,6 +41,20 @@ test "one who holds Little One for too long is told to let go" {
   _ = crossing.said(1, false)
   expect crossing.said(6000, true).last()
     == "There's too little swing. Let go, so that Mother can lend some."
+}
+
+test "one who holds Little One is told to keep holding only while a chance is coming" {
+  var in_step = played(:pileated, Species.pileated.checked().releases[..4], 1320)
+  expect in_step.said(100, true, is_guided: true)[0]
+    == "Keep holding until the gold fan appears, and let go in it."
+
+  // This leap leaves a swing of 98 against a mark of 54, but the boughs are out of step.
+  var out_of_step = played(:pileated, [141, 562, 1089, 1372], 1372)
+  expect out_of_step.said(1200, true, is_guided: true) == [
+    "Brother flies…",
+    "There's no good chance on this swing. Help comes once it dies down.",
+    "There's too little swing. Father is coming to lend some.",
+  ]
 }
 
 test "the summary counts a miss as a leap" {

@@ -1,0 +1,30 @@
+import ./families { Species }
+import ./forecast { chances_within }
+import ./plays { at_little_ones_turn }
+
+test "while Little One is held, the gauge is lit only if a chance is really coming" (
+  species: Species,
+  seed: u32,
+  wait: u8,
+) {
+  set_time_limit(120s)
+  var crossing = at_little_ones_turn(species, seed), outlook = Outlook.not_asked
+  for _ in 0..Int(wait) * 2 {
+    _ = crossing.tick(false)
+    outlook.follow(crossing)
+  }
+
+  var end = copy crossing
+  while not end.is_swing_spent { _ = end.tick(true) }
+  chances = chances_within(copy crossing, end.now() - crossing.now() + 40)
+    .filter(chance => chance.size() >= 4 and chance.first <= end.now())
+
+  while crossing.now() + 1 < end.now() {
+    _ = crossing.tick(true)
+    outlook.follow(crossing)
+    if crossing.turn is not :swinging(_, _) { continue }
+    coming = chances.first_where(chance => chance.last > crossing.now())
+    expect outlook == if coming is some(chance) { Outlook.chance(chance) } else { :no_chance }
+    expect outlook.is_swing_enough(crossing) == (coming is not none)
+  }
+}
