@@ -1,3 +1,5 @@
+import ./words { advice }
+
 test "a crossing goes the same way at any frame rate" {
   frames_a_second = each(20, 60, 144)
   var session = Session(:lar)
@@ -62,4 +64,42 @@ test "the boughs on the page move by the rules alone, however long a crossing ta
     while crossing.now() < session.crossing.now() { _ = crossing.tick(is_held) }
     expect session.crossing == crossing
   }
+}
+
+data Fumble { wait: u8, hold: u8 }
+
+fn Session.run(edit self, ticks: Int) {
+  for _ in 0..ticks { _ = @tick() }
+}
+
+// Whether one who reads the page lets go now: at gold, or when the advice says to. A light gibbon
+// may have no gold from still boughs, so after five seconds the white will do.
+fn Session.is_told_to_let_go(self) -> Bool {
+  :swinging(since, _) = @crossing.turn else return false
+  now = @crossing.now()
+  @guide.openings.any(opening => opening.release == now + 1 and opening.lends_enough)
+    or (now - since > 600 and @guide.is_open(now))
+    or advice(@crossing, @outlook, is_guided: true).contains("Let go, so that")
+}
+
+test "after any mistakes, one who only follows the fan and the advice gets the family over" (
+  species: Species,
+  fumbles: List<Fumble>,
+) {
+  set_time_limit(120s)
+  var session = Session(species)
+  for fumble in fumbles[..min(fumbles.size, 8)] {
+    session.run(Int(fumble.wait) * 3)
+    session.hold()
+    session.run(Int(fumble.hold) + 60)
+    session.let_go()
+  }
+
+  for _ in 0..300 * 120 {
+    if session.crossing.is_finished() { break }
+    if session.is_told_to_let_go() { session.let_go() } else { session.hold() }
+    session.run(1)
+  }
+
+  expect session.crossing.is_finished()
 }

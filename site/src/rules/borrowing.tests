@@ -3,7 +3,8 @@
 import ./checked { is_held }
 import ./crossing { Crossing, Family, with_mark }
 import ./families { Species, after_hardest_miss }
-import ./forecast { after_catch, chances_within }
+import ./forecast { after_catch, chances_within, fair_chance }
+import ./plays { at_little_ones_turn }
 import ./time { ticks_per_second }
 
 // The wind's two gusts come round in about 5 and 12 seconds, so moments this far apart differ.
@@ -97,4 +98,28 @@ test "however the game is played, Little One has no chance with under half the m
       _ = crossing.tick(true)
     }
   }
+}
+
+test "a last lender who leaves less than the mark gives Little One no fair chance" (
+  species: Species,
+  seed: u32,
+) {
+  set_time_limit(120s)
+  crossing = at_little_ones_turn(species, seed)
+  if crossing.swing() >= crossing.least_swing { return }
+  expect chances_within(crossing, 10 * ticks_per_second).all(chance => chance.size() < fair_chance)
+}
+
+test "if the trees keep the same time, a good leap gives a chance on each swing of the bough" {
+  species = each(Species.lar, :agile, :yellow_cheeked, :silvery, :hoolock)
+  setting = species.family().setting
+  expect setting.near_period == setting.far_period
+
+  period = (setting.near_period * F64(ticks_per_second)).round().to_int_clamped()
+  chances = chances_within(others_across(species, species.family()), 4 * period)
+  expect chances.size >= 3
+
+  // Little One is still falling into step at the first.
+  expect (chances[1].middle() - chances[0].middle() - period).abs() <= 40
+  expect (chances[2].middle() - chances[1].middle() - period).abs() <= 4
 }
