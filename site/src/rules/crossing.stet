@@ -2,11 +2,14 @@
 import ./clearing { Clearing, Loads, Setting }
 import ./gibbon { Gibbon, weight_of }
 import ./leap { Flight, Swing, launch }
+import ./time { ticks_per_second }
 import ./troop { Climber, Troop }
 
 // The ticks that it takes to walk out to the tip, and to climb back after a fall.
 pub const stepping_ticks = 70
 pub const climbing_ticks = 480
+
+claim climbing_ticks <= 4 * ticks_per_second
 
 // A hold that's shorter than this is a slip of the finger, and the gibbon hangs on.
 pub const shortest_hold = 24

@@ -1,5 +1,3 @@
-import ./time { ticks_per_second }
-
 fn family_of(members: [Gibbon]) -> Crossing {
   Crossing(Family { members, setting: Setting { width: 330.0, wind: 0.0 }, least_swing: 45.0 })
 }

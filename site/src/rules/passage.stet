@@ -4,7 +4,7 @@ import ./clearing { Loads }
 import ./crossing { Crossing }
 import ./gibbon { Gibbon }
 import ./laws { outcome, ticked }
-import ./leap { launch }
+import ./leap { Flight, launch }
 import ./troop { Climber }
 import ./vector { Vector }
 
@@ -44,6 +44,36 @@ pub proof fn only_a_catch_gets_across(before: Crossing, is_held: Bool) {
   }
 }
 
+// A flight ends only in a catch or a miss, and a miss is falling, far below the bough.
+pub proof fn flights_end_in_a_catch_or_a_miss(before: Crossing, is_held: Bool) {
+  after = ticked(before, is_held)
+
+  claim if before.turn is :flying(since, launched) and not before.troop.line.is_empty() {
+    match outcome(before, is_held).event {
+      some(:caught(_, _)) => true
+      some(:missed(_)) => has_fallen(launched.after(after.now() - since), after.clearing.far)
+      else => identical(after.turn, before.turn)
+    }
+  }
+}
+
+spec fn has_fallen(flight: Flight, bough: Bough) -> Bool {
+  flight.velocity.y > 0.0 and flight.position.y > bough.bare_tip.y + 220.0
+}
+
+// Nobody jumps the line. It changes only by an event, and only Little One ever steps aside.
+pub proof fn line_keeps_its_order(before: Crossing, is_held: Bool) {
+  (line, troop) = (before.troop.line, ticked(before, is_held).troop)
+
+  claim match outcome(before, is_held).event {
+    none | some(:took_off(_)) => identical(troop, before.troop)
+    some(:caught(gibbon, _) | :missed(gibbon)) => line == [gibbon] + troop.line
+    some(:rejoined(gibbon)) => troop.line == line + [gibbon]
+    some(:went_back(_)) => troop.line == line
+    some(:stepped_aside) => line.first() == :little_one and troop.line == line[1..] + [:little_one]
+  }
+}
+
 // Little One is the only one who isn't across, and isn't in the air.
 spec fn is_left_behind(crossing: Crossing) -> Bool {
   troop = crossing.troop
@@ -67,7 +97,6 @@ pub proof fn only_a_helper_goes_back(before: Crossing, is_held: Bool) {
       and after.troop.across.size == before.troop.across.size - 1
       and after.troop.climbers
         == before.troop.climbers + [Climber { gibbon: helper, since: after.now() }]
-      and after.troop.line == before.troop.line
   }
 }
 

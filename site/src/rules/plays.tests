@@ -1,9 +1,9 @@
 // Ways of playing that several tests share.
+import random
 import ./checked { is_held }
 import ./crossing { Crossing }
 import ./families { Species }
 import ./forecast { after_catch, chances_within }
-import random
 
 // Holds throughout, apart from `releases`, up to the tick `until`.
 pub fn played(species: Species, releases: [Int], until: Int) -> Crossing {
