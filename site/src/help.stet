@@ -19,7 +19,8 @@ pub view Help() {
       </li>
       <li>
         <strong>"Every leap rocks the boughs. "</strong>
-        "The gold part of the fan leaves them swinging well. The white part gets over, but lends less, or leaves them out of step."
+        "The gold part of the fan leaves them swinging well. "
+        "The white part gets over, but lends less, or leaves them out of step."
       </li>
       <li>
         <strong>"Little One needs that swing, "</strong>
