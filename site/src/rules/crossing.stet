@@ -141,6 +141,14 @@ fn Crossing.take_off(edit self, gibbon: Gibbon, swing: Swing) -> Event {
 fn Crossing.fly(edit self, gibbon: Gibbon, flight: Flight) -> Event? {
   require not @troop.line.is_empty()
 
+  claim if result is some(:caught(caught, along)) {
+    caught == gibbon
+      and identical(
+        @clearing.far.speed,
+        old @clearing.far.speed - kick_of(gibbon, flight) * along * along,
+      )
+  }
+
   if flight.grip_on(gibbon, @clearing.far) is some(along) {
     @clearing.kick_far(kick_of(gibbon, flight) * along * along)
     @troop.land()
