@@ -112,3 +112,18 @@ test "each family's own releases are gold from the last lender on" {
     expect shown.any(opening => opening.release == release and opening.lends_enough)
   }
 }
+
+// The fan's blade that the gibbon is seen to be in, if any.
+fn blade_under(crossing: Crossing, guide: Guide) -> Blade? {
+  :swinging(_, swing) = crossing.turn else return none
+  guide.blades().first_where(it => min(it.from, it.to) <= swing.angle() <= max(it.from, it.to))
+}
+
+test "a gibbon that's swinging backward isn't shown inside the fan" {
+  // On Father's swing, Mother can let go even before the bottom of her own.
+  start = played(:hoolock, [142], 250)
+  backward = played(:hoolock, [142], 305)
+  expect after_catch(copy backward) is none
+  expect blade_under(backward, guide_after(start, 55)) is none
+  expect guide_after(start, 100).blades()[0].from < 0.0
+}
