@@ -127,3 +127,18 @@ test "a gibbon that's swinging backward isn't shown inside the fan" {
   expect blade_under(backward, guide_after(start, 55)) is none
   expect guide_after(start, 100).blades()[0].from < 0.0
 }
+
+test "a release catches exactly when the gibbon is seen inside the fan" (
+  species: Species,
+  leaps: u8,
+  seed: u32,
+) {
+  set_time_limit(120s)
+  count = Int(leaps) % species.family().members.size
+  var crossing = after_catches(species, count, seed), guide = Guide()
+  for _ in 0..700 {
+    _ = crossing.tick(true)
+    guide.follow(crossing)
+    expect (blade_under(crossing, guide) is none) == (after_catch(copy crossing) is none)
+  }
+}
