@@ -9,19 +9,28 @@ const plenty = 1.8
 // After a gold leap, Little One's chance comes within this many ticks of the landing.
 const longest_wait = 5 * ticks_per_second
 
+// How far behind the fan a gibbon has to be, in radians, to be seen clear of it.
+const clearance = 0.1
+
 // Letting go at the tick `release`, from `angle`, would catch the far bough. If it `lends_enough`,
 // it's drawn in gold.
 pub data Opening { release: Int, angle: F64, lends_enough: Bool }
 
 // `ahead` is the crossing as it will be if the player holds on. `openings` has those that are
 // coming, and the ones just gone that belong with them.
-pub type Guide { ahead: Crossing? = none, pub readonly openings: List<Opening> = [] }
+pub type Guide {
+  ahead: Crossing? = none,
+  pub readonly openings: List<Opening> = [],
+  // A gibbon passes the same angles on its way back, when letting go would miss. So there's no fan
+  // until it's behind them all.
+  is_too_soon: Bool = false,
+}
 
 pub fn Guide.new() -> Guide { Guide {} }
 
 // Call it after each tick.
 pub fn Guide.follow(edit self, crossing: Crossing) {
-  if crossing.turn is not :swinging(_, _) {
+  :swinging(_, swing) = crossing.turn else {
     self = Guide()
     return
   }
@@ -36,6 +45,8 @@ pub fn Guide.follow(edit self, crossing: Crossing) {
   }
 
   @ahead = ahead
+  @is_too_soon =
+    swing.is_going_back() and @openings.any(opening => opening.angle < swing.angle() + clearance)
 }
 
 // Whether letting go at the next tick would catch the far bough.
@@ -49,6 +60,7 @@ pub fn Guide.opens_within(self, now: Int, ticks: Int) -> Bool {
 pub data Blade { from: F64, to: F64, lends_enough: Bool }
 
 pub fn Guide.blades(self) -> List<Blade> {
+  if @is_too_soon { return [] }
   var blades = List<Blade>(), last_release = 0
   for opening in @openings {
     is_joined = opening.release == last_release + 1 and not blades.is_empty()

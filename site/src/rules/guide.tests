@@ -137,8 +137,14 @@ test "a release catches exactly when the gibbon is seen inside the fan" (
   count = Int(leaps) % species.family().members.size
   var crossing = after_catches(species, count, seed), guide = Guide()
   for _ in 0..700 {
+    had_fan = not guide.blades().is_empty()
     _ = crossing.tick(true)
     guide.follow(crossing)
     expect (blade_under(crossing, guide) is none) == (after_catch(copy crossing) is none)
+
+    // Nor does the fan flicker. Once it shows, it stays until its openings have gone by.
+    if had_fan {
+      expect guide.blades().is_empty() == guide.openings.is_empty()
+    }
   }
 }

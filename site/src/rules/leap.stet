@@ -26,6 +26,8 @@ pub fn Swing.angle(self) -> F64 { -widest_angle * @effort * (@cycles * tau).sin(
 // The speed along the arc, as a share of the gibbon's fling.
 fn Swing.pace(self) -> F64 { -@effort * (@cycles * tau).cos() }
 
+pub fn Swing.is_going_back(self) -> Bool { (@cycles * tau).cos() > 0.0 }
+
 // The swing after another tick of holding, under a bough that's swinging in `rhythm`.
 pub fn Swing.next(self, gibbon: Gibbon, rhythm: Rhythm) -> Swing {
   own_rate = 1.0 / gibbon.period
