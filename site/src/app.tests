@@ -106,6 +106,21 @@ test "leaving the window in the middle of a swing drops nobody" {
   expect advice_on(tab) == "Paused. Hold to carry on." and tally_on(tab) == "0 of 2 over · 0 leaps"
 }
 
+test "the click that brings a player back to the window drops nobody" {
+  tab = open_game()
+  tab.key_down("space")
+  wait(backward_hold)
+  tab.hide()
+  tab.show()
+  tab.key_up("space")
+  tab.click(css(forest))
+  wait(500ms)
+  expect advice_on(tab) == "Paused. Hold to carry on." and tally_on(tab) == "0 of 2 over · 0 leaps"
+  hold_space(tab, good_hold - backward_hold)
+  wait(1200ms)
+  expect tally_on(tab) == "1 of 2 over · 1 leap"
+}
+
 test "starting over in mid-flight puts everyone back, and Space then swings again" {
   tab = open_game()
   hold_space(tab, good_hold)
