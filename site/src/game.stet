@@ -15,7 +15,6 @@ pub type Holder = space | pointer(id: Int)
 pub type Panel = study | families | help
 
 pub var session = Session(saved.scores.first_not_crossed())
-pub var is_paused = false
 
 // The dialog that's open. The forest stands still behind it.
 pub var panel: Panel? = none
@@ -26,7 +25,6 @@ var holders: List<Holder> = []
 pub fn start(species: Species, is_demo: Bool = false) {
   @session = Session(species, is_demo: is_demo)
   @holders.clear()
-  @is_paused = false
   close_panel()
 }
 
@@ -53,7 +51,6 @@ task celebrate {
 pub fn press(holder: Holder) {
   if @session.is_demo and not @session.crossing.is_finished() { start(@session.species) }
   if not @holders.has(holder) { @holders.push(holder) }
-  @is_paused = false
   @session.hold()
 }
 
@@ -65,12 +62,8 @@ pub fn release(holder: Holder) {
   sound.wake()
 }
 
-// A hold that's cut short wasn't the player's choice, so it mustn't drop a gibbon. The forest
-// stands still until the next press, which also saves the swing that's in the boughs.
 pub fn interrupt() {
-  crossing = @session.crossing
-  is_under_way = crossing.leaps > 0 or not @holders.is_empty()
-  if is_under_way and not crossing.is_finished() and not @session.is_demo { @is_paused = true }
+  @session.interrupt()
   @holders.clear()
 }
 
@@ -82,7 +75,7 @@ task pause_when_away {
 }
 
 pub fn advance(seconds: F64) {
-  if @is_paused or @panel is not none { return }
+  if @panel is not none { return }
   events = @session.advance(min(seconds, longest_frame_seconds), is_guided: saved.shows_guide)
   for event in events { sound.play(notes_for(event)) }
 }

@@ -54,7 +54,7 @@ pub view Face(coat: Coat) {
 }
 
 pub view Advice() {
-  live words = if game.is_paused {
+  live words = if game.session.is_paused {
     "Paused. Hold to carry on."
   } else if game.session.is_demo and not game.session.crossing.is_finished() {
     "This is one way across. Hold to try it yourself."

@@ -20,6 +20,7 @@ pub type Session {
   pub readonly outlook: Outlook = :not_asked,
   pub readonly study: Study = Study(),
   pub readonly ticks_since_finish: Int = 0,
+  pub readonly is_paused: Bool = false,
   // How fast the forest's time runs, where 1 is as fast as the player's.
   pace: F64 = 1.0,
   // Time that has passed, but doesn't yet make a whole tick.
@@ -34,15 +35,26 @@ pub fn Session.new(species: Species, is_demo: Bool = false) -> Session {
   Session { species, is_demo, cast: Cast(crossing), crossing }
 }
 
-pub fn Session.hold(edit self) { @is_held = true }
+pub fn Session.hold(edit self) {
+  @is_held = true
+  @is_paused = false
+}
 
 pub fn Session.let_go(edit self) {
   @is_held = false
   @has_let_go = true
 }
 
+// A hold that's cut short wasn't the player's choice, so it mustn't drop a gibbon. The forest
+// stands still until the next press, which also saves the swing that's in the boughs.
+pub fn Session.interrupt(edit self) {
+  is_under_way = @crossing.leaps > 0 or @is_held
+  if is_under_way and not @crossing.is_finished() and not @is_demo { @is_paused = true }
+}
+
 // Lets `seconds` pass, and returns what happened.
 pub fn Session.advance(edit self, seconds: F64, is_guided: Bool = false) -> List<Event> {
+  if @is_paused { return [] }
   var events = List<Event>()
   @pace += (@wanted_pace(is_guided) - @pace) * min(seconds * 14.0, 1.0)
   @spare_seconds += seconds * @pace

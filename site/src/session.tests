@@ -20,6 +20,38 @@ test "a release isn't lost if the player presses again before the next frame" {
   expect session.advance(0.02) == [:took_off(:mother)]
 }
 
+// A hold that lasts some frames, and is then let go or cut short.
+data Gesture { wait: u8, hold: u8, is_brief: Bool, is_interrupted: Bool }
+
+// No whole number of these is just a fifth of a second.
+const frame_seconds = 0.03
+
+fn Session.run_frames(edit self, count: Int) {
+  for _ in 0..count { _ = @advance(frame_seconds, is_guided: true) }
+}
+
+test "a gibbon leaps just when it's let go on purpose, however the holds are interrupted" (
+  species: Species,
+  gestures: List<Gesture>,
+) {
+  set_time_limit(120s)
+  var session = Session(species)
+  for gesture in gestures[..min(gestures.size, 12)] {
+    leaps = session.crossing.leaps
+    frames = Int(gesture.hold) % if gesture.is_brief { 8 } else { 50 }
+    session.hold()
+    session.run_frames(frames)
+
+    now = session.crossing.now()
+    is_ready = session.crossing.turn is :swinging(since, _) and now + 1 - since >= 24
+    is_meant = F64(frames) * frame_seconds > 0.2 or session.guide.is_open(now)
+    if gesture.is_interrupted { session.interrupt() } else { session.let_go() }
+    session.run_frames(2 + Int(gesture.wait) % 60)
+    expect (session.crossing.leaps > leaps)
+      == (is_ready and is_meant and not gesture.is_interrupted)
+  }
+}
+
 // The seconds of the player's own time for which the first opening stays open.
 fn opening_seconds(take session: Session, is_guided: Bool) -> F64 {
   session.hold()
