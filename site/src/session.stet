@@ -3,11 +3,13 @@ import ./art/air { Air }
 import ./art/cast { Cast }
 import ./art/study { Study }
 import ./rules/checked
-import ./rules/crossing { Crossing, Event }
+import ./rules/crossing { Crossing, Event, shortest_hold }
 import ./rules/families { Species }
 import ./rules/guide { Guide }
 import ./rules/outlook { Outlook }
 import ./rules/time { tick_seconds }
+
+const tap_seconds = F64(shortest_hold) * tick_seconds
 
 pub type Session {
   pub readonly species: Species,
@@ -28,6 +30,9 @@ pub type Session {
   is_held: Bool = false,
   // A release is kept until a tick has seen it, even if the next press comes first.
   has_let_go: Bool = false,
+  // After a pause in mid-swing, how much longer the new hold counts as a tap. The crossing can't
+  // tell, since to it the old hold never ended.
+  tap_seconds_left: F64 = 0.0,
 }
 
 pub fn Session.new(species: Species, is_demo: Bool = false) -> Session {
@@ -40,7 +45,15 @@ pub fn Session.hold(edit self) {
   @is_paused = false
 }
 
+// A tap on a paused swing may only be the click that brings the window back, so the pause goes on.
+// Inside the fan, it's taken as a leap.
 pub fn Session.let_go(edit self) {
+  if @tap_seconds_left > 0.0 and not @guide.is_open(@crossing.now()) {
+    @interrupt()
+    return
+  }
+
+  @tap_seconds_left = 0.0
   @is_held = false
   @has_let_go = true
 }
@@ -49,12 +62,15 @@ pub fn Session.let_go(edit self) {
 // stands still until the next press, which also saves the swing that's in the boughs.
 pub fn Session.interrupt(edit self) {
   is_under_way = @crossing.leaps > 0 or @is_held
-  if is_under_way and not @crossing.is_finished() and not @is_demo { @is_paused = true }
+  if not is_under_way or @crossing.is_finished() or @is_demo { return }
+  @is_paused = true
+  if @crossing.turn is :swinging(_, _) { @tap_seconds_left = tap_seconds }
 }
 
 // Lets `seconds` pass, and returns what happened.
 pub fn Session.advance(edit self, seconds: F64, is_guided: Bool = false) -> List<Event> {
   if @is_paused { return [] }
+  @tap_seconds_left = max(@tap_seconds_left - seconds, 0.0)
   var events = List<Event>()
   @pace += (@wanted_pace(is_guided) - @pace) * min(seconds * 14.0, 1.0)
   @spare_seconds += seconds * @pace
