@@ -57,6 +57,17 @@ test "one who holds Little One is told to keep holding only while a chance is co
   ]
 }
 
+test "nobody is told to throw Little One away just before a chance" {
+  // Mother has gone back, and her weight will rock the bough as she climbs onto it at tick 2118.
+  var crossing = played(:lar, [130], 2100)
+  expect crossing.is_little_one_stuck()
+  expect crossing.said(119, true, is_guided: true)
+    == ["Keep holding until the gold fan appears, and let go in it."]
+
+  _ = crossing.said(200, false)
+  expect crossing.troop.across == [:little_one]
+}
+
 test "the summary counts a miss as a leap" {
   var crossing = Crossing(Family { ..Species.lar.family(), members: [:father, :mother] })
   for hold in [40, 135, 140] {
