@@ -1,6 +1,7 @@
 import ./rules/crossing { Family }
 import ./rules/families { Species }
-import ./rules/plays { played }
+import ./rules/forecast { chances_within }
+import ./rules/plays { at_little_ones_turn, played }
 
 // Holds or doesn't for `ticks`, and returns each new thing that's said meanwhile.
 fn Crossing.said(edit self, ticks: Int, is_held: Bool, is_guided: Bool = false) -> List<Text> {
@@ -66,6 +67,28 @@ test "nobody is told to throw Little One away just before a chance" {
 
   _ = crossing.said(200, false)
   expect crossing.troop.across == [:little_one]
+}
+
+test "one who holds Little One is told that there's too little swing only if no chance is left" (
+  species: Species,
+  seed: u32,
+) {
+  set_time_limit(120s)
+  var crossing = at_little_ones_turn(species, seed), outlook = Outlook.not_asked
+  while not crossing.is_swing_spent or crossing.turn is not :swinging(_, _) {
+    _ = crossing.tick(true)
+    outlook.follow(crossing)
+  }
+
+  // By the end of these 14 seconds, the helper has been back for 10.
+  chances = chances_within(copy crossing, 1680).filter(chance => chance.size() >= 4)
+  for _ in 0..1200 {
+    is_coming = chances.any(chance => chance.last > crossing.now())
+    line = advice(crossing, outlook, is_guided: true)
+    expect line.starts_with(if is_coming { "Keep holding" } else { "There's too little swing." })
+    _ = crossing.tick(true)
+    outlook.follow(crossing)
+  }
 }
 
 test "the summary counts a miss as a leap" {
