@@ -20,7 +20,7 @@ pub fn advice(crossing: Crossing, outlook: Outlook, is_guided: Bool = false) -> 
   climber = crossing.troop.climbers.last()?.gibbon
   gibbon = crossing.troop.line.first() else return climbing_news(climber)
   if crossing.turn is :flying(_, _) { return "{gibbon.title} flies…" }
-  if crossing.is_little_one_stuck() { return stuck_advice(crossing) }
+  if crossing.is_little_one_stuck() and outlook is not :chance(_) { return stuck_advice(crossing) }
   if outlook == :no_chance {
     return "There's no good chance on this swing. Help comes once it dies down."
   }

@@ -43,14 +43,15 @@ pub fn chances_within(take crossing: Crossing, ticks: Int) -> List<Chance> {
 }
 
 // The first chance of at least `size` ticks that holding on would bring, within `patience` ticks
-// and before the swing is spent. It's quick enough for play, since it tries few of the releases.
-pub fn next_chance(take crossing: Crossing, size: Int, patience: Int) -> Chance? {
+// and, unless `even_if_spent`, before the swing is spent. It's quick enough for play, since it
+// tries few of the releases.
+pub fn next_chance(take crossing: Crossing, size: Int, patience: Int, even_if_spent: Bool = false) -> Chance? {
   require size >= 1
 
   claim if result is some(chance) { chance.last - chance.first + 1 >= size }
 
   deadline = crossing.now() + patience
-  while crossing.now() < deadline and not crossing.is_swing_spent {
+  while crossing.now() < deadline and (even_if_spent or not crossing.is_swing_spent) {
     // If a long enough chance starts in the next `size` ticks, it includes the last of them.
     probe = held_for(copy crossing, size - 1)
     if not would_catch(probe) {

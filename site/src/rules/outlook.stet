@@ -10,24 +10,38 @@ const slim_chance = 4
 // Any swing is spent by then.
 const longest_swing = 60 * ticks_per_second
 
-// It's `not_asked` unless Little One is next, with swing left. Otherwise it says what would come of
-// holding until that's spent.
-pub type Outlook = not_asked | chance(Chance) | no_chance
+// A spent swing can still give a chance, as a climber's weight rocks the bough, but not this late.
+const longest_afterswing = 15 * ticks_per_second
+
+// It's `not_asked` unless Little One is next, and either has swing left or is being held. Otherwise
+// it says what would come of holding: a chance, `no_chance` before the swing is spent, or
+// `too_little` swing for any, once it is.
+pub type Outlook = not_asked | chance(Chance) | no_chance | too_little
 
 // Call it after each tick. A look is slow, so it's taken only as Little One's turn comes, as the
-// player takes hold, and once a chance has gone by.
+// player takes hold, once a chance has gone by, and as the swing is spent.
 pub fn Outlook.follow(edit self, crossing: Crossing) {
-  is_asked = crossing.is_little_one_next()
-    and not crossing.is_swing_spent
-    and crossing.turn is not :flying(_, _)
-
-  if not is_asked {
+  if not is_asked(crossing) {
     self = :not_asked
   } else if @is_stale(crossing) {
-    self = match next_chance(copy crossing, slim_chance, longest_swing) {
-      some(chance) => :chance(chance)
-      none => :no_chance
-    }
+    self = look_ahead(crossing)
+  }
+}
+
+fn is_asked(crossing: Crossing) -> Bool {
+  crossing.is_little_one_next() and match crossing.turn {
+    :swinging(_, _) => true
+    :flying(_, _) => false
+    :stepping_up(_) | :hanging => not crossing.is_swing_spent
+  }
+}
+
+fn look_ahead(crossing: Crossing) -> Outlook {
+  is_spent = crossing.is_swing_spent
+  patience = if is_spent { longest_afterswing } else { longest_swing }
+  match next_chance(copy crossing, slim_chance, patience, even_if_spent: is_spent) {
+    some(chance) => :chance(chance)
+    none => if is_spent { :too_little } else { :no_chance }
   }
 }
 
@@ -36,7 +50,8 @@ fn Outlook.is_stale(self, crossing: Crossing) -> Bool {
   match self {
     :not_asked => true
     :chance(chance) => chance.last <= crossing.now()
-    :no_chance => false
+    :no_chance => crossing.is_swing_spent
+    :too_little => false
   }
 }
 
