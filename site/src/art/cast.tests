@@ -23,6 +23,42 @@ test "a gibbon never jumps from place to place, except in the thicket" (
   }
 }
 
+// Plays on for `ticks`, and returns the farthest that anyone above the thicket moved in one.
+fn Cast.longest_step(edit self, edit crossing: Crossing, ticks: Int, is_held: Bool) -> F64 {
+  var longest = 0.0
+  for _ in 0..ticks {
+    chests = @actors.map(actor => actor.pose.chest)
+    event = crossing.tick(is_held)
+    @follow(crossing, event)
+    for index, from in chests {
+      if from.y > thicket_top { continue }
+      longest = max(longest, (@actors[index].pose.chest - from).length())
+    }
+  }
+
+  longest
+}
+
+// The fastest flight covers about 11 in a tick.
+const smooth_step = 14.0
+
+test "one who catches from straight above doesn't flip sides as the bough swings by" {
+  var crossing = Crossing(Species.yellow_cheeked.family()), cast = Cast(crossing)
+  for (wait, hold) in [(225, 135), (177, 137)] {
+    _ = cast.longest_step(edit crossing, wait, false)
+    _ = cast.longest_step(edit crossing, hold, true)
+  }
+
+  expect cast.longest_step(edit crossing, 300, false) < smooth_step
+  expect crossing.troop.across.last() == :mother
+}
+
+test "one who's let go too soon to leap swings back, and doesn't snap back" {
+  var crossing = Crossing(Species.lar.family()), cast = Cast(crossing)
+  _ = cast.longest_step(edit crossing, 23, true)
+  expect cast.longest_step(edit crossing, 100, false) < smooth_step
+}
+
 test "the one who's swinging has a hand on the tip, and its body where it would leave from" {
   var crossing = Crossing(Species.lar.family()), cast = Cast(crossing)
   for _ in 0..140 {
