@@ -1,27 +1,8 @@
 import ../rules/families { Species }
+import ../rules/forecast { chances_within }
 import ./thicket { thicket_top }
 
 data Fumble { wait: u8, hold: u8 }
-
-test "a gibbon never jumps from place to place, except in the thicket" (
-  species: Species,
-  fumbles: List<Fumble>,
-) {
-  var crossing = Crossing(species.family()), cast = Cast(crossing)
-  for fumble in fumbles {
-    wait = Int(fumble.wait) * 3
-    for tick in 0..wait + Int(fumble.hold) {
-      before = copy cast
-      event = crossing.tick(tick >= wait)
-      cast.follow(crossing, event)
-      expect cast.actors.map(actor => actor.gibbon) == species.family().members
-      for index, actor in cast.actors {
-        from = before.actors[index].pose.chest
-        expect (actor.pose.chest - from).length() < 25.0 or from.y > thicket_top
-      }
-    }
-  }
-}
 
 // Plays on for `ticks`, and returns the farthest that anyone above the thicket moved in one.
 fn Cast.longest_step(edit self, edit crossing: Crossing, ticks: Int, is_held: Bool) -> F64 {
@@ -41,6 +22,35 @@ fn Cast.longest_step(edit self, edit crossing: Crossing, ticks: Int, is_held: Bo
 
 // The fastest flight covers about 11 in a tick.
 const smooth_step = 14.0
+
+test "a gibbon never jumps from place to place, except in the thicket" (
+  species: Species,
+  fumbles: List<Fumble>,
+) {
+  var crossing = Crossing(species.family()), cast = Cast(crossing)
+  for fumble in fumbles {
+    expect cast.longest_step(edit crossing, Int(fumble.wait) * 3, false) < smooth_step
+    expect cast.longest_step(edit crossing, Int(fumble.hold), true) < smooth_step
+    expect cast.actors.map(actor => actor.gibbon) == species.family().members
+  }
+}
+
+test "nor does it jump after any catch that a swing allows" (species: Species, waits: [u8; 6]) {
+  set_time_limit(120s)
+  var crossing = Crossing(species.family()), cast = Cast(crossing)
+  for wait in waits {
+    _ = cast.longest_step(edit crossing, Int(wait) + 100, false)
+    chance = chances_within(copy crossing, 360).first() else return
+    _ = cast.longest_step(edit crossing, chance.first - crossing.now() - 1, true)
+    for late in 0..chance.size() by 3 {
+      var trial = copy crossing, players = copy cast
+      _ = players.longest_step(edit trial, late, true)
+      expect players.longest_step(edit trial, 300, false) < smooth_step
+    }
+
+    _ = cast.longest_step(edit crossing, Int(wait) % chance.size(), true)
+  }
+}
 
 test "one who catches from straight above doesn't flip sides as the bough swings by" {
   var crossing = Crossing(Species.yellow_cheeked.family()), cast = Cast(crossing)
