@@ -15,6 +15,9 @@ const walking_speed = 0.2
 const climbing_speed = 0.6
 const foot_of_trunk = 0.1
 
+// In radians a tick. No swing is this fast, so it only slows one who's let go without leaping.
+const turning_speed = 0.1
+
 const dangling_ticks = 130
 const falling_ticks = 220
 
@@ -23,6 +26,8 @@ pub type Act = sits | sings | walks | hangs | flies | dangles | falls | climbs
 // - `since` is when the act began, and `from` is the pose that it's easing out of.
 // - `along` is its place on the bough that it's on.
 // - `flight` is how it was moving when it last caught hold, missed or dropped.
+// - `angle` is how far it has swung out under the near tip, and `arrival` how far under the far
+//   bough as it caught hold.
 pub data Actor {
   gibbon: Gibbon,
   pose: Pose,
@@ -31,6 +36,8 @@ pub data Actor {
   act: Act = :sits,
   since: Int = -1000,
   flight: Flight = Flight { position: Vector {}, velocity: Vector {} },
+  angle: F64 = 0.0,
+  arrival: F64 = 0.0,
 }
 
 pub type Cast { pub readonly actors: List<Actor> }
@@ -59,7 +66,8 @@ pub fn Cast.follow(edit self, crossing: Crossing, event: Event?) {
 }
 
 table easing_ticks(act: Act) -> F64 {
-  :flies or :dangles => 10.0
+  :flies => 10.0
+  :dangles => 16.0
   :climbs            => 1.0
   :hangs             => 40.0
   else               => 24.0
@@ -68,7 +76,9 @@ table easing_ticks(act: Act) -> F64 {
 fn Actor.react(edit self, event: Event, crossing: Crossing) {
   match event {
     :caught(gibbon, along) if gibbon == @gibbon => {
+      to_grip = crossing.clearing.far.point(along) - @flight.position
       @along = along
+      @arrival = -to_grip.x.atan2(-to_grip.y).clamp(-1.0, 1.6)
       @begin(:dangles, crossing)
     }
     :missed(gibbon) if gibbon == @gibbon => @begin(:falls, crossing)
@@ -107,6 +117,7 @@ fn Actor.wait_or_leap(edit self, crossing: Crossing, place: Int) -> Pose {
 
   if crossing.turn is :flying(since, launched) {
     @flight = launched.after(crossing.now() - since)
+    @angle = 0.0
     @begin(:flies, crossing)
     return flying(@flight).placed(@flight.position, @gibbon.size)
   }
@@ -118,7 +129,8 @@ fn Actor.wait_or_leap(edit self, crossing: Crossing, place: Int) -> Pose {
   @along = near_seat(0)
   @begin(:hangs, crossing)
   angle = if crossing.turn is :swinging(_, swing) { swing.angle() } else { 0.0 }
-  hanging(angle).placed(bough.tip(), @gibbon.size)
+  @angle = angle.clamp(@angle - turning_speed, @angle + turning_speed)
+  hanging(@angle).placed(bough.tip(), @gibbon.size)
 }
 
 // It swings under the place that it caught, and then climbs up and walks in.
@@ -128,11 +140,9 @@ fn Actor.arrive(edit self, crossing: Crossing, place: Int) -> Pose {
     return @walk_to(far_seat(place, crossing.troop.family.size), bough, crossing)
   }
 
-  grip = bough.point(@along)
-  arrival = @flight.position - grip
   time = seconds(crossing.now() - @since)
-  angle = -(-arrival.x).atan2(arrival.y).clamp(-1.0, 1.6) * (time * 5.5).cos() * (-time * 1.5).exp()
-  dangling(angle).placed(grip, @gibbon.size)
+  angle = @arrival * (time * 5.5).cos() * (-time * 1.5).exp()
+  dangling(angle).placed(bough.point(@along), @gibbon.size)
 }
 
 fn Actor.fall_and_climb(edit self, crossing: Crossing, place: Int) -> Pose {
