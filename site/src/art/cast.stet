@@ -66,11 +66,11 @@ pub fn Cast.follow(edit self, crossing: Crossing, event: Event?) {
 }
 
 table easing_ticks(act: Act) -> F64 {
-  :flies => 10.0
+  :flies   => 10.0
   :dangles => 16.0
-  :climbs            => 1.0
-  :hangs             => 40.0
-  else               => 24.0
+  :climbs  => 1.0
+  :hangs   => 40.0
+  else     => 24.0
 }
 
 fn Actor.react(edit self, event: Event, crossing: Crossing) {

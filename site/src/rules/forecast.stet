@@ -45,7 +45,12 @@ pub fn chances_within(take crossing: Crossing, ticks: Int) -> List<Chance> {
 // The first chance of at least `size` ticks that holding on would bring, within `patience` ticks
 // and, unless `even_if_spent`, before the swing is spent. It's quick enough for play, since it
 // tries few of the releases.
-pub fn next_chance(take crossing: Crossing, size: Int, patience: Int, even_if_spent: Bool = false) -> Chance? {
+pub fn next_chance(
+  take crossing: Crossing,
+  size: Int,
+  patience: Int,
+  even_if_spent: Bool = false,
+) -> Chance? {
   require size >= 1
 
   claim if result is some(chance) { chance.last - chance.first + 1 >= size }
