@@ -8,6 +8,27 @@ import ./leap { Flight, launch }
 import ./troop { Climber }
 import ./vector { Vector }
 
+// Holding keeps the first in line swinging, and letting go lets it fly. After less than a fifth of
+// a second it hangs on instead.
+pub proof fn player_holds_and_lets_go(before: Crossing, is_held: Bool) {
+  require not before.troop.line.is_empty()
+
+  after = ticked(before, is_held)
+  (gibbon, event) = (before.troop.line[0], outcome(before, is_held).event)
+
+  claim if is_held and before.turn is (:hanging | :swinging(_, _)) {
+    after.turn is :swinging(_, _) and after.troop.line.first() == gibbon
+  }
+
+  claim if before.turn is :swinging(since, _) and not is_held {
+    (event == :took_off(gibbon)) == (after.now() - since >= 24)
+  }
+
+  claim if after.turn is :swinging(since, _) {
+    is_held and since == if before.turn is :swinging(began, _) { began } else { after.now() }
+  }
+}
+
 // A leap starts when the first in line is let go, from its own swing under the near bough. Nothing
 // steers it after that.
 pub proof fn flights_start_from_a_swing(before: Crossing, is_held: Bool) {
@@ -72,6 +93,27 @@ pub proof fn line_keeps_its_order(before: Crossing, is_held: Bool) {
     some(:went_back(_)) => troop.line == line
     some(:stepped_aside) => line.first() == :little_one and troop.line == line[1..] + [:little_one]
   }
+}
+
+// Nothing reorders the climbers or sets one back, and nobody is back before four seconds are up.
+pub proof fn climbers_keep_their_order(before: Crossing, is_held: Bool) {
+  after = ticked(before, is_held)
+  climbers = before.troop.climbers
+
+  claim match outcome(before, is_held).event {
+    some(:missed(gibbon) | :went_back(gibbon)) =>
+      after.troop.climbers == climbers + [Climber { gibbon, since: after.now() }]
+    some(:rejoined(_)) =>
+      after.troop.climbers == climbers[1..] and after.now() - climbers[0].since >= 480
+    else => after.troop.climbers == climbers
+  }
+}
+
+// Only a takeoff counts as a leap, and every one does.
+pub proof fn every_leap_counts(before: Crossing, is_held: Bool) {
+  has_leapt = outcome(before, is_held).event is some(:took_off(_))
+
+  claim ticked(before, is_held).leaps == before.leaps + if has_leapt { 1 } else { 0 }
 }
 
 // Little One is the only one who isn't across, and isn't in the air.
