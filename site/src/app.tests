@@ -42,7 +42,7 @@ test "a gibbon that misses climbs back to the end of the line" {
   expect roster_on(tab) == ["Mother: up", "Little One: waiting"]
 }
 
-test "once Little One's last chance has gone by, the gauge goes dark and the advice says so" {
+test "once Little One's last chance has gone by, the gauge goes dark and Mother sets out" {
   set_time_limit(120s)
   tab = open_game()
   tab.set_frame_rate(10)
@@ -53,10 +53,24 @@ test "once Little One's last chance has gone by, the gauge goes dark and the adv
   expect advice_on(tab) == "Keep holding until the gold fan appears, and let go in it."
   expect tab.count(css(".gauge.enough")) == 1
   expect becomes_true(20s, () => tab.count(css(".gauge.enough")) == 0)
-  expect advice_on(tab) == "There's no good chance on this swing. Help comes once it dies down."
+  wait(100ms)
+  expect roster_on(tab) == ["Mother: climbing", "Little One: up"]
 
   // The swing is still above the mark, at 46 of 220.
   expect gauge_on(tab) > 21.0
+}
+
+test "the advice says who's coming once there's no chance left, with the fan on or off" {
+  set_time_limit(120s)
+  tab = open_game()
+  tab.set_frame_rate(10)
+  if each(true, false) { tab.click("Guide") }
+  hold_space(tab, good_hold)
+  wait(1500ms)
+  expect becomes_true(20s, () => tab.count(css(".gauge.enough")) == 0)
+  expect advice_on(tab) == "There's no good chance on this swing. Mother is coming to lend another."
+  wait(100ms)
+  expect roster_on(tab) == ["Mother: climbing", "Little One: up"]
 }
 
 test "the mouse can hold, and can let go over a button without pressing it" {

@@ -24,7 +24,8 @@ pub view Help() {
       </li>
       <li>
         <strong>"Little One needs that swing, "</strong>
-        "and it doesn't last. If it dies away, someone bigger comes to lend another."
+        "and it doesn't last. As soon as it has no good chance left to give, or falls under the "
+        "gauge's mark, someone bigger comes to lend another."
       </li>
       <li>
         <strong>"Nobody is ever lost. "</strong>

@@ -20,9 +20,8 @@ pub fn advice(crossing: Crossing, outlook: Outlook, is_guided: Bool = false) -> 
   climber = crossing.troop.climbers.last()?.gibbon
   gibbon = crossing.troop.line.first() else return climbing_news(climber)
   if crossing.turn is :flying(_, _) { return "{gibbon.title} flies…" }
-  if crossing.is_little_one_stuck() and outlook is not :chance(_) { return stuck_advice(crossing) }
-  if outlook == :no_chance {
-    return "There's no good chance on this swing. Help comes once it dies down."
+  if crossing.is_little_one_stuck() and outlook is not :chance(_) {
+    return stuck_advice(crossing, outlook)
   }
 
   if crossing.turn is :swinging(_, _) { return swinging_advice(gibbon, is_guided) }
@@ -50,15 +49,24 @@ fn climbing_news(climber: Gibbon?) -> Text {
   "{gibbon.title} is climbing back."
 }
 
-fn stuck_advice(crossing: Crossing) -> Text {
-  if crossing.troop.line.size > 1 and crossing.turn is :swinging(_, _) {
-    return "There's too little swing. Let go, so that {crossing.troop.line[1].title} can lend some."
+fn stuck_advice(crossing: Crossing, outlook: Outlook) -> Text {
+  (trouble, loan) = if outlook == :too_little {
+    ("There's too little swing.", "some")
+  } else {
+    ("There's no good chance on this swing.", "another")
   }
 
-  helper = crossing.troop.line.get(1) else crossing.troop.climbers.first()?.gibbon
+  if crossing.troop.line.size > 1 and crossing.turn is :swinging(_, _) {
+    return "{trouble} Let go, so that {crossing.troop.line[1].title} can lend {loan}."
+  }
+
+  helper = crossing.troop.line.get(1)
+    else crossing.troop.climbers.first()?.gibbon
+    else crossing.heaviest_across()
+
   match helper {
-    some(gibbon) => "There's too little swing. {gibbon.title} is coming to lend some."
-    none => "There's too little swing."
+    some(gibbon) => "{trouble} {gibbon.title} is coming to lend {loan}."
+    none => trouble
   }
 }
 

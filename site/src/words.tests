@@ -23,10 +23,24 @@ test "the advice follows a family whose swing is left to die" {
   expect crossing.said(4000, false) == [
     "Mother flies…",
     "Hold for Little One, while the boughs still swing!",
-    "There's no good chance on this swing. Help comes once it dies down.",
-    "There's too little swing. Mother is coming to lend some.",
+    "There's no good chance on this swing. Mother is coming to lend another.",
     "Hold to swing Mother.",
   ]
+}
+
+test "the advice names the helper from the landing on, if that leaves no chance" {
+  var crossing = played(:hainan, [144, 408, 954, 1412, 1713], 1713)
+  expect crossing.said(700, false) == [
+    "Sister flies…",
+    "There's no good chance on this swing. Father is coming to lend another.",
+    "Hold to swing Father.",
+  ]
+}
+
+test "a leap that leaves less than the mark is said to leave too little" {
+  var crossing = played(:lar, [156], 156)
+  expect crossing.said(400, false)
+    == ["Mother flies…", "There's too little swing. Mother is coming to lend some."]
 }
 
 test "the advice follows a miss" {
@@ -53,23 +67,27 @@ test "one who holds Little One is told to keep holding only while a chance is co
   var out_of_step = played(:pileated, [141, 562, 1089, 1372], 1372)
   expect out_of_step.said(1200, true, is_guided: true) == [
     "Brother flies…",
-    "There's no good chance on this swing. Help comes once it dies down.",
-    "There's too little swing. Father is coming to lend some.",
+    "There's no good chance on this swing. Father is coming to lend another.",
+    "There's no good chance on this swing. Let go, so that Father can lend another.",
   ]
 }
 
 test "nobody is told to throw Little One away just before a chance" {
-  // Mother has gone back, and her weight will rock the bough as she climbs onto it at tick 2118.
-  var crossing = played(:lar, [130], 2100)
+  // Mother has gone back, and her weight will rock the bough as she climbs onto it at tick 2067.
+  var crossing = played(:lar, [130], 2050)
   expect crossing.is_little_one_stuck()
-  expect crossing.said(119, true, is_guided: true)
+  expect crossing.said(141, true, is_guided: true)
     == ["Keep holding until the gold fan appears, and let go in it."]
 
   _ = crossing.said(200, false)
   expect crossing.troop.across == [:little_one]
 }
 
-test "one who holds Little One is told that there's too little swing only if no chance is left" (
+fn is_giving_up(line: Str) -> Bool {
+  line.starts_with("There's too little swing.") or line.starts_with("There's no good chance")
+}
+
+test "one who holds Little One is told to give up only if no chance is left" (
   species: Species,
   seed: u32,
 ) {
@@ -85,7 +103,7 @@ test "one who holds Little One is told that there's too little swing only if no 
   for _ in 0..1200 {
     is_coming = chances.any(chance => chance.last > crossing.now())
     line = advice(crossing, outlook, is_guided: true)
-    expect line.starts_with(if is_coming { "Keep holding" } else { "There's too little swing." })
+    expect if is_coming { line.starts_with("Keep holding") } else { is_giving_up(line) }
     _ = crossing.tick(true)
     outlook.follow(crossing)
   }

@@ -27,10 +27,14 @@ fn others_across(species: Species, family: Family) -> Crossing {
   crossing
 }
 
-// The swing has died too. With a mark of 0, nobody has gone back to help.
+fn Crossing.wait_patiently(edit self, ticks: Int) {
+  for _ in 0..ticks { _ = @tick_patiently(false) }
+}
+
+// The swing has died too. With patience and a mark of 0, nobody has gone back to help.
 fn left_alone(species: Species) -> Crossing {
   var crossing = others_across(species, Family { ..species.family(), least_swing: 0.0 })
-  crossing.run(dying_ticks)
+  crossing.wait_patiently(dying_ticks)
   expect crossing.troop.line == [:little_one] and crossing.troop.climbers.is_empty()
   crossing
 }
@@ -38,8 +42,8 @@ fn left_alone(species: Species) -> Crossing {
 test "Little One has no chance once the others are across and the swing has died" {
   var crossing = left_alone(each(Species.all))
   for _ in 0..20 {
-    expect chances_within(copy crossing, 3 * ticks_per_second).is_empty()
-    crossing.run(between_winds)
+    expect chances_within(copy crossing, 3 * ticks_per_second, patiently: true).is_empty()
+    crossing.wait_patiently(between_winds)
   }
 }
 
@@ -47,7 +51,7 @@ test "nor can it work one up there by its own misses" {
   var crossing = left_alone(each(Species.all))
   for _ in 0..8 {
     crossing = after_hardest_miss(crossing)
-    expect chances_within(copy crossing, 6 * ticks_per_second).is_empty()
+    expect chances_within(copy crossing, 6 * ticks_per_second, patiently: true).is_empty()
   }
 }
 
@@ -75,7 +79,7 @@ test "nor does the weight of a helper who climbs back, and hasn't leapt yet" {
   var alone = left_alone(species)
   for _ in 0..20 {
     for late in 0..440 by 20 { expect not has_chance_from_bounce(species, alone, late) }
-    alone.run(between_winds)
+    alone.wait_patiently(between_winds)
   }
 }
 

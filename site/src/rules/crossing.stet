@@ -1,5 +1,6 @@
 // One family's crossing, which moves on a tick at a time. All that the player does is hold or not.
 import ./clearing { Clearing, Loads, Setting }
+import ./forecast { Chance, chance_on_this_swing }
 import ./gibbon { Gibbon, weight_of }
 import ./leap { Flight, Swing, launch }
 import ./time { ticks_per_second }
@@ -44,9 +45,13 @@ pub type Crossing {
   pub readonly turn: Turn = :hanging,
   pub readonly leaps: Int = 0,
   pub readonly least_swing: F64,
-  // Once the swing has fallen below that, it counts as spent until the next leap. Otherwise Little
-  // One would change its mind at every gust, and whenever someone climbed onto the bough.
+  // Once the swing has fallen below that, or has no chance left for Little One, it counts as spent
+  // until the next leap. Otherwise Little One would change its mind at every gust, and whenever
+  // someone climbed onto the bough.
   pub readonly is_swing_spent: Bool = true,
+  // The chance that Little One is waiting for. A look ahead is slow, so this is kept until it has
+  // gone by, or the player takes hold or leaps.
+  pub readonly awaited: Chance? = none,
 }
 
 // The crossing starts at the tick `now`, which sets what the wind is doing.
@@ -83,6 +88,14 @@ pub fn Crossing.loads(self) -> Loads {
 }
 
 pub fn Crossing.tick(edit self, is_held: Bool) -> Event? {
+  event = @tick_patiently(is_held)
+  @judge_swing()
+  event
+}
+
+// A tick in which nobody gives up on a swing that's above the mark. A look ahead plays these, to
+// find what waiting would bring.
+pub fn Crossing.tick_patiently(edit self, is_held: Bool) -> Event? {
   claim @troop.family == old @troop.family
 
   // A gibbon that misses starts to climb, and joins the end of the line when its time is up.
@@ -109,12 +122,24 @@ pub fn Crossing.tick(edit self, is_held: Bool) -> Event? {
   if event is none { @regroup() } else { event }
 }
 
+// Once it's Little One's turn, a swing that has no chance left for it is spent.
+fn Crossing.judge_swing(edit self) {
+  if @awaited is some(chance) and chance.last > @now() { return }
+  @awaited = none
+  if @is_swing_spent or @troop.line.first() != :little_one or @turn is :flying(_, _) { return }
+  @awaited = chance_on_this_swing(self)
+  @is_swing_spent = @awaited is none
+}
+
 fn Crossing.take_turn(edit self, is_held: Bool) -> Event? {
   gibbon = try @troop.line.first()
   now = @now()
   match @turn {
     :stepping_up(since) => if now - since >= stepping_ticks { @turn = :hanging }
-    :hanging => if is_held { @turn = :swinging(now, Swing {}) }
+    :hanging => if is_held {
+      @turn = :swinging(now, Swing {})
+      @awaited = none
+    }
     :swinging(since, swing) if is_held => {
       @turn = :swinging(since, swing.next(gibbon, @clearing.near_rhythm(@loads())))
     }
@@ -135,6 +160,7 @@ fn Crossing.take_off(edit self, gibbon: Gibbon, swing: Swing) -> Event {
   @turn = :flying(@now(), flight)
   @leaps += 1
   @is_swing_spent = false
+  @awaited = none
   :took_off(gibbon)
 }
 
@@ -195,13 +221,15 @@ pub fn Crossing.is_little_one_next(self) -> Bool {
   next == :little_one
 }
 
-// Whether Little One is the next to go, with too little swing left to borrow.
+// Whether Little One is the next to go, with no swing left that it can borrow.
 pub fn Crossing.is_little_one_stuck(self) -> Bool { @is_little_one_next() and @is_swing_spent }
 
 // If Little One is the last one left, the heaviest goes back to lend it another swing.
 fn Crossing.send_help(edit self) -> Event? {
   if @troop.line.size + @troop.climbers.size > 1 { return none }
-  helper = try @troop.across.max_by(gibbon => gibbon.weight)
+  helper = try @heaviest_across()
   @troop.go_back(try @troop.across.find(helper), @now())
   :went_back(helper)
 }
+
+pub fn Crossing.heaviest_across(self) -> Gibbon? { @troop.across.max_by(gibbon => gibbon.weight) }

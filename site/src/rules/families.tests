@@ -71,18 +71,19 @@ test "Little One can't work up enough swing by leaping alone, however it's timed
 }
 
 // Tries many times to wait and to hold, and keeps the one that leaves the most swing on its return.
+// No help comes early meanwhile.
 pub fn after_hardest_miss(crossing: Crossing) -> Crossing {
   var best: Crossing? = none
   for wait in 0..360 by 15 {
     for hold in 120..340 by 8 {
       var trial = copy crossing
-      for tick in 0..wait + hold { _ = trial.tick(tick >= wait) }
+      for tick in 0..wait + hold { _ = trial.tick_patiently(tick >= wait) }
       while trial.leaps == crossing.leaps and trial.turn is :swinging(_, _) {
-        _ = trial.tick(false)
+        _ = trial.tick_patiently(false)
       }
 
       if trial.leaps == crossing.leaps { continue }
-      while trial.tick(false) is not some(:rejoined(_)) { expect not trial.is_finished() }
+      while trial.tick_patiently(false) is not some(:rejoined(_)) { expect not trial.is_finished() }
       if trial.swing() > (best?.swing() else 0.0) { best = trial }
     }
   }

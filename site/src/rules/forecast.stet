@@ -1,9 +1,16 @@
 // What would happen if the player held on, and let go at each of the coming ticks. It's found by
 // playing copies of the crossing, so it can't disagree with the rules.
 import ./crossing { Crossing }
+import ./time { ticks_per_second }
 
 // A person can hit a chance that lasts this many ticks.
 pub const fair_chance = 10
+
+// A chance of fewer ticks than this isn't worth holding on for.
+pub const slim_chance = 4
+
+// Any swing has fallen under the mark by then.
+const longest_swing = 60 * ticks_per_second
 
 // A run of ticks at which a release would catch the far bough. It includes `first` and `last`.
 pub data Chance { first: Int, last: Int }
@@ -13,9 +20,9 @@ pub fn Chance.middle(self) -> Int { (@first + @last) / 2 }
 
 // The crossing as the gibbon catches the far bough, if it lets go at the next tick and does.
 pub fn after_catch(take crossing: Crossing) -> Crossing? {
-  if crossing.tick(false) is not some(:took_off(_)) { return none }
+  if crossing.tick_patiently(false) is not some(:took_off(_)) { return none }
   loop {
-    match crossing.tick(false) {
+    match crossing.tick_patiently(false) {
       some(:caught(_, _)) => return crossing
       some(:missed(_)) => return none
       else => {}
@@ -23,8 +30,13 @@ pub fn after_catch(take crossing: Crossing) -> Crossing? {
   }
 }
 
-// The chances that come in the next `ticks` of holding.
-pub fn chances_within(take crossing: Crossing, ticks: Int) -> List<Chance> {
+// The chances that come in the next `ticks` of holding, or `patiently`, that would come if no help
+// came early.
+pub fn chances_within(
+  take crossing: Crossing,
+  ticks: Int,
+  patiently: Bool = false,
+) -> List<Chance> {
   var chances = List<Chance>()
   for _ in 0..ticks {
     release = crossing.now() + 1
@@ -36,15 +48,20 @@ pub fn chances_within(take crossing: Crossing, ticks: Int) -> List<Chance> {
       }
     }
 
-    _ = crossing.tick(true)
+    _ = if patiently { crossing.tick_patiently(true) } else { crossing.tick(true) }
   }
 
   chances
 }
 
-// The first chance of at least `size` ticks that holding on would bring, within `patience` ticks
-// and, unless `even_if_spent`, before the swing is spent. It's quick enough for play, since it
-// tries few of the releases.
+// The first chance that's worth holding on for, before the swing falls under the mark.
+pub fn chance_on_this_swing(crossing: Crossing) -> Chance? {
+  next_chance(copy crossing, slim_chance, longest_swing)
+}
+
+// The first chance of at least `size` ticks that holding on would bring if no help came early,
+// within `patience` ticks and, unless `even_if_spent`, before the swing is spent. It's quick enough
+// for play, since it tries few of the releases.
 pub fn next_chance(
   take crossing: Crossing,
   size: Int,
@@ -65,9 +82,9 @@ pub fn next_chance(
     }
 
     first = crossing.now() + 1
-    while would_catch(crossing) { _ = crossing.tick(true) }
+    while would_catch(crossing) { _ = crossing.tick_patiently(true) }
     if crossing.now() - first + 1 >= size { return Chance { first, last: crossing.now() } }
-    _ = crossing.tick(true)
+    _ = crossing.tick_patiently(true)
   }
 
   none
@@ -76,6 +93,6 @@ pub fn next_chance(
 fn would_catch(crossing: Crossing) -> Bool { after_catch(copy crossing) is not none }
 
 fn held_for(take crossing: Crossing, ticks: Int) -> Crossing {
-  for _ in 0..ticks { _ = crossing.tick(true) }
+  for _ in 0..ticks { _ = crossing.tick_patiently(true) }
   crossing
 }

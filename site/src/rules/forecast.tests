@@ -17,11 +17,12 @@ test "the quick search finds the chance that trying every release finds" (
   wait: u8,
 ) {
   var crossing = at_little_ones_turn(species, seed)
-  for _ in 0..Int(wait) { _ = crossing.tick(false) }
+  for _ in 0..Int(wait) { _ = crossing.tick_patiently(false) }
 
   var end = copy crossing
-  while end.now() < crossing.now() + 700 and not end.is_swing_spent { _ = end.tick(true) }
-  chances = chances_within(copy crossing, 760).filter(chance => chance.first <= end.now())
+  while end.now() < crossing.now() + 700 and not end.is_swing_spent { _ = end.tick_patiently(true) }
+  chances =
+    chances_within(copy crossing, 760, patiently: true).filter(chance => chance.first <= end.now())
   for size in [1, 4, fair_chance, 17] {
     expect next_chance(copy crossing, size, 700)
       == chances.first_where(chance => chance.size() >= size)

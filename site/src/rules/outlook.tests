@@ -15,8 +15,8 @@ test "while Little One is held, the gauge is lit only if a chance is really comi
   }
 
   var end = copy crossing
-  while not end.is_swing_spent { _ = end.tick(true) }
-  chances = chances_within(copy crossing, end.now() - crossing.now() + 40)
+  while not end.is_swing_spent { _ = end.tick_patiently(true) }
+  chances = chances_within(copy crossing, end.now() - crossing.now() + 40, patiently: true)
     .filter(chance => chance.size() >= 4 and chance.first <= end.now())
 
   while crossing.now() + 1 < end.now() {
@@ -24,7 +24,7 @@ test "while Little One is held, the gauge is lit only if a chance is really comi
     outlook.follow(crossing)
     if crossing.turn is not :swinging(_, _) { continue }
     coming = chances.first_where(chance => chance.last > crossing.now())
-    expect outlook == if coming is some(chance) { Outlook.chance(chance) } else { :no_chance }
+    expect if coming is some(chance) { outlook == :chance(chance) } else { crossing.is_swing_spent }
     expect outlook.is_swing_enough(crossing) == (coming is not none)
   }
 }

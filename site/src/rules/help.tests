@@ -1,0 +1,55 @@
+// Help sets out as soon as a swing has no chance left for Little One, and no sooner.
+import ./checked { is_held }
+import ./crossing { Crossing, Event }
+import ./families { Species }
+import ./forecast { after_catch }
+import ./plays { played }
+import ./solver { solve }
+
+// Plays on to the tick `until`, and returns what happened at which tick.
+fn Crossing.events_until(edit self, until: Int, is_held: Bool) -> List<(Int, Event)> {
+  var events = List<(Int, Event)>()
+  while @now() < until {
+    if @tick(is_held) is some(event) { events.push((@now(), event)) }
+  }
+
+  events
+}
+
+test "a landing that leaves no chance sends the heaviest back at once, and the family gets over" {
+  var crossing = played(:hainan, [144, 408, 954, 1412, 1713], 1713)
+  expect crossing.events_until(1833, false) is [(1833, :caught(:sister, _))]
+  expect crossing.swing().is_near(144.0, 1.0)
+  expect crossing.events_until(1834, false) == [(1834, :went_back(:father))]
+  expect crossing.swing().is_near(144.0, 1.0)
+  expect crossing.events_until(2400, false) == [(2314, :rejoined(:father)), (2315, :stepped_aside)]
+
+  releases = solve(crossing) else panic("the family is stranded")
+  for _ in 0..3000 { _ = crossing.tick(is_held(releases, crossing)) }
+  expect crossing.is_finished() and crossing.leaps == 7
+}
+
+test "with no chance ahead, Little One steps aside as it reaches the tip" {
+  var crossing = played(:pileated, [60, 523, 1074, 1311], 1353)
+  expect crossing.troop.line == [:little_one, :father] and crossing.troop.across.size == 3
+  expect crossing.events_until(3000, false) == [(1423, :stepped_aside)]
+  expect crossing.troop.line == [:father, :little_one] and crossing.leaps == 4
+}
+
+test "while Little One is held, help waits for its last chance to go by" {
+  var crossing = played(:lar, [136], 1279)
+  expect crossing.troop.across == [:mother]
+  expect after_catch(copy crossing)?.is_finished() == true
+  expect crossing.events_until(1500, true) == [(1283, :went_back(:mother))]
+}
+
+test "with a family's own releases, nobody goes back or steps aside" {
+  species = each(Species.all)
+  var crossing = Crossing(species.family())
+  for _ in 0..3000 {
+    event = crossing.tick(is_held(species.checked().releases, crossing))
+    expect event is (none | some(:took_off(_) | :caught(_, _)))
+  }
+
+  expect crossing.is_finished() and crossing.leaps == species.family().members.size
+}
