@@ -109,6 +109,47 @@ test "one who holds Little One is told to give up only if no chance is left" (
   }
 }
 
+// The next one besides Little One to be first in line, if the player does nothing more.
+fn next_lender(take crossing: Crossing) -> Gibbon {
+  loop {
+    if crossing.troop.line.first() is some(gibbon) and gibbon != :little_one { return gibbon }
+    _ = crossing.tick(false)
+  }
+}
+
+data Fumble { wait: u8, hold: u8 }
+
+test "the advice names the one who does come, and never blames a swing that's over the mark" (
+  species: Species,
+  seed: u32,
+  fumbles: [Fumble; 6],
+) {
+  set_time_limit(120s)
+  var crossing = at_little_ones_turn(species, seed), outlook = Outlook.not_asked, last_line = ""
+  for fumble in fumbles {
+    wait = Int(fumble.wait) * 4
+    for tick in 0..wait + Int(fumble.hold) * 3 {
+      _ = crossing.tick(tick >= wait)
+      outlook.follow(crossing)
+      line = advice(crossing, outlook, is_guided: true)
+      if line.contains("too little swing") { expect crossing.swing() < crossing.least_swing }
+      if is_giving_up(line) and line != last_line {
+        expect line.contains(next_lender(copy crossing).title)
+      }
+
+      last_line = line
+    }
+  }
+}
+
+test "the advice doesn't flicker as a spent swing wavers about the mark" {
+  var crossing = played(:lar, [132], 132)
+  expect crossing.said(2100, false)[2..] == [
+    "There's no good chance on this swing. Mother is coming to lend another.",
+    "Hold to swing Mother.",
+  ]
+}
+
 test "the summary counts a miss as a leap" {
   var crossing = Crossing(Family { ..Species.lar.family(), members: [:father, :mother] })
   for hold in [40, 135, 140] {

@@ -1,7 +1,7 @@
 import ./crossing { Family }
 import ./families { Species }
 import ./forecast { chances_within }
-import ./plays { after_catches, played }
+import ./plays { after_catches, at_little_ones_turn, played }
 
 data Fumble { wait: u8, hold: u8 }
 
@@ -147,4 +147,25 @@ test "a release catches exactly when the gibbon is seen inside the fan" (
       expect guide.blades().is_empty() == guide.openings.is_empty()
     }
   }
+}
+
+// Whether letting go now ends in a catch, by the very ticks that the page plays.
+fn is_caught_if_let_go(take crossing: Crossing) -> Bool {
+  if crossing.tick(false) is not some(:took_off(_)) { return false }
+  across = crossing.troop.across.size
+  while crossing.turn is :flying(_, _) { _ = crossing.tick(false) }
+  crossing.troop.across.size > across
+}
+
+test "the fan is still exact as help sets out, climbs and gets back" (species: Species, seed: u32) {
+  set_time_limit(120s)
+  var crossing = at_little_ones_turn(species, seed), guide = Guide(), ticks_with_help = 0
+  while ticks_with_help < 1000 {
+    _ = crossing.tick(true)
+    guide.follow(crossing)
+    expect (blade_under(crossing, guide) is not none) == is_caught_if_let_go(copy crossing)
+    if crossing.is_swing_spent { ticks_with_help += 1 }
+  }
+
+  expect crossing.troop.line.size == 2
 }

@@ -2,8 +2,8 @@
 import ./checked { is_held }
 import ./crossing { Crossing, Event }
 import ./families { Species }
-import ./forecast { after_catch }
-import ./plays { played }
+import ./forecast { Chance, after_catch, chances_within }
+import ./plays { after_catches, played }
 import ./solver { solve }
 
 // Plays on to the tick `until`, and returns what happened at which tick.
@@ -52,4 +52,47 @@ test "with a family's own releases, nobody goes back or steps aside" {
   }
 
   expect crossing.is_finished() and crossing.leaps == species.family().members.size
+}
+
+// Tries every release of a hold that lasts until the swing is under the mark, and gives the first
+// run of them that catches for a thirtieth of a second.
+fn chance_before_the_mark(crossing: Crossing) -> Chance? {
+  var end = copy crossing
+  while not end.is_swing_spent { _ = end.tick_patiently(true) }
+  chances_within(copy crossing, end.now() - crossing.now() + 40, patiently: true)
+    .first_where(chance => chance.size() >= 4 and chance.first <= end.now())
+}
+
+data Fumble { wait: u8, hold: u8 }
+
+test "a swing is spent early just when trying every release finds no chance before the mark" (
+  species: Species,
+  is_last: Bool,
+  seed: u32,
+  fumbles: [Fumble; 5],
+) {
+  set_time_limit(120s)
+  left = if is_last { 1 } else { 2 }
+  var crossing = after_catches(species, species.family().members.size - left, seed), next_look = 0
+  for fumble in fumbles {
+    wait = Int(fumble.wait) * 3
+    for tick in 0..wait + Int(fumble.hold) * 3 {
+      var patient = copy crossing
+      expect crossing.tick(tick >= wait) == patient.tick_patiently(tick >= wait)
+      expect crossing.clearing == patient.clearing and crossing.troop == patient.troop
+
+      var is_spent = patient.is_swing_spent
+      takes_hold = patient.turn is :swinging(since, _) and since == patient.now()
+      if is_spent or patient.troop.line.first() != :little_one or patient.turn is :flying(_, _) {
+        next_look = 0
+      } else if takes_hold or patient.now() >= next_look {
+        match chance_before_the_mark(patient) {
+          some(chance) => next_look = chance.last
+          none => is_spent = true
+        }
+      }
+
+      expect crossing.is_swing_spent == is_spent
+    }
+  }
 }
