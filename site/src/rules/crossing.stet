@@ -124,9 +124,8 @@ pub fn Crossing.tick_patiently(edit self, is_held: Bool) -> Event? {
 
 // Once it's Little One's turn, a swing that has no chance left for it is spent.
 fn Crossing.judge_swing(edit self) {
-  if @awaited is some(chance) and chance.last > @now() { return }
-  @awaited = none
   if @is_swing_spent or @troop.line.first() != :little_one or @turn is :flying(_, _) { return }
+  if @awaited is some(chance) and chance.last > @now() { return }
   @awaited = chance_on_this_swing(self)
   @is_swing_spent = @awaited is none
 }

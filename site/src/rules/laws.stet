@@ -70,6 +70,11 @@ pub fn outcome(take crossing: Crossing, is_held: Bool) -> Outcome {
   Outcome { after: crossing, event }
 }
 
+pub fn patient_outcome(take crossing: Crossing, is_held: Bool) -> Outcome {
+  event = crossing.tick_patiently(is_held)
+  Outcome { after: crossing, event }
+}
+
 pub fn ticked(crossing: Crossing, is_held: Bool) -> Crossing { outcome(crossing, is_held).after }
 
 fn lands(crossing: Crossing, is_held: Bool) -> Bool {

@@ -2,8 +2,9 @@
 import ./bough { Bough }
 import ./clearing { Loads }
 import ./crossing { Crossing }
+import ./forecast { chance_on_this_swing }
 import ./gibbon { Gibbon }
-import ./laws { outcome, ticked }
+import ./laws { outcome, patient_outcome, ticked }
 import ./leap { Flight, launch }
 import ./troop { Climber }
 import ./vector { Vector }
@@ -150,13 +151,14 @@ pub proof fn help_comes(before: Crossing, is_held: Bool) {
     is some(:went_back(_) | :took_off(:little_one) | :rejoined(:little_one))
 }
 
-// The swing counts as spent from when it falls below the mark until the next leap.
+// The swing counts as spent from when it falls below the mark until the next leap. With patience,
+// nothing else spends it.
 pub proof fn swing_is_spent_below_the_mark(before: Crossing, is_held: Bool) {
-  after = ticked(before, is_held)
+  after = patient_outcome(before, is_held).after
   was_spent = before.is_swing_spent
 
   claim identical(after.least_swing, before.least_swing)
-  claim match outcome(before, is_held).event {
+  claim match patient_outcome(before, is_held).event {
     some(:took_off(_)) => not after.is_swing_spent
     some(:caught(_, _) | :missed(_) | :rejoined(_)) => after.is_swing_spent == was_spent
     some(:stepped_aside) =>
@@ -171,6 +173,36 @@ pub proof fn swing_is_spent_below_the_mark(before: Crossing, is_held: Bool) {
 // While a gibbon is in the air, its landing may yet add to the swing.
 spec fn is_under_the_mark(crossing: Crossing, loads: Loads) -> Bool {
   crossing.turn is not :flying(_, _) and crossing.clearing.swing(loads) < crossing.least_swing
+}
+
+// A real tick differs from a patient one in just this. On Little One's turn, the swing is also
+// spent if no chance is awaited and a look from that very moment finds none.
+pub proof fn swing_is_spent_without_a_chance(before: Crossing, is_held: Bool) {
+  (real, patient) = (outcome(before, is_held), patient_outcome(before, is_held))
+  (after, unjudged) = (real.after, patient.after)
+  is_up = unjudged.troop.line.first() == :little_one and unjudged.turn is not :flying(_, _)
+  is_waiting = unjudged.awaited is some(chance) and chance.last > unjudged.now()
+
+  claim identical(real.event, patient.event)
+    and identical(after.clearing, unjudged.clearing)
+    and identical(after.troop, unjudged.troop)
+    and identical(after.turn, unjudged.turn)
+    and identical(after.least_swing, unjudged.least_swing)
+
+  claim if is_up and not is_waiting and not unjudged.is_swing_spent {
+    after.awaited == chance_on_this_swing(unjudged)
+      and after.is_swing_spent == (after.awaited is none)
+  } else {
+    identical(after, unjudged)
+  }
+
+  // A chance that was found for another hold, or before a leap, is never waited for.
+  claim if patient.event is some(:took_off(_))
+      or (before.turn == :hanging and unjudged.turn is :swinging(_, _)) {
+    unjudged.awaited is none
+  } else {
+    unjudged.awaited == before.awaited
+  }
 }
 
 // Nothing can spoil a finished crossing.
