@@ -1,6 +1,7 @@
 // What would happen if the player held on, and let go at each of the coming ticks. It's found by
 // playing copies of the crossing, so it can't disagree with the rules.
 import ./crossing { Crossing }
+import ./laws { patient_outcome }
 import ./time { ticks_per_second }
 
 // A person can hit a chance that lasts this many ticks.
@@ -56,6 +57,9 @@ pub fn chances_within(
 
 // The first chance that's worth holding on for, before the swing falls under the mark.
 pub fn chance_on_this_swing(crossing: Crossing) -> Chance? {
+  // No chance of a thirtieth of a second is overlooked, if it comes within a minute.
+  claim if result is none { is_spent_before_any_run(crossing, 4, 7200) }
+
   next_chance(copy crossing, slim_chance, longest_swing)
 }
 
@@ -71,9 +75,18 @@ pub fn next_chance(
   require size >= 1
 
   claim if result is some(chance) { chance.last - chance.first + 1 >= size }
+  claim if result is none { is_spent_before_any_run(old crossing, size, patience) }
 
+  spec start = crossing
   deadline = crossing.now() + patience
   while crossing.now() < deadline and (even_if_spent or not crossing.is_swing_spent) {
+    invariant start.now() <= crossing.now()
+    invariant identical(crossing, held(start, crossing.now() - start.now()))
+    invariant every wait in 0..crossing.now() - start.now() { not has_run(start, wait, size) }
+
+    spec waited = crossing.now() - start.now()
+    proof holds_add_up(start, waited, size - 1)
+
     // If a long enough chance starts in the next `size` ticks, it includes the last of them.
     probe = held_for(copy crossing, size - 1)
     if not would_catch(probe) {
@@ -82,7 +95,13 @@ pub fn next_chance(
     }
 
     first = crossing.now() + 1
-    while would_catch(crossing) { _ = crossing.tick_patiently(true) }
+    while would_catch(crossing) {
+      invariant first - 1 <= crossing.now()
+      invariant identical(crossing, held(start, crossing.now() - start.now()))
+
+      _ = crossing.tick_patiently(true)
+    }
+
     if crossing.now() - first + 1 >= size { return Chance { first, last: crossing.now() } }
     _ = crossing.tick_patiently(true)
   }
@@ -93,6 +112,42 @@ pub fn next_chance(
 fn would_catch(crossing: Crossing) -> Bool { after_catch(copy crossing) is not none }
 
 fn held_for(take crossing: Crossing, ticks: Int) -> Crossing {
-  for _ in 0..ticks { _ = crossing.tick_patiently(true) }
+  require ticks >= 0
+
+  claim identical(result, held(old crossing, ticks)) and result.now() == old crossing.now() + ticks
+
+  spec start = crossing
+  for done in 0..ticks {
+    invariant identical(crossing, held(start, done)) and crossing.now() == start.now() + done
+
+    _ = crossing.tick_patiently(true)
+  }
+
   crossing
+}
+
+// The crossing after `ticks` of holding, with no early help.
+spec fn held(crossing: Crossing, ticks: Int) -> Crossing {
+  if ticks <= 0 { crossing } else { patient_outcome(held(crossing, ticks - 1), true).after }
+}
+
+// Whether each of `size` releases in a row would catch, starting after `wait` ticks of holding.
+spec fn has_run(crossing: Crossing, wait: Int, size: Int) -> Bool {
+  every ticks in wait..wait + size { would_catch(held(crossing, ticks)) }
+}
+
+spec fn is_spent_before_any_run(crossing: Crossing, size: Int, patience: Int) -> Bool {
+  every wait in 0..patience {
+    if has_run(crossing, wait, size) {
+      any ticks in 0..=wait { held(crossing, ticks).is_swing_spent }
+    }
+  }
+}
+
+proof fn holds_add_up(crossing: Crossing, first: Int, second: Int) {
+  require first >= 0 and second >= 0
+
+  claim identical(held(held(crossing, first), second), held(crossing, first + second))
+
+  if second > 0 { holds_add_up(crossing, first, second - 1) }
 }
