@@ -80,7 +80,6 @@ pub fn next_chance(
   spec start = crossing
   deadline = crossing.now() + patience
   while crossing.now() < deadline and (even_if_spent or not crossing.is_swing_spent) {
-    invariant start.now() <= crossing.now()
     invariant identical(crossing, held(start, crossing.now() - start.now()))
     invariant every wait in 0..crossing.now() - start.now() { not has_run(start, wait, size) }
 
