@@ -5,8 +5,11 @@ import ./finale { Finale }
 import ./game
 import ./help { Help }
 import ./hud { Advice, Gauge, Roster, Title }
+import ./speaker { BrowserSpeaker, Speaker }
 import ./stage { Stage, hold_by_key }
 import ./tools { Tools, commands, use_tool }
+
+with Speaker = BrowserSpeaker {}
 
 var listener = shortcuts.Listener()
 

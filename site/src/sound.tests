@@ -1,0 +1,51 @@
+import test_tabs { BrowserTab, wait }
+import ./player { good_hold, hold_space, open_game, tally_on }
+
+with test_tabs
+with Speaker, Hearing = Ear {}
+
+port Hearing {
+  has_heard_since(moment: Moment) -> Bool
+}
+
+data Sounding { from: Moment, to: Moment }
+
+// Keeps the time at which each note sounds. Like a browser, it plays none until it has been woken.
+shared type Ear { is_awake: Bool = false, notes: List<Sounding> = [] }
+
+Ear is Speaker {
+  fn wake(edit self) { @is_awake = true }
+
+  fn play(edit self, note: Note) {
+    from = Clock.now() + duration_of(note.delay)
+    if @is_awake {
+      @notes.push(Sounding { from, to: from + duration_of(note.length) })
+    }
+  }
+}
+
+Ear is Hearing {
+  fn has_heard_since(self, moment: Moment) -> Bool {
+    now = Clock.now()
+    @notes.any(note => max(note.from, moment) < min(note.to, now))
+  }
+}
+
+fn duration_of(seconds: F64) -> Duration { Duration.from_ms((seconds * 1000.0).to_int_clamped()) }
+
+// Whether anything is heard as Mother leaps and lands.
+fn is_leap_heard(tab: BrowserTab) -> Bool {
+  start = Clock.now()
+  hold_space(tab, good_hold)
+  wait(2s)
+  expect tally_on(tab) == "1 of 2 over · 1 leap"
+  Hearing.has_heard_since(start)
+}
+
+test "a leap is heard with the sound on, and not once it's off" {
+  tab = open_game()
+  expect is_leap_heard(tab)
+  tab.press("s")
+  tab.press("r")
+  expect not is_leap_heard(tab)
+}
