@@ -1,5 +1,5 @@
-import test_tabs { BrowserTab, wait }
-import ./player { good_hold, hold_space, open_game, tally_on }
+import test_tabs { BrowserTab, becomes_true, wait }
+import ./player { advice_on, cross_first_family, good_hold, hold_space, open_game, tally_on }
 
 with test_tabs
 with Speaker, Hearing = Ear {}
@@ -48,4 +48,31 @@ test "a leap is heard with the sound on, and not once it's off" {
   tab.press("s")
   tab.press("r")
   expect not is_leap_heard(tab)
+}
+
+// Whether anything is heard while `time` passes.
+fn is_heard_in(time: Duration) -> Bool {
+  start = Clock.now()
+  wait(time)
+  Hearing.has_heard_since(start)
+}
+
+// The song begins 0.7 s after the last landing.
+fn start_song(tab: BrowserTab) {
+  cross_first_family(tab)
+  expect becomes_true(3s, () => advice_on(tab) == "Everyone is over.")
+  wait(700ms)
+}
+
+test "turning the sound off stops the song, and turning it on doesn't bring it back" {
+  set_time_limit(120s)
+  tab = open_game()
+  start_song(tab)
+  wait(900ms)
+  expect is_heard_in(100ms)
+  tab.press("s")
+  wait(100ms)
+  expect not is_heard_in(50ms)
+  tab.press("s")
+  expect tab.attribute("Sound", "aria-pressed") == "true" and not is_heard_in(4s)
 }
