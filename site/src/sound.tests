@@ -1,5 +1,7 @@
-import test_tabs { BrowserTab, becomes_true, wait }
-import ./player { advice_on, cross_first_family, good_hold, hold_space, open_game, tally_on }
+import test_tabs { BrowserTab, becomes_true, css, wait }
+import ./player {
+  advice_on, backward_hold, cross_first_family, good_hold, hold_space, open_game, tally_on,
+}
 
 with test_tabs
 with Speaker, Hearing = Ear {}
@@ -75,4 +77,50 @@ test "turning the sound off stops the song, and turning it on doesn't bring it b
   expect not is_heard_in(50ms)
   tab.press("s")
   expect tab.attribute("Sound", "aria-pressed") == "true" and not is_heard_in(4s)
+}
+
+type Noise = takeoff | miss | song | song_behind_the_study
+type Switch = key | button | other_tab
+
+fn make_noise(tab: BrowserTab, noise: Noise) {
+  match noise {
+    :takeoff => hold_space(tab, good_hold)
+    :miss => {
+      hold_space(tab, backward_hold)
+      expect becomes_true(3s, () => advice_on(tab).contains("Little One"))
+    }
+    :song => start_song(tab)
+    :song_behind_the_study => {
+      start_song(tab)
+      expect becomes_true(3s, () => tab.count(css("#plate")) == 1)
+    }
+  }
+
+  expect is_heard_in(100ms)
+}
+
+fn set_sound(tab: BrowserTab, switch: Switch, is_on: Bool) {
+  match switch {
+    :key => tab.press("s")
+    :button => tab.click("Sound")
+    :other_tab => tab.store(:local, "choices", "\{\"has_sound\":{is_on}}")
+  }
+}
+
+test "whatever is sounding stops for good, however the sound is turned off and however briefly" {
+  set_time_limit(240s)
+  (noise, switch) = (each(Noise.all), each(Switch.all))
+
+  // The study covers the button.
+  if noise == :song_behind_the_study and switch == :button { return }
+  tab = open_game()
+  make_noise(tab, noise)
+  set_sound(tab, switch, false)
+  set_sound(tab, switch, true)
+  wait(100ms)
+
+  // Nothing new happens this soon.
+  expect not is_heard_in(200ms)
+  tab.press("r")
+  expect is_leap_heard(tab)
 }
