@@ -4,6 +4,7 @@ import icons { Icon }
 import widgets/dialog
 import ./art/plate { Caption, draw_plate, plate_height, plate_width }
 import ./game
+import ./tools { press_key_in_dialog }
 import ./words { summary }
 
 const developing_ms = 2600.0
@@ -41,7 +42,7 @@ action save_picture() {
 }
 
 pub view Finale() {
-  <dialog.Dialog class="finale" aria-label="Motion study" on.close={game.close_panel()}>
+  <dialog.Dialog class="finale" aria-label="Motion study" on.close={game.close_panel()} on.keydown={press_key_in_dialog(event)}>
     // The picture takes the focus, so that a Space that's still down can't press a button.
     <canvas
       id="plate"

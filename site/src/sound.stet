@@ -12,3 +12,10 @@ pub fn play(notes: [Note]) {
   if not saved.has_sound { return }
   for note in notes { Speaker.play(note) }
 }
+
+// This follows what's saved, since another tab can turn the sound off too.
+task hush {
+  run while not saved.has_sound
+
+  Speaker.hush()
+}

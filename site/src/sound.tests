@@ -24,6 +24,11 @@ Ear is Speaker {
       @notes.push(Sounding { from, to: from + duration_of(note.length) })
     }
   }
+
+  fn hush(edit self) {
+    now = Clock.now()
+    for edit note in @notes { note.to = min(note.to, now) }
+  }
 }
 
 Ear is Hearing {
@@ -87,7 +92,7 @@ fn make_noise(tab: BrowserTab, noise: Noise) {
     :takeoff => hold_space(tab, good_hold)
     :miss => {
       hold_space(tab, backward_hold)
-      expect becomes_true(3s, () => advice_on(tab).contains("Little One"))
+      expect becomes_true(3s, () => tab.count(css(".is-climbing")) == 1)
     }
     :song => start_song(tab)
     :song_behind_the_study => {
@@ -121,6 +126,17 @@ test "whatever is sounding stops for good, however the sound is turned off and h
 
   // Nothing new happens this soon.
   expect not is_heard_in(200ms)
+  if noise == :song_behind_the_study { tab.click("Cross again") }
   tab.press("r")
   expect is_leap_heard(tab)
+}
+
+test "the sound's key works in the other dialogs too, and no other key does" {
+  tab = open_game()
+  tab.press(each("f", "?"))
+  tab.press("s")
+  tab.press("g")
+  tab.click("Close")
+  expect tab.attribute("Sound", "aria-pressed") == "false"
+  expect tab.attribute("Guide", "aria-pressed") == "true"
 }

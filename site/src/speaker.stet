@@ -5,9 +5,17 @@ import ./calls { Note }
 pub port Speaker {
   wake()
   play(note: Note)
+  // Ends every note for good, even one that hasn't begun.
+  hush()
 }
 
+// A note that's cut off any faster makes a click.
+const hush_seconds = 0.02
+
 var audio: AudioContext? = none
+
+// Every note since the last hush goes through this.
+var output: GainNode? = none
 
 pub data BrowserSpeaker {}
 
@@ -15,6 +23,8 @@ pub BrowserSpeaker is Speaker {
   fn wake(self) { resume() }
 
   fn play(self, note: Note) { play_note(note) }
+
+  fn hush(self) { fade_out() }
 }
 
 action resume() {
@@ -41,7 +51,22 @@ fn play_note(note: Note) {
   volume.gain.linear_ramp_to_value_at_time(note.volume * 0.7, start + note.length * 0.75)
   volume.gain.linear_ramp_to_value_at_time(0, end)
   tone.connect(volume)
-  volume.connect(context.destination)
+  volume.connect(output_of(context))
   tone.start(start)
   tone.stop(end)
+}
+
+fn output_of(context: AudioContext) -> GainNode {
+  if @output is some(output) { return output }
+  node = GainNode(context)
+  node.connect(context.destination)
+  @output = node
+  node
+}
+
+fn fade_out() {
+  node = @output.take() else return
+  now = node.context.current_time
+  node.gain.set_value_at_time(1, now)
+  node.gain.linear_ramp_to_value_at_time(0, now + hush_seconds)
 }

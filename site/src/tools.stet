@@ -27,6 +27,13 @@ pub fn use_tool(tool: Tool) {
   sound.wake()
 }
 
+// A key never leaves a dialog, but the song goes on behind one. So each lets the sound's key work.
+pub fn press_key_in_dialog(event: KeyEvent) {
+  var listener = shortcuts.Listener()
+  usable = commands.filter(command => command.id == :sound)
+  if not event.repeat and listener.press(event, usable) is some(tool) { use_tool(tool) }
+}
+
 // Space presses a button that has the focus, so each one hands the focus back to the forest.
 pub view Tools() {
   <nav aria-label="Tools">
