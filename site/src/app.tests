@@ -1,4 +1,4 @@
-import test_tabs { BrowserTab, becomes_true, css, open_blank_tab, wait }
+import test_tabs { BrowserTab, becomes_true, css, open_blank_tab, role, wait }
 import ./player {
   advice_on, backward_hold, cross_first_family, good_hold, hold_space, open_game, tally_on,
 }
@@ -79,6 +79,22 @@ test "the mouse can hold, and can let go over a button without pressing it" {
   tab.pointer_down()
   wait(good_hold)
   tab.point_at("Start over", 10.0, 10.0)
+  tab.pointer_up()
+  wait(1200ms)
+  expect tally_on(tab) == "1 of 2 over · 1 leap"
+}
+
+fn face(place: Int) -> Text { css(".roster li:nth-child({place + 1})") }
+
+test "resting the mouse on a face shows its name, and holding there swings" {
+  tab = open_game()
+  tab.hover(face(1))
+  wait(1s)
+  expect tab.texts(role(:tooltip)) == ["Little One: waiting"]
+  tab.pointer_down()
+  wait(600ms)
+  expect advice_on(tab) == "Let go in the fan. Gold lends the best swing."
+  wait(good_hold - 600ms)
   tab.pointer_up()
   wait(1200ms)
   expect tally_on(tab) == "1 of 2 over · 1 leap"
