@@ -100,6 +100,65 @@ test "resting the mouse on a face shows its name, and holding there swings" {
   expect tally_on(tab) == "1 of 2 over · 1 leap"
 }
 
+fn tip_at(tab: BrowserTab, target: Str) -> Text {
+  tab.hover(target)
+  wait(600ms)
+  tab.texts(role(:tooltip)).join("")
+}
+
+test "all that's shown only as a picture names itself under the mouse" {
+  set_time_limit(120s)
+  tab = open_game()
+  tab.press("f")
+  tab.click(css(".album strong", text: "Hainan"))
+  for place, name in roster_on(tab) { expect tip_at(tab, face(place)) == name }
+  for tool in ["Families", "Guide", "Sound", "Start over", "How to play"] {
+    expect tip_at(tab, tool).starts_with(tool)
+  }
+}
+
+test "a face's name keeps up with its gibbon while the mouse rests there" {
+  tab = open_game()
+  hold_space(tab, backward_hold)
+  wait(2s)
+  expect tip_at(tab, face(0)) == "Mother: climbing"
+  expect becomes_true(10s, () => roster_on(tab)[0] == "Mother: up")
+  wait(100ms)
+  expect tab.texts(role(:tooltip)) == ["Mother: up"]
+}
+
+test "a hold on a face is like any other, even if it slides off or is cut short" {
+  tab = open_game()
+  target = each(face(0), face(1), css(forest))
+  tab.finger_down(target, 7.0, 7.0)
+  wait(backward_hold)
+  tab.cancel_touch()
+  wait(700ms)
+  expect advice_on(tab) == "Paused. Hold to carry on."
+
+  is_finger = each(true, false)
+  if is_finger {
+    tab.finger_down(target, 7.0, 7.0)
+    tab.finger_move(target, 200.0, 30.0)
+  } else {
+    tab.point_at(target, 7.0, 7.0)
+    tab.pointer_down()
+    tab.point_at("Start over", 10.0, 10.0)
+  }
+
+  wait(good_hold - backward_hold)
+  expect tally_on(tab) == "0 of 2 over · 0 leaps"
+  if is_finger { tab.finger_up() } else { tab.pointer_up() }
+  wait(1200ms)
+  expect tally_on(tab) == "1 of 2 over · 1 leap"
+
+  // The keys still work afterward.
+  tab.press("r")
+  hold_space(tab, good_hold)
+  wait(200ms)
+  expect advice_on(tab) == "Mother flies…"
+}
+
 test "with two fingers down, the gibbon flies when the second one lifts" {
   tab = open_game()
   tab.finger_down(css(forest), 200.0, 300.0, finger: 1)
