@@ -11,11 +11,10 @@
 body { margin: 0; overflow: hidden; background: #0c1c1c }
 main { position: fixed; inset: 0; color: var(--cream) }
 
-#stage {
-  display: block;
-  width: 100%;
-  height: 100%;
-  outline: none;
+#stage { position: absolute; width: 100%; height: 100%; outline: none }
+
+.holdable {
+  pointer-events: auto;
   cursor: pointer;
   touch-action: none;
   -webkit-tap-highlight-color: transparent;

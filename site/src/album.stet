@@ -10,7 +10,12 @@ import ./saved
 import ./tools { press_key_in_dialog }
 
 pub view Album() {
-  <dialog.Dialog class="album" aria-label="Families" on.close={game.close_panel()} on.keydown={press_key_in_dialog(event)}>
+  <dialog.Dialog
+    class="album"
+    aria-label="Families"
+    on.close={game.close_panel()}
+    on.keydown={press_key_in_dialog(event)}
+  >
     <header>
       <h2>"Families"</h2>
       <button class="icon ghost" aria-label="Close" on.click={game.close_panel()}>

@@ -6,7 +6,7 @@ import ./game
 import ./help { Help }
 import ./hud { Advice, Gauge, Roster, Title }
 import ./speaker { BrowserSpeaker, Speaker }
-import ./stage { Stage, hold_by_key }
+import ./stage { Holdable, Stage, hold_by_key }
 import ./tools { Tools, commands, use_tool }
 
 with Speaker = BrowserSpeaker {}
@@ -45,6 +45,6 @@ view Page() {
       some(:help) => <Help/>
       none => {}
     }
-    <tooltips.Tooltips/>
+    <Holdable><tooltips.Tooltips/></Holdable>
   </main>
 }

@@ -123,7 +123,9 @@ test "a face's name keeps up with its gibbon while the mouse rests there" {
   wait(2s)
   expect tip_at(tab, face(0)) == "Mother: climbing"
   expect becomes_true(10s, () => roster_on(tab)[0] == "Mother: up")
-  wait(100ms)
+
+  // As at first, a name takes a moment to show.
+  wait(600ms)
   expect tab.texts(role(:tooltip)) == ["Mother: up"]
 }
 
@@ -157,6 +159,30 @@ test "a hold on a face is like any other, even if it slides off or is cut short"
   hold_space(tab, good_hold)
   wait(200ms)
   expect advice_on(tab) == "Mother flies…"
+}
+
+test "a name that has come up can be held too" {
+  tab = open_game()
+  expect tip_at(tab, face(1)) == "Little One: waiting"
+  tab.hover(role(:tooltip))
+  tab.pointer_down()
+  wait(good_hold)
+  tab.pointer_up()
+  wait(200ms)
+  expect advice_on(tab) == "Mother flies…"
+}
+
+test "a hold on a face lasts while its gibbon moves up" {
+  tab = open_game()
+  hold_space(tab, good_hold)
+  wait(100ms)
+  tab.finger_down(face(1), 7.0, 7.0)
+  expect roster_on(tab)[1] == "Little One: waiting"
+  wait(1750ms)
+  expect advice_on(tab) == "Keep holding until the gold fan appears, and let go in it."
+  tab.finger_up()
+  wait(200ms)
+  expect advice_on(tab) == "Little One flies…"
 }
 
 test "with two fingers down, the gibbon flies when the second one lifts" {

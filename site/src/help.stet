@@ -5,7 +5,12 @@ import ./game
 import ./tools { commands, press_key_in_dialog }
 
 pub view Help() {
-  <dialog.Dialog class="help" aria-label="How to play" on.close={game.close_panel()} on.keydown={press_key_in_dialog(event)}>
+  <dialog.Dialog
+    class="help"
+    aria-label="How to play"
+    on.close={game.close_panel()}
+    on.keydown={press_key_in_dialog(event)}
+  >
     <header>
       <h2>"How to play"</h2>
       <button class="icon ghost" aria-label="Close" on.click={game.close_panel()}>

@@ -3,6 +3,7 @@ import ./art/coat { Coat, coat_of }
 import ./game
 import ./rules/families { Species }
 import ./saved
+import ./stage { Holdable }
 import ./words { advice, whereabouts }
 
 // The gauge is full at this much swing.
@@ -26,15 +27,21 @@ pub view Roster() {
   live leaps = game.session.crossing.leaps
 
   <section class="roster" aria-label="The family">
-    <ul>
-      for gibbon in @members {
-        place = whereabouts(gibbon, game.session.crossing)
-        <li class="is-{place.name}" title="{gibbon.title}: {place.name}" style.--size={gibbon.size}>
-          <Face coat={coat_of(@species, gibbon)}/>
-          <span class="sr-only">"{gibbon.title}: {place.name}"</span>
-        </li>
-      }
-    </ul>
+    <Holdable>
+      <ul>
+        for gibbon in @members {
+          place = whereabouts(gibbon, game.session.crossing)
+          label = "{gibbon.title}: {place.name}"
+          <li class="is-{place.name}" style.--size={gibbon.size}>
+            // A tooltip that's showing doesn't follow its text, so each place has its own element.
+            <div key={place} data-tip={label}>
+              <Face coat={coat_of(@species, gibbon)}/>
+            </div>
+            <span class="sr-only">{label}</span>
+          </li>
+        }
+      </ul>
+    </Holdable>
     <p>"{@across} of {@members.size} over · {@leaps.with_noun("leap", "leaps")}"</p>
   </section>
 }

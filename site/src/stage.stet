@@ -42,19 +42,30 @@ pub fn hold_by_key(event: KeyEvent) {
 }
 
 pub view Stage() {
-  <canvas
-    id="stage"
-    role="application"
-    aria-label="Two trees lean over a gap. Hold Space to swing, and let go to leap."
-    tabindex="0"
-    autofocus
-    on.mount={await animate(element)}
-    on.keydown={hold_by_key(event)}
+  <Holdable>
+    <canvas
+      id="stage"
+      role="application"
+      aria-label="Two trees lean over a gap. Hold Space to swing, and let go to leap."
+      tabindex="0"
+      autofocus
+      on.mount={await animate(element)}
+      on.keydown={hold_by_key(event)}
+    ></canvas>
+  </Holdable>
+}
+
+// Holding a finger or the mouse on what's in it swings the gibbon.
+pub view Holdable(children: view()) {
+  <div
+    class="holdable"
     on.pointerdown={if event.button == 0 { game.press(:pointer(event.id)) }}
-    // With this handler, the canvas hears a release that happens outside it.
+    // With this handler, it hears a release that happens outside it.
     on.pointermove={}
     on.pointerup={game.release(:pointer(event.id))}
     on.pointercancel={game.interrupt()}
     on.contextmenu.prevent={}
-  ></canvas>
+  >
+    children()
+  </div>
 }
