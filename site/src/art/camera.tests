@@ -1,6 +1,7 @@
 import ../rules/checked { is_held }
 import ../rules/crossing { Crossing }
 import ../rules/families { Species }
+import ../rules/forecast { chances_within }
 import ./cast { Actor, Cast }
 import ./figure { arms_of }
 
@@ -34,4 +35,62 @@ test "an upright phone shows all of the Hainan family, at the start and with fou
 
   expect crossing.troop.across.size == 4
   expect cast.actors.count(actor => camera.shows(actor)) == 6
+}
+
+fn Cast.play(edit self, edit crossing: Crossing, ticks: Int, is_held: Bool) {
+  for _ in 0..ticks {
+    event = crossing.tick(is_held)
+    @follow(crossing, event)
+  }
+}
+
+// Lets the boughs settle, and then looks through both of the wind's gusts.
+fn expect_all_in_view(edit cast: Cast, edit crossing: Crossing) {
+  cast.play(edit crossing, settling_ticks, false)
+  for _ in 0..50 {
+    cast.play(edit crossing, 30, false)
+    for (width, height) in phones {
+      camera = Camera(width, height)
+      pan = if crossing.is_finished() { camera.room_to_pan() } else { 0.0 }
+      expect cast.actors.all(actor => camera.panned(pan).shows(actor))
+    }
+  }
+}
+
+test "an upright phone shows everyone at rest, whatever order catches and misses leave them in" (
+  species: Species,
+  catches: [Bool; 9],
+) {
+  set_time_limit(120s)
+  var crossing = Crossing(species.family()), cast = Cast(crossing)
+  expect_all_in_view(edit cast, edit crossing)
+  for is_catch in catches {
+    chance = if is_catch { chances_within(copy crossing, 360).first() } else { none }
+    hold = if chance is some(it) { it.middle() - crossing.now() - 1 } else { 40 }
+    cast.play(edit crossing, hold, true)
+    expect_all_in_view(edit cast, edit crossing)
+  }
+}
+
+test "it shows a family that's over, too" {
+  species = each(Species.all)
+  var crossing = Crossing(species.family()), cast = Cast(crossing)
+  while not crossing.is_finished() {
+    cast.play(edit crossing, 1, is_held(species.checked().releases, crossing))
+  }
+
+  expect_all_in_view(edit cast, edit crossing)
+}
+
+test "a phone draws the gap at least three quarters as wide as a view of the leap alone would" {
+  (width, height) = each(phones)
+  expect Camera(width, height).scale >= 0.75 * width / 760.0
+}
+
+test "a window that isn't upright is centered on the gap, and keeps it large" {
+  (width, height, scale) =
+    each((1280.0, 800.0, 1.0847), (800.0, 390.0, 0.5417), (760.0, 760.0, 1.0))
+
+  camera = Camera(width, height)
+  expect camera.scale.is_near(scale, 0.0001) and camera.center == Vector { y: 100.0 }
 }
