@@ -1,4 +1,5 @@
 import test_tabs { BrowserTab, becomes_true, css, open_blank_tab, role, wait }
+import ./art/coat { coat_of }
 import ./player {
   advice_on, backward_hold, cross_first_family, good_hold, hold_space, open_game, tally_on,
 }
@@ -287,6 +288,22 @@ test "on a small phone, the largest family and every button fit side by side" {
   for index, box in boxes {
     expect 0.0 <= box.x and box.x + box.width <= 340.0 and box.y + box.height <= 640.0
     expect not boxes[..index].any(other => other.overlaps(box))
+  }
+}
+
+test "an upright phone draws Little One at the end of the longest line" {
+  (width, height, top) = each((390, 800, 465), (360, 640, 330))
+  tab = open_game()
+  tab.resize(width, height)
+  tab.press("f")
+  tab.click(css(".album strong", text: "Hainan"))
+  wait(200ms)
+
+  // Its seat is about 20 pixels in from the edge.
+  fur = coat_of(:hainan, :little_one).fur
+  expect any y in top..top + 30 {
+    color = tab.color_at(css(forest), 18.0, F64(y))
+    (F64(color.r), F64(color.g), F64(color.b)) == (fur.red, fur.green, fur.blue)
   }
 }
 

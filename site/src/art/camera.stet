@@ -5,13 +5,23 @@ import ../rules/vector { Vector }
 // units.
 pub data Camera { width: F64, height: F64, scale: F64, center: Vector }
 
-// A wide window shows both trees whole. A narrow one keeps the gap large, and crops the trunks.
+// These just take in the largest family at rest, from the end of the line to the farthest seat.
+const family_left = -483.0
+const family_right = 530.0
+
+// A wide window shows both trees whole. A narrower one keeps the gap large, and crops the trunks.
+// An upright one shows the whole family, and no more.
 pub fn Camera.new(width: F64, height: F64) -> Camera {
-  across = (width / height * 760.0).clamp(760.0, 1180.0)
+  (across, x) = if width < height {
+    (family_right - family_left, (family_left + family_right) / 2.0)
+  } else {
+    ((width / height * 760.0).clamp(760.0, 1180.0), 0.0)
+  }
+
   scale = min(width / across, height / 720.0)
 
   // A tall window's spare room goes to the sky.
-  Camera { width, height, scale, center: Vector { y: min(100.0, 790.0 - height / scale / 2.0) } }
+  Camera { width, height, scale, center: Vector { x, y: min(100.0, 790.0 - height / scale / 2.0) } }
 }
 
 // How many pixels to the right a narrow window has to move, to see everyone on the far bough.

@@ -7,12 +7,15 @@ import ./figure { arms_of }
 
 const phones = [(390.0, 800.0), (360.0, 640.0)]
 
+// Half the width of Father's upper arm, with its dark edge. No elbow, hand or foot is thicker.
+const limb_radius = 5.45
+
 // Whether a gibbon's head, body and limbs are all in view, with their fur.
 fn Camera.shows(self, actor: Actor) -> Bool {
   (pose, size) = (actor.pose, actor.gibbon.size)
   [lead_arm, trail_arm] = arms_of(pose, size)
   limbs = [lead_arm[1], lead_arm[2], trail_arm[1], trail_arm[2], pose.lead_foot, pose.trail_foot]
-  limbs.all(point => @shows_disc(point, 2.0 + 4.0 * size))
+  limbs.all(point => @shows_disc(point, limb_radius))
     and [pose.head, pose.chest, pose.hips].all(point => @shows_disc(point, 6.0 + 10.0 * size))
 }
 
@@ -20,8 +23,8 @@ fn Camera.shows_disc(self, at: Vector, radius: F64) -> Bool {
   @left() + radius <= at.x <= @right() - radius and @top() + radius <= at.y <= @bottom() - radius
 }
 
-// In this time a swing fades to under a hundredth.
-const settling_ticks = 7200
+// In this time a swing fades to under a thousandth.
+const settling_ticks = 10_000
 
 test "an upright phone shows all of the Hainan family, at the start and with four across" {
   (width, height) = each(phones)
