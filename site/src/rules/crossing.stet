@@ -88,14 +88,6 @@ pub fn Crossing.loads(self) -> Loads {
 }
 
 pub fn Crossing.tick(edit self, is_held: Bool) -> Event? {
-  event = @tick_patiently(is_held)
-  @judge_swing()
-  event
-}
-
-// A tick in which nobody gives up on a swing that's above the mark. A look ahead plays these, to
-// find what waiting would bring.
-pub fn Crossing.tick_patiently(edit self, is_held: Bool) -> Event? {
   claim @troop.family == old @troop.family
 
   // A gibbon that misses starts to climb, and joins the end of the line when its time is up.
@@ -117,6 +109,14 @@ pub fn Crossing.tick_patiently(edit self, is_held: Bool) -> Event? {
   claim if @troop.across.size > old @troop.across.size { old @turn is :flying(_, _) }
   claim if is_held and @turn is :flying(_, _) { old @turn is :flying(_, _) }
 
+  event = @tick_patiently(is_held)
+  @judge_swing()
+  event
+}
+
+// A tick in which nobody gives up on a swing that's above the mark. A look ahead plays these, to
+// find what waiting would bring.
+pub fn Crossing.tick_patiently(edit self, is_held: Bool) -> Event? {
   @clearing.tick(@loads())
   event = @take_turn(is_held)
   if event is none { @regroup() } else { event }
