@@ -42,7 +42,12 @@ action save_picture() {
 }
 
 pub view Finale() {
-  <dialog.Dialog class="finale" aria-label="Motion study" on.close={game.close_panel()} on.keydown={press_key_in_dialog(event)}>
+  <dialog.Dialog
+    class="finale"
+    aria-label="Motion study"
+    on.close={game.close_panel()}
+    on.keydown={press_key_in_dialog(event)}
+  >
     // The picture takes the focus, so that a Space that's still down can't press a button.
     <canvas
       id="plate"

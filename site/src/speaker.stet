@@ -5,6 +5,7 @@ import ./calls { Note }
 pub port Speaker {
   wake()
   play(note: Note)
+
   // Ends every note for good, even one that hasn't begun.
   hush()
 }
