@@ -64,6 +64,11 @@ pub proof fn only_a_catch_gets_across(before: Crossing, is_held: Bool) {
     some(:went_back(_)) => true
     else => after.troop.across == before.troop.across
   }
+
+  prove if outcome(before, is_held).event is some(:caught(gibbon, along)) {
+    before.turn is :flying(since, launched)
+      and reaches(gibbon, launched.after(after.now() - since).position, after.clearing.far, along)
+  }
 }
 
 // A flight ends only in a catch or a miss, and a miss is falling, far below the bough.
