@@ -4,7 +4,7 @@ import ./game
 import ./rules/families { Species }
 import ./saved
 import ./stage { Holdable }
-import ./words { advice, whereabouts }
+import ./words { advice, gauge_label, whereabouts }
 
 // The gauge is full at this much swing.
 const gauge_top = 220.0
@@ -86,7 +86,7 @@ pub view Gauge() {
       <div class="level" style.width="{@percent}%"></div>
       <div class="mark" style.left="{@mark}%"></div>
     </div>
-    <p><span style.left="{@mark}%">"Lend Little One at least this much swing"</span></p>
+    <p><span style.left="{@mark}%">{gauge_label(game.session.crossing)}</span></p>
   </div>
 }
 

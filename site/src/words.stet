@@ -24,7 +24,7 @@ pub fn advice(crossing: Crossing, outlook: Outlook, is_guided: Bool = false) -> 
     return stuck_advice(crossing, outlook)
   }
 
-  if crossing.turn is :swinging(_, _) { return swinging_advice(gibbon, is_guided) }
+  if crossing.turn is :swinging(_, _) { return swinging_advice(crossing, is_guided) }
   if crossing.leaps == 0 { return "Hold anywhere, or Space, to swing {gibbon.title}." }
   prompt = if gibbon == :little_one {
     "Hold for Little One, while the boughs still swing!"
@@ -35,9 +35,10 @@ pub fn advice(crossing: Crossing, outlook: Outlook, is_guided: Bool = false) -> 
   if climber is none { prompt } else { "{climbing_news(climber)} {prompt}" }
 }
 
-fn swinging_advice(gibbon: Gibbon, is_guided: Bool) -> Text {
+fn swinging_advice(crossing: Crossing, is_guided: Bool) -> Text {
   if not is_guided { return "Let go on the way up." }
-  if gibbon == :little_one {
+  if crossing.is_little_one_over() { return "Let go in the fan." }
+  if crossing.is_little_one_next() {
     return "Keep holding until the gold fan appears, and let go in it."
   }
 
@@ -68,6 +69,12 @@ fn stuck_advice(crossing: Crossing, outlook: Outlook) -> Text {
     some(gibbon) => "{trouble} {gibbon.title} is coming to lend {loan}."
     none => trouble
   }
+}
+
+// The words beside the gauge's mark.
+pub fn gauge_label(crossing: Crossing) -> Str {
+  if crossing.is_little_one_over() { return "Little One no longer needs the swing" }
+  "Lend Little One at least this much swing"
 }
 
 // The line under a motion study.

@@ -1,6 +1,7 @@
 import ./rules/crossing { Family }
 import ./rules/families { Species }
 import ./rules/forecast { chances_within }
+import ./rules/guide { Guide }
 import ./rules/plays { at_little_ones_turn, played }
 
 // Holds or doesn't for `ticks`, and returns each new thing that's said meanwhile.
@@ -148,6 +149,28 @@ test "the advice doesn't flicker as a spent swing wavers about the mark" {
     "There's no good chance on this swing. Mother is coming to lend another.",
     "Hold to swing Mother.",
   ]
+}
+
+test "once Little One is over, the fan is all gold, and nothing speaks of lending" {
+  expect gauge_label(played(:agile, [60, 359, 576], 638))
+    == "Lend Little One at least this much swing"
+
+  var crossing = played(:agile, [60, 359, 576], 639)
+  expect crossing.troop.across == [:mother, :little_one]
+  expect gauge_label(crossing) == "Little One no longer needs the swing"
+  expect crossing.said(854 - 639, true, is_guided: true)
+    == ["Hold to swing Father.", "Let go in the fan."]
+
+  var replay = played(:agile, [60, 359, 576], 639), guide = Guide()
+  while replay.now() < 830 {
+    _ = replay.tick(true)
+    guide.follow(replay)
+  }
+
+  expect guide.openings.map(opening => opening.release) == List.filled_by(37, i => 837 + i)
+  expect guide.openings.all(opening => opening.lends_enough)
+  expect crossing.said(200, false) == ["Father flies…", "Everyone is over."]
+  expect summary(crossing) == "3 gibbons over in 4 leaps"
 }
 
 test "the summary counts a miss as a leap" {

@@ -220,6 +220,8 @@ pub fn Crossing.is_little_one_next(self) -> Bool {
   next == :little_one
 }
 
+pub fn Crossing.is_little_one_over(self) -> Bool { @troop.across.has(:little_one) }
+
 // Whether Little One is the next to go, with no swing left that it can borrow.
 pub fn Crossing.is_little_one_stuck(self) -> Bool { @is_little_one_next() and @is_swing_spent }
 

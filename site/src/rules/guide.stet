@@ -88,7 +88,7 @@ fn opening_at(crossing: Crossing) -> Opening? {
 // Plenty of swing is no use if the boughs are out of step. So when Little One is next, there also
 // has to be a fair chance ahead, for a player who takes hold by the time that it reaches the tip.
 fn lends_enough(landed: Crossing) -> Bool {
-  if landed.troop.across.has(:little_one) { return true }
+  if landed.is_little_one_over() { return true }
   if landed.swing() < plenty * landed.least_swing { return false }
   not landed.is_little_one_next() or next_chance(copy landed, fair_chance, longest_wait) is not none
 }
