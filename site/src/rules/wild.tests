@@ -1,0 +1,119 @@
+// What sets the wild families apart. families.tests has what they share with the seven.
+import ./checked { is_held }
+import ./crossing { Crossing }
+import ./forecast { after_catch, chances_within }
+import ./solver { solve }
+
+const twelfth = 10
+const second = 120
+
+fn numbered(first: Int, last: Int) -> [Wild] { Wild.all[first - 1..last] }
+
+test "there are sixty, and each row's name has its number" {
+  expect Wild.all.all(wild => wild.name == "wild_{wild.number()}")
+  expect Wild.all.map(wild => wild.number()) == List.filled_by(60, i => i + 1)
+}
+
+test "each has Little One, never first, and as many different bigger gibbons as its twenty asks" {
+  (first, fewest, most) = each((1, 3, 4), (21, 4, 6), (41, 5, 6))
+  for wild in numbered(first, first + 19) {
+    members = wild.family().members
+    expect fewest <= members.size <= most and Set.of(members).size == members.size
+    expect members[1..].has(:little_one)
+  }
+}
+
+test "Little One isn't last in at least ten of the middle twenty" {
+  expect numbered(21, 40).count(wild => wild.family().members.last() != :little_one) >= 10
+}
+
+test "neighbors differ in species and in who's in them, and no two have the same trees" {
+  for index, wild in Wild.all {
+    for earlier in Wild.all[..index] {
+      expect Setting { ..earlier.family().setting, wind: 0.0 }
+        != Setting { ..wild.family().setting, wind: 0.0 }
+    }
+
+    next = Wild.all.get(index + 1) else continue
+    expect next.species != wild.species
+    expect next.members.map(it => it.name).sorted() != wild.members.map(it => it.name).sorted()
+  }
+}
+
+fn spread_of(settings: [Setting], measure: fn(Setting) -> F64) -> F64 {
+  values = settings.map(measure)
+  (values.max() else 0.0) - (values.min() else 0.0)
+}
+
+test "the gap, the height, the spring, the timing and the wind all vary, in each twenty" {
+  first = each(1, 21, 41)
+  settings = numbered(first, first + 19).map(wild => wild.family().setting)
+  expect spread_of(settings, it => it.width) >= 90.0
+  expect spread_of(settings, it => it.rise) >= 80.0
+  expect spread_of(settings, it => it.give) >= 0.8
+  expect spread_of(settings, it => it.near_period) >= 0.7
+  expect spread_of(settings, it => it.far_period - it.near_period) >= 1.0
+  expect spread_of(settings, it => it.wind) >= 12.0
+}
+
+test "each release has a twelfth of a second's room, and comes within eight seconds of the last" {
+  wild = each(Wild.all)
+  releases = wild.checked().releases
+  var crossing = Crossing(wild.family()), last = 0
+  for release in releases {
+    expect 0 < release - last <= 8 * second
+    while crossing.now() < release - twelfth { _ = crossing.tick(is_held(releases, crossing)) }
+    expect chances_within(copy crossing, 2 * twelfth)
+      .any(chance => chance.first <= release - twelfth / 2 and release + twelfth / 2 <= chance.last)
+    last = release
+  }
+}
+
+type Ending = perfect | no_chance_for(Gibbon)
+
+// Holds from the tick `start`, and lets go in the middle of each gibbon's first chance of a twelfth
+// of a second. A chance of an even length has two middles, and `rounds_up` takes the later.
+fn haste(wild: Wild, start: Int, rounds_up: Bool) -> Ending {
+  var crossing = Crossing(wild.family())
+  while crossing.now() < start { _ = crossing.tick(false) }
+  while crossing.troop.line.first() is some(gibbon) {
+    chance = chances_within(copy crossing, patience_of(copy crossing))
+        .first_where(it => it.size() >= twelfth)
+      else return :no_chance_for(gibbon)
+
+    release = (chance.first + chance.last + Int(rounds_up)) / 2
+    while crossing.now() + 1 < release { expect crossing.tick(true) is none }
+    crossing = after_catch(crossing) else panic("a chance didn't end in a catch")
+  }
+
+  expect crossing.is_finished() and crossing.leaps == wild.members.size
+  :perfect
+}
+
+// Little One is held for a second past when the swing is spent, and anyone else for eight.
+fn patience_of(take crossing: Crossing) -> Int {
+  if not crossing.is_little_one_next() { return 8 * second }
+  start = crossing.now()
+  while not crossing.is_swing_spent { _ = crossing.tick(true) }
+  crossing.now() - start + second
+}
+
+test "haste is perfect in the first twenty" {
+  wild = each(numbered(1, 20))
+  expect haste(wild, 0, each(false, true)) == :perfect and not wild.needs_planning()
+}
+
+test "haste leaves Little One no chance in the last twenty, even one or two seconds late" {
+  wild = each(numbered(41, 60))
+  expect haste(wild, each(0..=2) * second, each(false, true)) == :no_chance_for(:little_one)
+
+  // With nobody behind it, someone has to go back, and that costs a leap.
+  expect wild.members.last() == :little_one and wild.needs_planning()
+}
+
+test "one who waits for better moments can be perfect there, even after a late start" {
+  wild = each(numbered(41, 60))
+  var crossing = Crossing(wild.family())
+  for _ in 0..each(0..=2) * second { _ = crossing.tick(false) }
+  expect solve(crossing)?.size == wild.members.size
+}
