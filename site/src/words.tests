@@ -2,7 +2,8 @@ import ./rules/crossing { Family }
 import ./rules/families { Species }
 import ./rules/forecast { chances_within }
 import ./rules/guide { Guide }
-import ./rules/plays { at_little_ones_turn, played }
+import ./rules/plays { at_little_ones_turn, either, played, with_little_one_last }
+import ./rules/wild { Wild }
 
 // Holds or doesn't for `ticks`, and returns each new thing that's said meanwhile.
 fn Crossing.said(edit self, ticks: Int, is_held: Bool, is_guided: Bool = false) -> List<Text> {
@@ -90,14 +91,19 @@ fn is_giving_up(line: Str) -> Bool {
 
 test "one who holds Little One is told to give up only if no chance is left" (
   species: Species,
+  wild: Wild,
   seed: u32,
 ) {
   set_time_limit(120s)
-  var crossing = at_little_ones_turn(species, seed), outlook = Outlook.not_asked
+  family = each(species.family(), wild.family(), with_little_one_last(wild.family()))
+  var crossing = at_little_ones_turn(family, seed), outlook = Outlook.not_asked
   while not crossing.is_swing_spent or crossing.turn is not :swinging(_, _) {
     _ = crossing.tick(true)
     outlook.follow(crossing)
   }
+
+  // With others behind it, Little One may have stepped aside before it could be held.
+  if family.members.last() != :little_one and not crossing.is_little_one_next() { return }
 
   // By the end of these 14 seconds, the helper has been back for 10.
   chances = chances_within(copy crossing, 1680).filter(chance => chance.size() >= 4)
@@ -122,11 +128,13 @@ data Fumble { wait: u8, hold: u8 }
 
 test "the advice names the one who does come, and never blames a swing that's over the mark" (
   species: Species,
+  wild: Wild,
   seed: u32,
   fumbles: [Fumble; 6],
 ) {
   set_time_limit(120s)
-  var crossing = at_little_ones_turn(species, seed), outlook = Outlook.not_asked, last_line = ""
+  family = either(species, wild)
+  var crossing = at_little_ones_turn(family, seed), outlook = Outlook.not_asked, last_line = ""
   for fumble in fumbles {
     wait = Int(fumble.wait) * 4
     for tick in 0..wait + Int(fumble.hold) * 3 {

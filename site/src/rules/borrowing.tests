@@ -1,11 +1,13 @@
 // Little One can cross only on a swing that someone else's leap has lent it. These tests try that
 // as it comes up in play, with the others across and the swing dead.
+import ./catalog { FamilyId, all_families }
 import ./checked { is_held }
 import ./crossing { Crossing, Family, with_mark }
 import ./families { Species, after_hardest_miss }
 import ./forecast { after_catch, chances_within, fair_chance }
-import ./plays { at_little_ones_turn }
+import ./plays { at_little_ones_turn, either, with_little_one_last }
 import ./time { ticks_per_second }
+import ./wild { Wild }
 
 // The wind's two gusts come round in about 5 and 12 seconds, so moments this far apart differ.
 const between_winds = 150
@@ -17,12 +19,14 @@ fn Crossing.run(edit self, ticks: Int, is_held: Bool = false) {
   for _ in 0..ticks { _ = @tick(is_held) }
 }
 
-// Everyone but Little One has crossed, by the family's own releases.
-fn others_across(species: Species, family: Family) -> Crossing {
-  var crossing = Crossing(family)
-  while crossing.troop.line.size > 1 {
-    _ = crossing.tick(is_held(species.checked().releases, crossing))
+// Everyone but Little One has crossed, by the family's own releases if it lines up last.
+fn others_across(id: FamilyId, family: Family) -> Crossing {
+  if family.members.last() != :little_one {
+    return at_little_ones_turn(with_little_one_last(family), 0)
   }
+
+  var crossing = Crossing(family)
+  while crossing.troop.line.size > 1 { _ = crossing.tick(is_held(id.checked().releases, crossing)) }
 
   crossing
 }
@@ -32,15 +36,15 @@ fn Crossing.wait_patiently(edit self, ticks: Int) {
 }
 
 // The swing has died too. With patience and a mark of 0, nobody has gone back to help.
-fn left_alone(species: Species) -> Crossing {
-  var crossing = others_across(species, Family { ..species.family(), least_swing: 0.0 })
+fn left_alone(id: FamilyId) -> Crossing {
+  var crossing = others_across(id, Family { ..id.family(), least_swing: 0.0 })
   crossing.wait_patiently(dying_ticks)
   expect crossing.troop.line == [:little_one] and crossing.troop.climbers.is_empty()
   crossing
 }
 
 test "Little One has no chance once the others are across and the swing has died" {
-  var crossing = left_alone(each(Species.all))
+  var crossing = left_alone(each(all_families))
   for _ in 0..20 {
     expect chances_within(copy crossing, 3 * ticks_per_second, patiently: true).is_empty()
     crossing.wait_patiently(between_winds)
@@ -48,7 +52,7 @@ test "Little One has no chance once the others are across and the swing has died
 }
 
 test "nor can it work one up there by its own misses" {
-  var crossing = left_alone(each(Species.all))
+  var crossing = left_alone(each(all_families))
   for _ in 0..8 {
     crossing = after_hardest_miss(crossing)
     expect chances_within(copy crossing, 6 * ticks_per_second, patiently: true).is_empty()
@@ -56,8 +60,8 @@ test "nor can it work one up there by its own misses" {
 }
 
 test "nor does holding on for over a minute give it one, once its helper is back in line" {
-  species = each(Species.all)
-  var crossing = others_across(species, species.family())
+  id = each(all_families)
+  var crossing = others_across(id, id.family())
   crossing.run(dying_ticks, is_held: true)
   expect crossing.troop.line.size == 2 and crossing.troop.line[0] == :little_one
   expect chances_within(crossing, 20 * ticks_per_second).is_empty()
@@ -65,8 +69,8 @@ test "nor does holding on for over a minute give it one, once its helper is back
 
 // Whether the bounce of a helper climbing onto the near bough gives Little One a chance, if it
 // starts to swing `late` ticks after the helper has set out.
-fn has_chance_from_bounce(species: Species, alone: Crossing, late: Int) -> Bool {
-  var crossing = with_mark(alone, species.family().least_swing)
+fn has_chance_from_bounce(id: FamilyId, alone: Crossing, late: Int) -> Bool {
+  var crossing = with_mark(alone, id.family().least_swing)
   expect crossing.tick(false) is some(:went_back(_))
   crossing.run(late)
   while crossing.tick(true) is not some(:rejoined(_)) {}
@@ -75,10 +79,10 @@ fn has_chance_from_bounce(species: Species, alone: Crossing, late: Int) -> Bool 
 
 test "nor does the weight of a helper who climbs back, and hasn't leapt yet" {
   set_time_limit(120s)
-  species = each(Species.all)
-  var alone = left_alone(species)
+  id = each(all_families)
+  var alone = left_alone(id)
   for _ in 0..20 {
-    for late in 0..440 by 20 { expect not has_chance_from_bounce(species, alone, late) }
+    for late in 0..440 by 20 { expect not has_chance_from_bounce(id, alone, late) }
     alone.wait_patiently(between_winds)
   }
 }
@@ -87,10 +91,17 @@ data Fumble { wait: u8, hold: u8 }
 
 test "however the game is played, Little One has no chance with under half the mark's swing" (
   species: Species,
+  wild: Wild,
+  seed: u32,
   fumbles: List<Fumble>,
 ) {
   set_time_limit(120s)
-  var crossing = others_across(species, species.family())
+  var crossing = each(
+    others_across(:named(species), species.family()),
+    others_across(:wild(wild), wild.family()),
+    at_little_ones_turn(wild.family(), seed),
+  )
+
   for fumble in fumbles[..min(fumbles.size, 12)] {
     crossing.run(Int(fumble.wait) * 8)
     for _ in 0..Int(fumble.hold) * 4 {
@@ -106,10 +117,11 @@ test "however the game is played, Little One has no chance with under half the m
 
 test "a last lender who leaves less than the mark gives Little One no fair chance" (
   species: Species,
+  wild: Wild,
   seed: u32,
 ) {
   set_time_limit(120s)
-  crossing = at_little_ones_turn(species, seed)
+  crossing = at_little_ones_turn(with_little_one_last(either(species, wild)), seed)
   if crossing.swing() >= crossing.least_swing { return }
   expect chances_within(crossing, 10 * ticks_per_second).all(chance => chance.size() < fair_chance)
 }
@@ -120,7 +132,7 @@ test "if the trees keep the same time, a good leap gives a chance on each swing 
   expect setting.near_period == setting.far_period
 
   period = (setting.near_period * F64(ticks_per_second)).round().to_int_clamped()
-  chances = chances_within(others_across(species, species.family()), 4 * period)
+  chances = chances_within(others_across(:named(species), species.family()), 4 * period)
   expect chances.size >= 3
 
   // Little One is still falling into step at the first.

@@ -122,3 +122,11 @@ test "Little One is never taken off the tip while it's held" {
 pub fn with_mark(crossing: Crossing, least_swing: F64) -> Crossing {
   Crossing { ..crossing, least_swing }
 }
+
+// The boughs are at rest at the tick `now`, and all of the family who aren't in `line` are across.
+pub fn at_rest(family: Family, line: [Gibbon], now: Int) -> Crossing {
+  var troop = Troop(family.members.filter(gibbon => not line.has(gibbon)) + line)
+  while troop.line.size > line.size { troop.land() }
+  clearing = Clearing(family.setting, resting_loads(troop), now: now)
+  Crossing { clearing, troop, least_swing: family.least_swing }
+}

@@ -1,38 +1,37 @@
-// What the brief promises of every family. Each test tries all seven.
+// What the brief promises of every family. Each test tries the seven and the wild ones.
+import ./catalog { FamilyId, all_families }
 import ./checked { is_held }
-import ./crossing { Crossing, resting_loads }
-import ./forecast { chances_within }
+import ./crossing { Crossing, at_rest, resting_loads }
+import ./forecast { chances_within, fair_chance, next_chance }
 import ./gibbon { Gibbon }
+import ./plays { either, elders_of }
 import ./solver { fair_leaps, solve }
 import ./time { ticks_per_second }
 import ./troop { Troop }
+import ./wild { Wild }
 
-fn Species.with_line(self, members: [Gibbon], now: Int = 0) -> Crossing {
-  Crossing(Family { ..@family(), members }, now: now)
+fn with_line(id: FamilyId, members: [Gibbon], now: Int = 0) -> Crossing {
+  Crossing(Family { ..id.family(), members }, now: now)
 }
 
-fn Species.elders(self) -> List<Gibbon> {
-  @family().members.filter(gibbon => gibbon != :little_one)
-}
-
-test "Little One lines up last, and no role comes twice" {
+test "in the seven, Little One lines up last, and no role comes twice" {
   members = each(Species.all).family().members
   expect members.last() == :little_one
   expect Set.of(members).size == members.size
 }
 
 test "the stored releases are the solver's, which a person could hit" {
-  species = each(Species.all)
-  expect solve(Crossing(species.family())) == species.checked().releases
+  id = each(all_families)
+  expect solve(Crossing(id.family())) == id.checked().releases
 }
 
 test "every leap before the last brings the boughs closer than they ever are at rest" {
-  species = each(Species.all)
-  family = species.family()
+  id = each(all_families)
+  family = id.family()
   narrowest = family.setting.gap_at_rest(resting_loads(Troop(family.members)))
   var crossing = Crossing(family)
   while crossing.troop.line.size > 1 {
-    if crossing.tick(is_held(species.checked().releases, crossing)) is not some(:caught(_, _)) {
+    if crossing.tick(is_held(id.checked().releases, crossing)) is not some(:caught(_, _)) {
       continue
     }
 
@@ -51,19 +50,19 @@ fn closest_gap(take crossing: Crossing) -> F64 {
 }
 
 test "Little One has no chance from boughs at rest, whoever weighs them down" {
-  species = each(Species.all)
-  elders = species.elders()
+  id = each(all_families)
+  elders = elders_of(id.family())
 
   // The wind's two gusts come round in about 5 and 12 seconds.
   now = each(0..20) * 150
   for count in 0..=elders.size {
-    crossing = species.with_line([:little_one] + elders[..count], now: now)
+    crossing = with_line(id, [:little_one] + elders[..count], now: now)
     expect chances_within(crossing, 3 * ticks_per_second).is_empty()
   }
 }
 
 test "Little One can't work up enough swing by leaping alone, however it's timed" {
-  var crossing = each(Species.all).with_line([:little_one])
+  var crossing = with_line(each(all_families), [:little_one])
   for _ in 0..8 {
     expect chances_within(copy crossing, 6 * ticks_per_second).is_empty()
     crossing = after_hardest_miss(crossing)
@@ -92,17 +91,46 @@ pub fn after_hardest_miss(crossing: Crossing) -> Crossing {
 }
 
 test "everyone else has a fair chance from rest, even at the widest gap" {
-  species = each(Species.all)
-  for gibbon in species.elders() {
-    expect not fair_leaps(species.with_line([gibbon])).is_empty()
+  id = each(all_families)
+  for gibbon in elders_of(id.family()) { expect not fair_leaps(with_line(id, [gibbon])).is_empty() }
+}
+
+// Every choice from `gibbons`, including none and all.
+fn subsets_of(gibbons: [Gibbon]) -> List<List<Gibbon>> {
+  first = gibbons.first() else return [[]]
+  rest = subsets_of(gibbons[1..])
+  rest + rest.map(subset => [first] + subset)
+}
+
+// Waiting brings any crossing to rest. So between them, these two leave no dead end.
+test "from rest, anyone bigger has a fair chance and Little One has none, whoever is across" {
+  family = each(all_families).family()
+  for index, waiting in subsets_of(elders_of(family)) {
+    now = index * 150
+    expect chances_within(at_rest(family, [:little_one] + waiting, now), 360).is_empty()
+    for first in waiting {
+      line = [first] + waiting.filter(gibbon => gibbon != first)
+      for crossing in [at_rest(family, line, now), at_rest(family, line + [:little_one], now)] {
+        expect next_chance(crossing, fair_chance, 600, even_if_spent: true) is not none
+      }
+    }
+  }
+}
+
+test "from rest, the heaviest can lend Little One a fair chance on its own" {
+  family = each(all_families).family()
+  helper = family.members.max_by(gibbon => gibbon.weight) else panic("a family is empty")
+  for moment in 0..5 {
+    expect fair_leaps(at_rest(family, [helper, :little_one], moment * 300))
+      .any(leap => next_chance(copy leap.landed, fair_chance, 600) is not none)
   }
 }
 
 data Fumble { wait: u8, hold: u8 }
 
-test "no run of mistakes strands a family" (species: Species, fumbles: List<Fumble>) {
+test "no run of mistakes strands a family" (species: Species, wild: Wild, fumbles: List<Fumble>) {
   set_time_limit(120s)
-  var crossing = Crossing(species.family())
+  var crossing = Crossing(either(species, wild))
   for fumble in fumbles {
     for _ in 0..Int(fumble.wait) * 3 { _ = crossing.tick(false) }
     for _ in 0..Int(fumble.hold) + 60 { _ = crossing.tick(true) }
@@ -122,7 +150,7 @@ test "no run of mistakes strands a family" (species: Species, fumbles: List<Fumb
 }
 
 test "the boughs never touch, even when every leap adds all the swing that it can" {
-  var crossing = Crossing(each(Species.all).family())
+  var crossing = Crossing(each(all_families).family())
   while fair_leaps(copy crossing).first() is some(leap) {
     crossing = copy leap.landed
     expect closest_gap(copy crossing) > 60.0

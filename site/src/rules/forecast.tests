@@ -1,8 +1,13 @@
 import ./families { Species }
-import ./plays { at_little_ones_turn }
+import ./plays { at_little_ones_turn, either }
+import ./wild { Wild }
 
-test "a release catches exactly when it's within a chance" (species: Species, hold: u8) {
-  var crossing = Crossing(species.family())
+test "a release catches exactly when it's within a chance" (
+  species: Species,
+  wild: Wild,
+  hold: u8,
+) {
+  var crossing = Crossing(either(species, wild))
   chances = chances_within(crossing, 260)
   for _ in 0..Int(hold) { _ = crossing.tick(true) }
   release = crossing.now() + 1
@@ -13,10 +18,11 @@ test "a release catches exactly when it's within a chance" (species: Species, ho
 
 test "the quick search finds the chance that trying every release finds" (
   species: Species,
+  wild: Wild,
   seed: u32,
   wait: u8,
 ) {
-  var crossing = at_little_ones_turn(species, seed)
+  var crossing = at_little_ones_turn(either(species, wild), seed)
   for _ in 0..Int(wait) { _ = crossing.tick_patiently(false) }
 
   var end = copy crossing

@@ -1,15 +1,21 @@
+import ./catalog { all_families }
+import ./checked { is_held }
 import ./crossing { Family }
 import ./families { Species }
 import ./forecast { chances_within }
-import ./plays { after_catches, at_little_ones_turn, played }
+import ./plays {
+  after_catches, at_little_ones_turn, either, lenders_in, played, with_little_one_last,
+}
+import ./wild { Wild }
 
 data Fumble { wait: u8, hold: u8 }
 
 test "a release catches exactly when the guide said that it would" (
   species: Species,
+  wild: Wild,
   fumbles: List<Fumble>,
 ) {
-  var crossing = Crossing(species.family()), guide = Guide(), was_open = false
+  var crossing = Crossing(either(species, wild)), guide = Guide(), was_open = false
   for fumble in fumbles[..min(fumbles.size, 8)] {
     for tick in 0..Int(fumble.wait) + Int(fumble.hold) + 60 {
       is_open = guide.is_open(crossing.now())
@@ -83,14 +89,16 @@ fn openings_shown(take crossing: Crossing, ticks: Int) -> List<Opening> {
 
 test "after a gold leap just ahead of it, Little One gets a twelfth of a second within five" (
   species: Species,
+  wild: Wild,
   seed: u32,
 ) {
   set_time_limit(120s)
-  crossing = after_catches(species, species.family().members.size - 2, seed)
+  family = either(species, wild)
+  crossing = after_catches(family, lenders_in(family) - 1, seed)
   for opening in openings_shown(copy crossing, 500) {
     if not opening.lends_enough { continue }
     landed = landing(copy crossing, opening.release)
-    expect landed.troop.line == [:little_one]
+    expect landed.troop.line == family.members[lenders_in(family)..]
     expect chances_within(copy landed, 640)
       .any(chance => chance.size() >= 10 and chance.first <= landed.now() + 600)
   }
@@ -105,10 +113,11 @@ test "a leap that leaves plenty of swing isn't gold if the boughs are out of ste
 }
 
 test "each family's own releases are gold from the last lender on" {
-  species = each(Species.all)
-  releases = species.checked().releases
-  for release in releases[releases.size - 2..] {
-    shown = openings_shown(played(species, releases, release - 20), 20)
+  checked = each(all_families).checked()
+  var crossing = Crossing(checked.family)
+  for release in checked.releases[lenders_in(checked.family) - 1..] {
+    while crossing.now() < release - 20 { _ = crossing.tick(is_held(checked.releases, crossing)) }
+    shown = openings_shown(copy crossing, 20)
     expect shown.any(opening => opening.release == release and opening.lends_enough)
   }
 }
@@ -130,12 +139,13 @@ test "a gibbon that's swinging backward isn't shown inside the fan" {
 
 test "a release catches exactly when the gibbon is seen inside the fan" (
   species: Species,
+  wild: Wild,
   leaps: u8,
   seed: u32,
 ) {
   set_time_limit(120s)
-  count = Int(leaps) % species.family().members.size
-  var crossing = after_catches(species, count, seed), guide = Guide()
+  family = either(species, wild)
+  var crossing = after_catches(family, Int(leaps) % family.members.size, seed), guide = Guide()
   for _ in 0..700 {
     had_fan = not guide.blades().is_empty()
     _ = crossing.tick(true)
@@ -157,9 +167,14 @@ fn is_caught_if_let_go(take crossing: Crossing) -> Bool {
   crossing.troop.across.size > across
 }
 
-test "the fan is still exact as help sets out, climbs and gets back" (species: Species, seed: u32) {
+test "the fan is still exact as help sets out, climbs and gets back" (
+  species: Species,
+  wild: Wild,
+  seed: u32,
+) {
   set_time_limit(120s)
-  var crossing = at_little_ones_turn(species, seed), guide = Guide(), ticks_with_help = 0
+  family = with_little_one_last(either(species, wild))
+  var crossing = at_little_ones_turn(family, seed), guide = Guide(), ticks_with_help = 0
   while ticks_with_help < 1000 {
     _ = crossing.tick(true)
     guide.follow(crossing)

@@ -1,10 +1,12 @@
 // Help sets out as soon as a swing has no chance left for Little One, and no sooner.
+import ./catalog { all_families }
 import ./checked { is_held }
 import ./crossing { Crossing, Event }
 import ./families { Species }
 import ./forecast { Chance, after_catch, chances_within }
-import ./plays { after_catches, played }
+import ./plays { after_catches, either, lenders_in, played }
 import ./solver { solve }
+import ./wild { Wild }
 
 // Plays on to the tick `until`, and returns what happened at which tick.
 fn Crossing.events_until(edit self, until: Int, is_held: Bool) -> List<(Int, Event)> {
@@ -44,14 +46,31 @@ test "while Little One is held, help waits for its last chance to go by" {
 }
 
 test "with a family's own releases, nobody goes back or steps aside" {
-  species = each(Species.all)
-  var crossing = Crossing(species.family())
-  for _ in 0..3000 {
-    event = crossing.tick(is_held(species.checked().releases, crossing))
+  id = each(all_families)
+  var crossing = Crossing(id.family())
+  for _ in 0..3600 {
+    event = crossing.tick(is_held(id.checked().releases, crossing))
     expect event is (none | some(:took_off(_) | :caught(_, _)))
   }
 
-  expect crossing.is_finished() and crossing.leaps == species.family().members.size
+  expect crossing.is_finished() and crossing.leaps == id.family().members.size
+}
+
+test "once Little One is over, one who misses climbs back, nobody goes back, and all get over" {
+  wild = each(Wild.all.filter(it => it.members.last() != :little_one))
+  var crossing = Crossing(wild.family())
+  while not crossing.is_little_one_over() { _ = crossing.tick(is_held(wild.releases, crossing)) }
+  expect crossing.events_until(crossing.now() + 12_000, false).is_empty()
+
+  (next, behind) = (crossing.troop.line[0], copy crossing.troop.line[1..])
+  expect crossing.events_until(crossing.now() + 40, true).is_empty()
+  expect crossing.events_until(crossing.now() + 12_000, false).map(event => event.1)
+    == [:took_off(next), :missed(next), :rejoined(next)]
+  expect crossing.troop.line == behind + [next]
+
+  releases = solve(crossing) else panic("the family is stranded")
+  for _ in 0..3600 { _ = crossing.tick(is_held(releases, crossing)) }
+  expect crossing.is_finished() and crossing.leaps == wild.members.size + 1
 }
 
 // Tries every release of a hold that lasts until the swing is under the mark, and gives the first
@@ -67,13 +86,15 @@ data Fumble { wait: u8, hold: u8 }
 
 test "a swing is spent early just when trying every release finds no chance before the mark" (
   species: Species,
+  wild: Wild,
   is_last: Bool,
   seed: u32,
   fumbles: [Fumble; 5],
 ) {
   set_time_limit(120s)
-  left = if is_last { 1 } else { 2 }
-  var crossing = after_catches(species, species.family().members.size - left, seed), next_look = 0
+  family = either(species, wild)
+  count = lenders_in(family) - if is_last { 0 } else { 1 }
+  var crossing = after_catches(family, count, seed), next_look = 0
   for fumble in fumbles {
     wait = Int(fumble.wait) * 3
     for tick in 0..wait + Int(fumble.hold) * 3 {
