@@ -5,7 +5,7 @@ import ./checked { is_held }
 import ./crossing { Crossing, Family, with_mark }
 import ./families { Species, after_hardest_miss }
 import ./forecast { after_catch, chances_within, fair_chance }
-import ./plays { at_little_ones_turn, either, with_little_one_last }
+import ./plays { after_catches, at_little_ones_turn, either, with_little_one_last }
 import ./time { ticks_per_second }
 import ./wild { Wild }
 
@@ -124,6 +124,17 @@ test "a last lender who leaves less than the mark gives Little One no fair chanc
   crossing = at_little_ones_turn(with_little_one_last(either(species, wild)), seed)
   if crossing.swing() >= crossing.least_swing { return }
   expect chances_within(crossing, 10 * ticks_per_second).all(chance => chance.size() < fair_chance)
+}
+
+test "but in the Agile family, the weight of the helper who then climbs back rarely does" {
+  var crossing = after_catches(Species.agile.family(), 1, 1)
+  crossing.run(260)
+  crossing.run(834 - crossing.now(), is_held: true)
+  landed = after_catch(crossing) else panic("Mother missed")
+  expect landed.now() == 930 and landed.swing() < landed.least_swing
+
+  // Father is back on the bough at tick 1410.
+  expect chances_within(landed, 1200).map(chance => (chance.first, chance.last)) == [(1465, 1475)]
 }
 
 test "if the trees keep the same time, a good leap gives a chance on each swing of the bough" {
