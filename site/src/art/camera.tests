@@ -1,7 +1,10 @@
+import ../rules/catalog { all_families }
 import ../rules/checked { is_held }
 import ../rules/crossing { Crossing }
 import ../rules/families { Species }
 import ../rules/forecast { chances_within }
+import ../rules/plays { either }
+import ../rules/wild { Wild }
 import ./cast { Actor, Cast }
 import ./figure { arms_of }
 
@@ -62,10 +65,11 @@ fn expect_all_in_view(edit cast: Cast, edit crossing: Crossing) {
 
 test "an upright phone shows everyone at rest, whatever order catches and misses leave them in" (
   species: Species,
+  wild: Wild,
   catches: [Bool; 9],
 ) {
   set_time_limit(120s)
-  var crossing = Crossing(species.family()), cast = Cast(crossing)
+  var crossing = Crossing(either(species, wild)), cast = Cast(crossing)
   expect_all_in_view(edit cast, edit crossing)
   for is_catch in catches {
     chance = if is_catch { chances_within(copy crossing, 360).first() } else { none }
@@ -75,11 +79,13 @@ test "an upright phone shows everyone at rest, whatever order catches and misses
   }
 }
 
-test "it shows a family that's over, too" {
-  species = each(Species.all)
-  var crossing = Crossing(species.family()), cast = Cast(crossing)
+test "it shows every family at the start, and once it's over" {
+  id = each(all_families)
+  var crossing = Crossing(id.family()), cast = Cast(crossing)
+  var waiting = copy crossing, waiters = copy cast
+  expect_all_in_view(edit waiters, edit waiting)
   while not crossing.is_finished() {
-    cast.play(edit crossing, 1, is_held(species.checked().releases, crossing))
+    cast.play(edit crossing, 1, is_held(id.checked().releases, crossing))
   }
 
   expect_all_in_view(edit cast, edit crossing)

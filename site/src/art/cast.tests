@@ -1,5 +1,7 @@
 import ../rules/families { Species }
 import ../rules/forecast { chances_within }
+import ../rules/plays { either }
+import ../rules/wild { Wild }
 import ./thicket { thicket_top }
 
 data Fumble { wait: u8, hold: u8 }
@@ -25,19 +27,25 @@ const smooth_step = 14.0
 
 test "a gibbon never jumps from place to place, except in the thicket" (
   species: Species,
+  wild: Wild,
   fumbles: List<Fumble>,
 ) {
-  var crossing = Crossing(species.family()), cast = Cast(crossing)
+  family = either(species, wild)
+  var crossing = Crossing(family), cast = Cast(crossing)
   for fumble in fumbles {
     expect cast.longest_step(edit crossing, Int(fumble.wait) * 3, false) < smooth_step
     expect cast.longest_step(edit crossing, Int(fumble.hold), true) < smooth_step
-    expect cast.actors.map(actor => actor.gibbon) == species.family().members
+    expect cast.actors.map(actor => actor.gibbon) == family.members
   }
 }
 
-test "nor does it jump after any catch that a swing allows" (species: Species, waits: [u8; 6]) {
+test "nor does it jump after any catch that a swing allows" (
+  species: Species,
+  wild: Wild,
+  waits: [u8; 6],
+) {
   set_time_limit(120s)
-  var crossing = Crossing(species.family()), cast = Cast(crossing)
+  var crossing = Crossing(either(species, wild)), cast = Cast(crossing)
   for wait in waits {
     _ = cast.longest_step(edit crossing, Int(wait) + 100, false)
     chance = chances_within(copy crossing, 360).first() else return

@@ -1,10 +1,10 @@
+import ../rules/catalog { FamilyId, all_families }
 import ../rules/checked { is_held }
-import ../rules/families { Species }
 
 data Shoot { crossing: Crossing, cast: Cast, study: Study = Study() }
 
-fn Shoot.new(species: Species) -> Shoot {
-  crossing = Crossing(species.family())
+fn Shoot.new(id: FamilyId) -> Shoot {
+  crossing = Crossing(id.family())
   Shoot { cast: Cast(crossing), crossing }
 }
 
@@ -17,13 +17,11 @@ fn Shoot.run(edit self, ticks: Int, is_held: Bool) {
 }
 
 test "each gibbon's take runs without a break from the near tip to the far bough" {
-  species = each(Species.all)
-  var shoot = Shoot(species)
-  for _ in 0..3000 {
-    shoot.run(1, is_held(species.checked().releases, shoot.crossing))
-  }
+  id = each(all_families)
+  var shoot = Shoot(id)
+  for _ in 0..3600 { shoot.run(1, is_held(id.checked().releases, shoot.crossing)) }
 
-  expect shoot.study.crossings.map(it => it.gibbon) == species.family().members
+  expect shoot.study.crossings.map(it => it.gibbon) == id.family().members
   expect shoot.study.spares.is_empty()
   for leap in shoot.study.crossings {
     [first, .., last] = leap.exposures else panic("a take is too short")
@@ -37,7 +35,7 @@ test "each gibbon's take runs without a break from the near tip to the far bough
 }
 
 test "the leap of one who goes back becomes a spare" {
-  var shoot = Shoot(:lar)
+  var shoot = Shoot(:named(:lar))
   shoot.run(132, true)
   shoot.run(200, false)
   expect shoot.study.crossings.size == 1
@@ -46,7 +44,7 @@ test "the leap of one who goes back becomes a spare" {
 }
 
 test "long holds and many misses don't pile up" {
-  var shoot = Shoot(:hainan)
+  var shoot = Shoot(:named(:hainan))
   shoot.run(5000, true)
   expect shoot.study.rolling.size == 34
   while shoot.crossing.leaps < 30 {
