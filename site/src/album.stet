@@ -5,6 +5,7 @@ import ./art/coat { coat_of }
 import ./art/theme { theme_of }
 import ./game
 import ./hud { Face }
+import ./rules/catalog { FamilyId }
 import ./rules/families { Species }
 import ./saved
 import ./tools { press_key_in_dialog }
@@ -29,17 +30,13 @@ pub view Album() {
 }
 
 view Card(species: Species) {
+  id = FamilyId.named(species)
   members = species.family().members
   (sky, mist) = (theme_of(species).sky, theme_of(species).mist)
-  is_current = species == game.session.species
-  best = saved.scores.best(species)
+  is_current = id == game.session.id
+  best = saved.scores.best(id)
 
-  <button
-    class="plain"
-    aria-current={is_current}
-    autofocus={is_current}
-    on.click={game.start(species)}
-  >
+  <button class="plain" aria-current={is_current} autofocus={is_current} on.click={game.start(id)}>
     <span
       class="portrait"
       style.--sky="rgb({sky.red} {sky.green} {sky.blue})"

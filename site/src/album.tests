@@ -1,5 +1,5 @@
 import test_tabs { BrowserTab, becomes_true, css, wait }
-import ./player { advice_on, backward_hold, cross_first_family, open_game, tally_on }
+import ./player { advice_on, backward_hold, cross_by, cross_first_family, open_game, tally_on }
 
 with test_tabs
 
@@ -30,6 +30,25 @@ test "a crossing is saved as it ends, and the next visit starts at the next fami
   scores = scores_on(tab)
   expect scores[0] == "Perfect: 2 leaps" and scores[1] == "3 to cross"
   expect scores[6] == "Best: 9 leaps for 6"
+}
+
+test "one who has crossed the seven goes on to the wild families, and keeps those scores" {
+  set_time_limit(120s)
+  tab = open_game()
+  seven = `"lar":2,"agile":4,"yellow_cheeked":4,"silvery":9,"pileated":5,"hoolock":6,"hainan":7`
+  tab.store(:local, "scores", "\{\"fewest_leaps\":\{{seven}}}")
+  tab.visit("/")
+  expect tab.texts(css(".title h2")) == ["Wild family 1 1 of 60"]
+  expect tab.texts(css(".title p")) == [
+    "The trees drift in and out of step. Little One goes last, on the swing that Sister leaves.",
+  ]
+
+  // Brother misses, and crosses last. Little One's slow flight has put the forest 43 ticks behind.
+  cross_by(tab, [40, 326, 555, 1231 + 43])
+  expect tally_on(tab) == "3 of 3 over · 4 leaps"
+  tab.visit("/")
+  expect tab.texts(css(".title h2")) == ["Wild family 2 2 of 60"]
+  expect tab.stored(:local, "scores") == "\{\"fewest_leaps\":\{{seven},\"wild_1\":4}}"
 }
 
 test "scores that can't be read don't stop the game" {

@@ -4,17 +4,15 @@ import icons { Icon }
 import widgets/dialog
 import ./art/plate { Caption, draw_plate, plate_height, plate_width }
 import ./game
+import ./titles { picture_name, title }
 import ./tools { press_key_in_dialog }
 import ./words { summary }
 
 const developing_ms = 2600.0
 
-live species = game.session.species
+live id = game.session.id
 
-live caption = Caption {
-  title: "The {@species.title} family",
-  detail: summary(game.session.crossing),
-}
+live caption = Caption { title: title(@id), detail: summary(game.session.crossing) }
 
 fn develop(canvas: HTMLCanvasElement) {
   pen = canvas.get_context("2d") else return
@@ -32,7 +30,7 @@ fn develop(canvas: HTMLCanvasElement) {
 action save_picture() {
   skip if running
 
-  name = "gibbons-{@species.name}.png"
+  name = picture_name(@id)
   canvas = document.create_element("canvas")
   canvas.width = plate_width
   canvas.height = plate_height
@@ -70,12 +68,12 @@ pub view Finale() {
 
 view Onward() {
   if game.session.is_demo {
-    <button class="primary" on.click={game.start(@species)}>"Your turn"</button>
+    <button class="primary" on.click={game.start(@id)}>"Your turn"</button>
     return
   }
 
-  <button on.click={game.start(@species)}><Icon name={icons.rotate_ccw}/>"Cross again"</button>
-  if @species.next() is some(next) {
+  <button on.click={game.start(@id)}><Icon name={icons.rotate_ccw}/>"Cross again"</button>
+  if @id.next() is some(next) {
     <button class="primary" on.click={game.start(next)}>
       "Next family"
       <Icon name={icons.arrow_right}/>

@@ -1,5 +1,6 @@
 import test_tabs { BrowserTab, TestColor, becomes_true, css, wait }
-import ./player { advice_on, cross_first_family, open_game, tally_on }
+import ./player { advice_on, cross_by, cross_first_family, open_game, tally_on }
+import ./rules/families { Species }
 
 with test_tabs
 
@@ -59,6 +60,18 @@ test "the study can be saved, closed and seen again, and leads on to the next fa
   tab.click("Next family")
   expect tab.texts(css(".title h2")) == ["The Agile family 2 of 7"]
   expect tally_on(tab) == "0 of 3 over · 0 leaps" and tab.is_focused(css("#stage"))
+}
+
+test "Hainan leads on to the first wild family" {
+  set_time_limit(120s)
+  tab = open_game()
+  tab.press("f")
+  tab.click(css(".album strong", text: "Hainan"))
+  cross_by(tab, Species.hainan.checked().releases)
+  tab.click("See the motion study")
+  tab.click("Next family")
+  expect tab.texts(css(".title h2")) == ["Wild family 1 1 of 60"]
+  expect tally_on(tab) == "0 of 3 over · 0 leaps"
 }
 
 test "starting over before the study comes up cancels it" {

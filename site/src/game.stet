@@ -1,6 +1,6 @@
 // The page's state, and what the player can do to it.
 import ./calls { notes_for, song_of }
-import ./rules/families { Species }
+import ./rules/catalog { FamilyId }
 import ./saved
 import ./session { Session }
 import ./sound
@@ -22,8 +22,8 @@ pub var panel: Panel? = none
 // The gibbon flies when the last of these lets go.
 var holders: List<Holder> = []
 
-pub fn start(species: Species, is_demo: Bool = false) {
-  @session = Session(species, is_demo: is_demo)
+pub fn start(id: FamilyId, is_demo: Bool = false) {
+  @session = Session(id, is_demo: is_demo)
   @holders.clear()
   close_panel()
 }
@@ -42,14 +42,14 @@ pub fn close_panel() {
 task celebrate {
   run while @session.crossing.is_finished()
 
-  if not @session.is_demo { saved.record(@session.species, @session.crossing.leaps) }
+  if not @session.is_demo { saved.record(@session.id, @session.crossing.leaps) }
   sound.play(song_of(@session.crossing.troop.family))
   await until @session.ticks_since_finish > settling_ticks or @panel == :study
   open_panel(:study)
 }
 
 pub fn press(holder: Holder) {
-  if @session.is_demo and not @session.crossing.is_finished() { start(@session.species) }
+  if @session.is_demo and not @session.crossing.is_finished() { start(@session.id) }
   if not @holders.has(holder) { @holders.push(holder) }
   @session.hold()
 }

@@ -39,7 +39,7 @@ pub view Help() {
     </ol>
     <shortcuts.Sheet commands={commands}/>
     <footer>
-      <button on.click={game.start(game.session.species, is_demo: true)}>
+      <button on.click={game.start(game.session.id, is_demo: true)}>
         <Icon name={icons.play}/>
         "Watch this family cross"
       </button>

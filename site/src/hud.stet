@@ -1,24 +1,22 @@
 // The words and gauges that lie over the forest.
 import ./art/coat { Coat, coat_of }
 import ./game
-import ./rules/families { Species }
 import ./saved
 import ./stage { Holdable }
+import ./titles { hint, ordinal, title }
 import ./words { advice, gauge_label, whereabouts }
 
 // The gauge is full at this much swing.
 const gauge_top = 220.0
 
-live species = game.session.species
-live members = @species.family().members
+live id = game.session.id
+live members = @id.family().members
 
 pub view Title() {
   <header class="title">
     <h1>"The Last Gibbon Over"</h1>
-    <h2>
-      "The {@species.title} family " <small>"{Int(@species) + 1} of {Species.all.size}"</small>
-    </h2>
-    <p>{@species.hint}</p>
+    <h2>"{title(@id)} " <small>{ordinal(@id)}</small></h2>
+    <p>{hint(@id)}</p>
   </header>
 }
 
@@ -35,7 +33,7 @@ pub view Roster() {
           <li class="is-{place.name}" style.--size={gibbon.size}>
             // A tooltip that's showing doesn't follow its text, so each place has its own element.
             <div key={place} data-tip={label}>
-              <Face coat={coat_of(@species, gibbon)}/>
+              <Face coat={coat_of(@id.species(), gibbon)}/>
             </div>
             <span class="sr-only">{label}</span>
           </li>

@@ -1,5 +1,5 @@
 // Steps that the page tests share.
-import test_tabs { BrowserTab, css, open_blank_tab, wait }
+import test_tabs { BrowserTab, becomes_true, css, open_blank_tab, wait }
 
 // Every frame has to be painted, so the window is small and the frames are few.
 pub fn open_game() -> BrowserTab {
@@ -29,4 +29,29 @@ pub fn cross_first_family(tab: BrowserTab) {
   hold_space(tab, good_hold)
   wait(950ms)
   hold_space(tab, 900ms)
+}
+
+// Starts over, and holds throughout, apart from `releases`, until everyone is over. The guide would
+// slow time, so it's turned off. Little One's flight still does.
+pub fn cross_by(tab: BrowserTab, releases: [Int]) {
+  tab.resize(480, 360)
+  tab.press("g")
+  tab.set_frame_rate(120)
+  wait(200ms)
+  tab.press("r")
+  var last = 0
+  for release in releases {
+    tab.key_down("space")
+
+    // Frames are few until the release is near, and then there's one for each tick.
+    tab.set_frame_rate(12)
+    wait(1s * (release - 20 - last) / 120)
+    tab.set_frame_rate(120)
+    wait(1s * 20 / 120)
+    tab.key_up("space")
+    last = release
+  }
+
+  tab.set_frame_rate(12)
+  expect becomes_true(3s, () => advice_on(tab) == "Everyone is over.")
 }

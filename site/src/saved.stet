@@ -1,7 +1,7 @@
 // What the browser remembers between visits.
 import json { Json }
 import storage
-import ./rules/families { Species }
+import ./rules/catalog { FamilyId }
 import ./scores { Scores }
 
 data Choices { shows_guide: Bool = true, has_sound: Bool = true }
@@ -17,4 +17,4 @@ pub live has_sound = @choices.value.has_sound
 pub fn toggle_sound() { @choices.change(it => it.has_sound = not it.has_sound) }
 pub fn toggle_guide() { @choices.change(it => it.shows_guide = not it.shows_guide) }
 
-pub fn record(species: Species, leaps: Int) { @score_slot.change(it => it.record(species, leaps)) }
+pub fn record(id: FamilyId, leaps: Int) { @score_slot.change(it => it.record(id, leaps)) }

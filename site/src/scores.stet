@@ -1,22 +1,40 @@
 // The fewest leaps that each family has been taken across in.
 import json { Json }
-import ./rules/families { Species }
+import ./rules/catalog { FamilyId, all_families }
 
-// The key is the species' name.
+// The key is the species' name, or a wild family's, such as "wild_17".
 pub data Scores { fewest_leaps: Map<Text, Int> = Map() }
 pub Scores is Json
 
-pub fn Scores.best(self, species: Species) -> Int? { @fewest_leaps.get(species.name) }
+fn key_of(id: FamilyId) -> Str {
+  match id {
+    :named(species) => species.name
+    :wild(wild) => wild.name
+  }
+}
 
-pub fn Scores.record(edit self, species: Species, leaps: Int) {
+pub fn Scores.best(self, id: FamilyId) -> Int? { @fewest_leaps.get(key_of(id)) }
+
+pub fn Scores.record(edit self, id: FamilyId, leaps: Int) {
   // A worse crossing never replaces a better one, and no other family's score changes.
-  claim @best(species) == min(leaps, old @best(species) else leaps)
-  claim every other: Species { other == species or @best(other) == old @best(other) }
+  claim @best(id) == min(leaps, old @best(id) else leaps)
+  claim every other: FamilyId { other == id or @best(other) == old @best(other) }
 
-  @fewest_leaps[species.name] = min(leaps, @best(species) else leaps)
+  @fewest_leaps[key_of(id)] = min(leaps, @best(id) else leaps)
 }
 
 // Where a returning player starts.
-pub fn Scores.first_not_crossed(self) -> Species {
-  Species.all.first_where(species => @best(species) is none) else :lar
+pub fn Scores.first_not_crossed(self) -> FamilyId {
+  all_families.first_where(id => @best(id) is none) else :named(:lar)
+}
+
+test "a returning player starts at the first uncrossed family, or at Lar if there's none" {
+  var scores = Scores {}
+  scores.record(:wild(:wild_60), 9)
+  for id in all_families[..66] {
+    expect scores.first_not_crossed() == id
+    scores.record(id, 9)
+  }
+
+  expect scores.first_not_crossed() == :named(:lar)
 }

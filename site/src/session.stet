@@ -2,9 +2,9 @@
 import ./art/air { Air }
 import ./art/cast { Cast }
 import ./art/study { Study }
+import ./rules/catalog { FamilyId }
 import ./rules/checked
 import ./rules/crossing { Crossing, Event, shortest_hold }
-import ./rules/families { Species }
 import ./rules/guide { Guide }
 import ./rules/outlook { Outlook }
 import ./rules/time { tick_seconds }
@@ -12,7 +12,7 @@ import ./rules/time { tick_seconds }
 const tap_seconds = F64(shortest_hold) * tick_seconds
 
 pub type Session {
-  pub readonly species: Species,
+  pub readonly id: FamilyId,
   // In a demonstration, the family's checked releases take the player's place.
   pub readonly is_demo: Bool,
   pub readonly crossing: Crossing,
@@ -35,9 +35,9 @@ pub type Session {
   tap_seconds_left: F64 = 0.0,
 }
 
-pub fn Session.new(species: Species, is_demo: Bool = false) -> Session {
-  crossing = Crossing(species.family())
-  Session { species, is_demo, cast: Cast(crossing), crossing }
+pub fn Session.new(id: FamilyId, is_demo: Bool = false) -> Session {
+  crossing = Crossing(id.family())
+  Session { id, is_demo, cast: Cast(crossing), crossing }
 }
 
 pub fn Session.hold(edit self) {
@@ -93,7 +93,7 @@ fn Session.wanted_pace(self, is_guided: Bool) -> F64 {
 
 fn Session.tick(edit self) -> Event? {
   is_held = if @is_demo {
-    checked.is_held(@species.checked().releases, @crossing)
+    checked.is_held(@id.checked().releases, @crossing)
   } else {
     @is_held and not @has_let_go
   }

@@ -1,8 +1,11 @@
+import ./rules/catalog { all_families }
+import ./rules/families { Species }
+import ./rules/wild { Wild }
 import ./words { advice }
 
 test "a crossing goes the same way at any frame rate" {
   frames_a_second = each(20, 60, 144)
-  var session = Session(:lar)
+  var session = Session(:named(:lar))
   session.hold()
   for _ in 0..frames_a_second * 3 { _ = session.advance(1.0 / F64(frames_a_second)) }
 
@@ -12,7 +15,7 @@ test "a crossing goes the same way at any frame rate" {
 }
 
 test "a release isn't lost if the player presses again before the next frame" {
-  var session = Session(:lar)
+  var session = Session(:named(:lar))
   session.hold()
   _ = session.advance(1.1)
   session.let_go()
@@ -32,10 +35,11 @@ fn Session.run_frames(edit self, count: Int) {
 
 test "a gibbon leaps just when it's let go on purpose, however the holds are interrupted" (
   species: Species,
+  wild: Wild,
   gestures: List<Gesture>,
 ) {
   set_time_limit(120s)
-  var session = Session(species)
+  var session = Session(each(FamilyId.named(species), :wild(wild)))
   for gesture in gestures[..min(gestures.size, 12)] {
     leaps = session.crossing.leaps
     frames = Int(gesture.hold) % if gesture.is_brief { 8 } else { 50 }
@@ -65,7 +69,7 @@ fn opening_seconds(take session: Session, is_guided: Bool) -> F64 {
 }
 
 test "with the guide, Little One's opening lasts a quarter of a second" {
-  var session = Session(:lar)
+  var session = Session(:named(:lar))
   session.hold()
   _ = session.advance(1.1)
   session.let_go()
@@ -75,19 +79,19 @@ test "with the guide, Little One's opening lasts a quarter of a second" {
 }
 
 test "a demonstration takes its family across without a miss, whatever the player does" {
-  species = each(Species.all)
-  var session = Session(species, is_demo: true)
+  id = each(all_families)
+  var session = Session(id, is_demo: true)
   for frame in 0..1800 {
     if frame % 50 == 0 { session.let_go() } else { session.hold() }
     _ = session.advance(1.0 / 60.0, is_guided: true)
   }
 
-  expect session.crossing.is_finished() and session.crossing.leaps == species.family().members.size
+  expect session.crossing.is_finished() and session.crossing.leaps == id.family().members.size
 }
 
 test "the boughs on the page move by the rules alone, however long a crossing takes" {
-  species = each(Species.all)
-  var session = Session(species), crossing = Crossing(species.family())
+  id = each(all_families)
+  var session = Session(id), crossing = Crossing(id.family())
   for frame in 0..900 {
     // A leap every three seconds catches now and then, and misses otherwise.
     is_held = frame % 30 < 12
@@ -116,10 +120,11 @@ fn Session.is_told_to_let_go(self) -> Bool {
 
 test "after any mistakes, one who only follows the fan and the advice gets the family over" (
   species: Species,
+  wild: Wild,
   fumbles: List<Fumble>,
 ) {
   set_time_limit(120s)
-  var session = Session(species)
+  var session = Session(each(FamilyId.named(species), :wild(wild)))
   for fumble in fumbles[..min(fumbles.size, 8)] {
     session.run(Int(fumble.wait) * 3)
     session.hold()

@@ -10,12 +10,12 @@ const most_pixels = 4_200_000.0
 
 fn animate(canvas: HTMLCanvasElement) {
   pen = canvas.get_context("2d") else return
-  var scenery = Scenery(game.session.species, fit(canvas))
+  var scenery = Scenery(game.session.id.species(), fit(canvas))
   var last_frame = await Window.next_frame()
   loop {
     camera = fit(canvas)
-    if camera != scenery.camera or game.session.species != scenery.species {
-      scenery = Scenery(game.session.species, camera)
+    if camera != scenery.camera or game.session.id.species() != scenery.species {
+      scenery = Scenery(game.session.id.species(), camera)
     }
 
     scenery.draw(pen, game.session, saved.shows_guide)

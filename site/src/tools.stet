@@ -20,7 +20,7 @@ pub fn use_tool(tool: Tool) {
     :families => game.open_panel(:families)
     :guide => saved.toggle_guide()
     :sound => saved.toggle_sound()
-    :restart => game.start(game.session.species)
+    :restart => game.start(game.session.id)
     :help => game.open_panel(:help)
   }
 

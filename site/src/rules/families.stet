@@ -73,4 +73,3 @@ const checked_families: List<CheckedFamily> = Species.all.map(species => {
 
 pub fn Species.checked(self) -> CheckedFamily { checked_families[Int(self)] }
 pub fn Species.family(self) -> Family { @checked().family }
-pub fn Species.next(self) -> Species? { Species.all.get(Int(self) + 1) }
