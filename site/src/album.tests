@@ -38,7 +38,7 @@ test "one who has crossed the seven goes on to the wild families, and keeps thos
   seven = `"lar":2,"agile":4,"yellow_cheeked":4,"silvery":9,"pileated":5,"hoolock":6,"hainan":7`
   tab.store(:local, "scores", "\{\"fewest_leaps\":\{{seven}}}")
   tab.visit("/")
-  expect tab.texts(css(".title h2")) == ["Wild family 1 1 of 60"]
+  expect tab.texts(css(".title h2")) == ["Wild family 1 1 of 60"] and tab.address() == "/?wild=1"
   expect tab.texts(css(".title p")) == [
     "The trees drift in and out of step. Little One goes last, on the swing that Sister leaves.",
   ]

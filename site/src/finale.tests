@@ -70,8 +70,8 @@ test "Hainan leads on to the first wild family" {
   cross_by(tab, Species.hainan.checked().releases)
   tab.click("See the motion study")
   tab.click("Next family")
-  expect tab.texts(css(".title h2")) == ["Wild family 1 1 of 60"]
-  expect tally_on(tab) == "0 of 3 over · 0 leaps"
+  expect tab.texts(css(".title h2")) == ["Wild family 1 1 of 60"] and tab.address() == "/?wild=1"
+  expect tally_on(tab) == "0 of 3 over · 0 leaps" and tab.is_focused(css("#stage"))
 }
 
 test "starting over before the study comes up cancels it" {

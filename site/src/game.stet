@@ -1,4 +1,5 @@
 // The page's state, and what the player can do to it.
+import ./address { family_in_address, show_in_address }
 import ./calls { notes_for, song_of }
 import ./rules/catalog { FamilyId }
 import ./saved
@@ -14,7 +15,7 @@ pub type Holder = space | pointer(id: Int)
 
 pub type Panel = study | families | help
 
-pub var session = Session(saved.scores.first_not_crossed())
+pub var session = Session(family_in_address() else saved.scores.first_not_crossed())
 
 // The dialog that's open. The forest stands still behind it.
 pub var panel: Panel? = none
@@ -26,6 +27,12 @@ pub fn start(id: FamilyId, is_demo: Bool = false) {
   @session = Session(id, is_demo: is_demo)
   @holders.clear()
   close_panel()
+}
+
+task keep_address {
+  restart on @session.id
+
+  show_in_address(@session.id)
 }
 
 pub fn open_panel(chosen: Panel) {

@@ -2,15 +2,16 @@
 import test_tabs { BrowserTab, becomes_true, css, open_blank_tab, wait }
 
 // Every frame has to be painted, so the window is small and the frames are few.
-pub fn open_game() -> BrowserTab {
+pub fn open_game(address: Str = "/") -> BrowserTab {
   tab = open_blank_tab()
   tab.resize(760, 720)
-  tab.visit("/")
+  tab.visit(address)
   tab.set_frame_rate(20)
   wait(100ms)
   tab
 }
 
+pub fn title_on(tab: BrowserTab) -> Text { tab.texts(css(".title h2")).join("") }
 pub fn advice_on(tab: BrowserTab) -> Text { tab.texts(css(".advice")).join("") }
 pub fn tally_on(tab: BrowserTab) -> Text { tab.texts(css(".roster p")).join("") }
 
