@@ -130,8 +130,20 @@ dialog > header { display: flex; align-items: center; justify-content: space-bet
 dialog h2 { margin: 0; font: 400 1.6rem var(--font-heading) }
 
 dialog.album {
+  --ground: #1c1a17;
   width: min(100vw - 1rem, 54rem);
   max-width: none;
+  background: var(--ground);
+  scroll-padding-block: 5rem 1rem;
+
+  /* The list is long, so Close stays in view. */
+  > header {
+    position: sticky;
+    top: 0;
+    z-index: 1;
+    background: var(--ground);
+    box-shadow: 0 -0.6rem 0 1rem var(--ground);
+  }
 
   ul {
     display: grid;
@@ -163,6 +175,34 @@ dialog.album {
   [aria-current="true"] .portrait { box-shadow: inset 0 0 0 3px var(--gold) }
 }
 
+dialog.album .wild {
+  header { display: flex; flex-wrap: wrap; align-items: baseline; gap: 0 1rem; margin-top: 1.4rem }
+  h3 { margin: 0; font: 400 1.25rem var(--font-heading) }
+  p { margin: 0; font-size: 0.9rem }
+  ul { grid-template-columns: repeat(10, minmax(0, 1fr)); gap: 0.35rem; margin-block: 0.6rem 0 }
+  b { display: flex; align-items: center; gap: 0.15rem; font: 1.1rem var(--font-heading) }
+  svg { width: 0.8rem; height: 0.8rem }
+
+  .tile {
+    display: grid;
+    place-content: center;
+    justify-items: center;
+    min-height: 3rem;
+    border: 1px dashed #ffffff40;
+    border-radius: 0.5rem;
+    font-size: 0.68rem;
+    line-height: 1.2;
+    white-space: nowrap;
+  }
+
+  .crossed { border: 1px solid var(--sky); background: color-mix(in srgb, var(--sky) 40%, #000) }
+  .perfect svg { fill: currentColor }
+  button:hover .tile { background-color: #ffffff24 }
+  [aria-current="true"] .tile { border: 1px solid var(--gold); box-shadow: 0 0 0 2px var(--gold) }
+
+  @media (max-width: 44rem) { ul { grid-template-columns: repeat(5, minmax(0, 1fr)) } }
+}
+
 dialog.help {
   width: min(100vw - 1rem, 36rem);
 
@@ -180,6 +220,7 @@ dialog.help {
 }
 
 @media (max-width: 32rem) {
+  dialog.album { padding-inline: 0.8rem }
   .hud { grid-template-columns: 100%; justify-items: center; gap: 0.6rem }
   .coach { grid-area: auto; width: 100% }
   .roster { display: flex; align-items: end; gap: 0.8rem; ul { margin: 0; gap: 0.35rem } }

@@ -1,13 +1,16 @@
 // The dialog in which a family is chosen.
 import icons { Icon }
 import widgets/dialog
+import widgets/list_keys
 import ./art/coat { coat_of }
 import ./art/theme { theme_of }
 import ./game
 import ./hud { Face }
-import ./rules/catalog { FamilyId }
+import ./rules/catalog { FamilyId, all_families }
 import ./rules/families { Species }
+import ./rules/wild { Wild }
 import ./saved
+import ./titles { title }
 import ./tools { press_key_in_dialog }
 
 pub view Album() {
@@ -26,17 +29,41 @@ pub view Album() {
     <ul>
       for species in Species.all { <li><Card species={species}/></li> }
     </ul>
+    <WildFamilies/>
   </dialog.Dialog>
+}
+
+// Tab reaches every family, but there are many. So the arrows, Home and End move among them too.
+fn move_focus(event: KeyEvent, from: Size) {
+  move = list_keys.move_for(event.key, :row) else return
+  to = list_keys.item_after(move, from, all_families.size, :wrap, _ => true) else return
+  event.prevent_default()
+  Window.focus("family-{to}")
+}
+
+view Choice(id: FamilyId, children: view(), ...button) {
+  index = all_families.find(id) else return
+  is_current = id == game.session.id
+
+  <button
+    id="family-{index}"
+    class="plain"
+    aria-current={is_current}
+    autofocus={is_current}
+    on.click={game.start(id)}
+    on.keydown={move_focus(event, index)}
+    ...
+  >
+    children()
+  </button>
 }
 
 view Card(species: Species) {
   id = FamilyId.named(species)
   members = species.family().members
   (sky, mist) = (theme_of(species).sky, theme_of(species).mist)
-  is_current = id == game.session.id
-  best = saved.scores.best(id)
 
-  <button class="plain" aria-current={is_current} autofocus={is_current} on.click={game.start(id)}>
+  <Choice id={id}>
     <span
       class="portrait"
       style.--sky="rgb({sky.red} {sky.green} {sky.blue})"
@@ -47,12 +74,59 @@ view Card(species: Species) {
       }
     </span>
     <strong>{species.title}</strong>
-    <small class.perfect={best == members.size}>
+    <small class.perfect={saved.scores.is_perfect(id)}>{standing(id)}</small>
+  </Choice>
+}
+
+fn standing(id: FamilyId) -> Text {
+  size = id.family().members.size
+  match saved.scores.best(id) {
+    none => "{size} to cross"
+    some(leaps) if leaps == size => "Perfect: {leaps} leaps"
+    some(leaps) => "Best: {leaps} leaps for {size}"
+  }
+}
+
+view WildFamilies() {
+  crossed = Wild.all.count(wild => saved.scores.best(:wild(wild)) is not none)
+  perfect = Wild.all.count(wild => saved.scores.is_perfect(:wild(wild)))
+
+  <section class="wild" aria-label="Wild families">
+    <header>
+      <h3>"Wild families"</h3>
+      <p>"{crossed} of {Wild.all.size} crossed, {perfect} perfect"</p>
+    </header>
+    <ul>
+      for wild in Wild.all { <li><Tile wild={wild}/></li> }
+    </ul>
+  </section>
+}
+
+view Tile(wild: Wild) {
+  id = FamilyId.wild(wild)
+  sky = theme_of(wild.species).sky
+  (best, is_perfect) = (saved.scores.best(id), saved.scores.is_perfect(id))
+
+  <Choice id={id} aria-label="{title(id)}. {standing(id)}">
+    <span
+      class="tile"
+      class.crossed={best is not none}
+      class.perfect={is_perfect}
+      style.--sky="rgb({sky.red} {sky.green} {sky.blue})"
+    >
+      <b>
+        "{wild.number()}"
+        if is_perfect {
+          <Icon name={icons.star}/>
+        } else if best is not none {
+          <Icon name={icons.check}/>
+        }
+      </b>
       match best {
-        none => "{members.size} to cross"
-        some(leaps) if leaps == members.size => "Perfect: {leaps} leaps"
-        some(leaps) => "Best: {leaps} leaps for {members.size}"
+        none => "{wild.members.size} to cross"
+        some(_) if is_perfect => "Perfect"
+        some(leaps) => "{leaps} leaps"
       }
-    </small>
-  </button>
+    </span>
+  </Choice>
 }

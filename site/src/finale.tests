@@ -1,6 +1,7 @@
 import test_tabs { BrowserTab, TestColor, becomes_true, css, wait }
 import ./player { advice_on, cross_by, cross_first_family, open_game, tally_on }
 import ./rules/families { Species }
+import ./rules/wild { Wild }
 
 with test_tabs
 
@@ -72,6 +73,30 @@ test "Hainan leads on to the first wild family" {
   tab.click("Next family")
   expect tab.texts(css(".title h2")) == ["Wild family 1 1 of 60"] and tab.address() == "/?wild=1"
   expect tally_on(tab) == "0 of 3 over · 0 leaps" and tab.is_focused(css("#stage"))
+}
+
+test "the last wild family earns its own score only when it's played, and leads to the list" {
+  set_time_limit(240s)
+  tab = open_game("/?wild=60")
+  tab.resize(480, 360)
+  tab.set_frame_rate(10)
+  tab.press("?")
+  tab.click("Watch this family cross")
+  expect becomes_true(40s, () => tab.is_visible("Your turn"))
+  expect tab.attribute(css("#plate"), "aria-label")
+    == "Wild family 60. 6 gibbons over in 6 leaps, and not one wasted"
+  tab.click("Save the picture")
+  expect becomes_true(5s, () => tab.downloads().size == 1)
+  expect tab.downloads()[0].name == "gibbons-wild-60.png"
+  for key in ["escape", "f"] { tab.press(key) }
+  expect tab.texts(css(".wild p")) == ["0 of 60 crossed, 0 perfect"]
+
+  tab.press("escape")
+  cross_by(tab, Wild.wild_60.releases)
+  tab.click("See the motion study")
+  tab.click("All the families")
+  expect tab.texts(css(".wild p")) == ["1 of 60 crossed, 1 perfect"]
+  expect tab.texts(css(".album small")) == [2, 3, 4, 4, 5, 5, 6].map(size => "{size} to cross")
 }
 
 test "starting over before the study comes up cancels it" {

@@ -23,6 +23,9 @@ pub fn Scores.record(edit self, id: FamilyId, leaps: Int) {
   @fewest_leaps[key_of(id)] = min(leaps, @best(id) else leaps)
 }
 
+// One leap each.
+pub fn Scores.is_perfect(self, id: FamilyId) -> Bool { @best(id) == id.family().members.size }
+
 // Where a returning player starts.
 pub fn Scores.first_not_crossed(self) -> FamilyId {
   all_families.first_where(id => @best(id) is none) else :named(:lar)
