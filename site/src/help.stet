@@ -36,6 +36,11 @@ pub view Help() {
         <strong>"Nobody is ever lost. "</strong>
         "One who misses climbs back to the end of the line. A perfect crossing takes one leap each."
       </li>
+      <li>
+        <strong>"Sixty wild families follow the seven, "</strong>
+        "and you can choose any in Families. From 41 on, the first chance isn't always the best, so "
+        "keep holding for a better one. To send one to a friend, copy the page's address."
+      </li>
     </ol>
     <shortcuts.Sheet commands={commands}/>
     <footer>

@@ -1,6 +1,7 @@
 import test_tabs { BrowserTab, becomes_true, css, wait }
 import ./player { advice_on, good_hold, hold_space, open_game, tally_on }
 import ./rules/families { Species }
+import ./rules/wild { Wild }
 
 with test_tabs
 
@@ -77,4 +78,33 @@ test "every family's releases work in the browser too" {
     expect becomes_true(30s, () => advice_on(tab) == "Everyone is over.")
     expect tally_on(tab) == "{size} of {size} over · {size} leaps"
   }
+}
+
+test "so do every wild family's" {
+  set_time_limit(240s)
+  first = each(0..10) * 6
+  tab = open_game()
+  tab.resize(320, 240)
+  for wild in Wild.all[first..first + 6] {
+    size = wild.members.size
+    tab.visit("/?wild={wild.number()}")
+    tab.set_frame_rate(10)
+    tab.press("?")
+    tab.click("Watch this family cross")
+    wait(1s * wild.releases[size - 1] / 120)
+    expect becomes_true(10s, () => advice_on(tab) == "Everyone is over.")
+    expect tally_on(tab) == "{size} of {size} over · {size} leaps"
+  }
+}
+
+test "the gauge's label stops speaking of lending once Little One is over" {
+  set_time_limit(120s)
+  tab = open_game("/?wild=35")
+  tab.press("?")
+  expect tab.has_text(css(".help"), "Sixty wild families follow the seven")
+  tab.click("Watch this family cross")
+  expect becomes_true(5s, () => tally_on(tab) == "1 of 5 over · 2 leaps")
+  expect tab.texts(css(".gauge p")) == ["Lend Little One at least this much swing"]
+  expect becomes_true(5s, () => tally_on(tab) == "2 of 5 over · 2 leaps")
+  expect tab.texts(css(".gauge p")) == ["Little One no longer needs the swing"]
 }
