@@ -89,14 +89,9 @@ fn is_giving_up(line: Str) -> Bool {
   line.starts_with("There's too little swing.") or line.starts_with("There's no good chance")
 }
 
-test "one who holds Little One is told to give up only if no chance is left" (
-  species: Species,
-  wild: Wild,
-  seed: u32,
-) {
-  set_time_limit(120s)
-  family = each(species.family(), wild.family(), with_little_one_last(wild.family()))
-  var crossing = at_little_ones_turn(family, seed), outlook = Outlook.not_asked
+fn expect_true_advice_while_held(family: Family, seed: u32) {
+  start = at_little_ones_turn(family, seed)
+  var crossing = copy start, outlook = Outlook.not_asked
   while not crossing.is_swing_spent or crossing.turn is not :swinging(_, _) {
     _ = crossing.tick(true)
     outlook.follow(crossing)
@@ -105,8 +100,10 @@ test "one who holds Little One is told to give up only if no chance is left" (
   // With others behind it, Little One may have stepped aside before it could be held.
   if family.members.last() != :little_one and not crossing.is_little_one_next() { return }
 
-  // By the end of these 14 seconds, the helper has been back for 10.
-  chances = chances_within(copy crossing, 1680).filter(chance => chance.size() >= 4)
+  // A chance may be under way as the swing is spent. In 35 seconds more, the swing has died.
+  chances = chances_within(copy start, crossing.now() - start.now() + 4200)
+    .filter(chance => chance.size() >= 4)
+
   for _ in 0..1200 {
     is_coming = chances.any(chance => chance.last > crossing.now())
     line = advice(crossing, outlook, is_guided: true)
@@ -114,6 +111,21 @@ test "one who holds Little One is told to give up only if no chance is left" (
     _ = crossing.tick(true)
     outlook.follow(crossing)
   }
+}
+
+test "one who holds Little One is told to give up only if no chance is left" (
+  species: Species,
+  wild: Wild,
+  seed: u32,
+) {
+  set_time_limit(120s)
+  family = each(species.family(), wild.family(), with_little_one_last(wild.family()))
+  expect_true_advice_while_held(family, seed)
+}
+
+test "that holds for a chance that's under way, or that comes up to 19 seconds after help sets out" {
+  (wild, seed) = each((Wild.wild_40, 12), (:wild_40, 226), (:wild_18, 197), (:wild_55, 129))
+  expect_true_advice_while_held(wild.family(), u32(seed))
 }
 
 // The next one besides Little One to be first in line, if the player does nothing more.

@@ -5,7 +5,8 @@ import ./forecast { Chance, chance_on_this_swing, next_chance, slim_chance }
 import ./time { ticks_per_second }
 
 // A spent swing can still give a chance, as a climber's weight rocks the bough, but not this late.
-const longest_afterswing = 15 * ticks_per_second
+// Between trees that keep different time, a large swing can take 19 seconds to give one.
+const longest_afterswing = 24 * ticks_per_second
 
 // It's `not_asked` unless Little One is next, and isn't in the air. Otherwise it says what would
 // come of holding: a chance, or `no_chance`, or with the swing under the mark, `too_little` for
