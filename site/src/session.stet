@@ -8,8 +8,12 @@ import ./rules/crossing { Crossing, Event, shortest_hold }
 import ./rules/guide { Guide }
 import ./rules/outlook { Outlook }
 import ./rules/time { tick_seconds }
+import ./rules/troop { Climber }
 
 const tap_seconds = F64(shortest_hold) * tick_seconds
+
+// A whole climb then takes two thirds of a second, which leaves room for slow frames.
+const hurried_pace = 6.0
 
 pub type Session {
   pub readonly id: FamilyId,
@@ -33,6 +37,8 @@ pub type Session {
   // After a pause in mid-swing, how much longer the new hold counts as a tap. The crossing can't
   // tell, since to it the old hold never ended.
   tap_seconds_left: F64 = 0.0,
+  // During a hurry, the climb that it ends with.
+  hurried: Climber? = none,
 }
 
 pub fn Session.new(id: FamilyId, is_demo: Bool = false) -> Session {
@@ -67,6 +73,16 @@ pub fn Session.interrupt(edit self) {
   if @crossing.turn is :swinging(_, _) { @tap_seconds_left = tap_seconds }
 }
 
+pub fn Session.can_hurry(self) -> Bool {
+  not @is_paused and not @crossing.troop.climbers.is_empty() and @crossing.is_turn_idle()
+}
+
+// The same ticks come sooner, so the rules never know of a hurry. Climbers come back in order, so
+// waiting for the last of them covers them all.
+pub fn Session.hurry(edit self) {
+  if @can_hurry() { @hurried = @crossing.troop.climbers.last() }
+}
+
 // Lets `seconds` pass, and returns what happened.
 pub fn Session.advance(edit self, seconds: F64, is_guided: Bool = false) -> List<Event> {
   if @is_paused { return [] }
@@ -74,12 +90,18 @@ pub fn Session.advance(edit self, seconds: F64, is_guided: Bool = false) -> List
   var events = List<Event>()
   @pace += (@wanted_pace(is_guided) - @pace) * min(seconds * 14.0, 1.0)
   @spare_seconds += seconds * @pace
-  while @spare_seconds >= tick_seconds {
-    @spare_seconds -= tick_seconds
+  while @spare_seconds >= @next_tick_seconds() {
+    @spare_seconds -= @next_tick_seconds()
     if @tick() is some(event) { events.push(event) }
   }
 
   events
+}
+
+// A hurry isn't eased in and out as `pace` is, and can end in the middle of a frame. Otherwise it
+// would spill into a swing, and could make a leap of a tap.
+fn Session.next_tick_seconds(self) -> F64 {
+  if @hurried is none { tick_seconds } else { tick_seconds / hurried_pace }
 }
 
 // The guide slows time while there's an opening, most of all for Little One, whose are the
@@ -100,6 +122,11 @@ fn Session.tick(edit self) -> Event? {
 
   event = @crossing.tick(is_held)
   @has_let_go = false
+  if @hurried is some(climber)
+      and not (@crossing.troop.climbers.has(climber) and @crossing.is_turn_idle()) {
+    @hurried = none
+  }
+
   if @crossing.is_finished() { @ticks_since_finish += 1 }
   @cast.follow(@crossing, event)
   @air.follow(@crossing, @cast, event)

@@ -75,6 +75,9 @@ pub fn Crossing.now(self) -> Int { @clearing.now }
 pub fn Crossing.is_finished(self) -> Bool { @troop.is_across() }
 pub fn Crossing.swing(self) -> F64 { @clearing.swing(@loads()) }
 
+// Whether nobody is swinging or in the air.
+pub fn Crossing.is_turn_idle(self) -> Bool { @turn is (:stepping_up(_) | :hanging) }
+
 pub fn Crossing.loads(self) -> Loads {
   resting = resting_loads(@troop)
   gibbon = @troop.line.first() else return resting
