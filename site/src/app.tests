@@ -1,14 +1,13 @@
 import test_tabs { BrowserTab, becomes_true, css, open_blank_tab, role, wait }
 import ./art/coat { coat_of }
 import ./player {
-  advice_on, backward_hold, cross_first_family, good_hold, hold_space, open_game, tally_on,
+  advice_on, backward_hold, cross_first_family, good_hold, hold_space, open_game, roster_on,
+  tally_on,
 }
 
 with test_tabs
 
 const forest = "#stage"
-
-fn roster_on(tab: BrowserTab) -> List<Text> { tab.texts(css(".roster li")) }
 
 fn gauge_on(tab: BrowserTab) -> F64 {
   tab.attribute(css("[role=meter]"), "aria-valuenow")?.to_float() else panic("there's no gauge")
@@ -113,7 +112,7 @@ test "all that's shown only as a picture names itself under the mouse" {
   tab.press("f")
   tab.click(css(".album strong", text: "Hainan"))
   for place, name in roster_on(tab) { expect tip_at(tab, face(place)) == name }
-  for tool in ["Families", "Guide", "Sound", "Start over", "How to play"] {
+  for tool in ["Hurry", "Families", "Guide", "Sound", "Start over", "How to play"] {
     expect tip_at(tab, tool).starts_with(tool)
   }
 }
@@ -284,7 +283,7 @@ test "on a small phone, the largest family and every button fit side by side" {
   wait(1s)
   tab.tap(css(".album strong", text: "Hainan"))
   boxes = tab.bounding_boxes(css(".title, .advice, .gauge span, .roster li, .roster p, nav button"))
-  expect boxes.size == 15
+  expect boxes.size == 16
   for index, box in boxes {
     expect 0.0 <= box.x and box.x + box.width <= 340.0 and box.y + box.height <= 640.0
     expect not boxes[..index].any(other => other.overlaps(box))

@@ -69,6 +69,8 @@ pub fn release(holder: Holder) {
   sound.wake()
 }
 
+pub fn hurry() { @session.hurry() }
+
 pub fn interrupt() {
   @session.interrupt()
   @holders.clear()

@@ -34,7 +34,8 @@ pub view Help() {
       </li>
       <li>
         <strong>"Nobody is ever lost. "</strong>
-        "One who misses climbs back to the end of the line. A perfect crossing takes one leap each."
+        "One who misses climbs back to the end of the line. Hurry, the double arrow, speeds up the "
+        "forest until it's back. A perfect crossing takes one leap each."
       </li>
       <li>
         <strong>"Sixty wild families follow the seven, "</strong>

@@ -13,6 +13,7 @@ pub fn open_game(address: Str = "/") -> BrowserTab {
 
 pub fn title_on(tab: BrowserTab) -> Text { tab.texts(css(".title h2")).join("") }
 pub fn advice_on(tab: BrowserTab) -> Text { tab.texts(css(".advice")).join("") }
+pub fn roster_on(tab: BrowserTab) -> List<Text> { tab.texts(css(".roster li")) }
 pub fn tally_on(tab: BrowserTab) -> Text { tab.texts(css(".roster p")).join("") }
 
 pub fn hold_space(tab: BrowserTab, time: Duration) {
@@ -32,9 +33,9 @@ pub fn cross_first_family(tab: BrowserTab) {
   hold_space(tab, 900ms)
 }
 
-// Starts over, and holds throughout, apart from `releases`, until everyone is over. The guide would
-// slow time, so it's turned off. Little One's flight still does.
-pub fn cross_by(tab: BrowserTab, releases: [Int]) {
+// Starts over, and holds up to the last of `releases`, but for each of them. The guide would slow
+// time, so it's turned off. Little One's flight still does.
+pub fn release_at(tab: BrowserTab, releases: [Int]) {
   tab.resize(480, 360)
   tab.press("g")
   tab.set_frame_rate(120)
@@ -54,5 +55,9 @@ pub fn cross_by(tab: BrowserTab, releases: [Int]) {
   }
 
   tab.set_frame_rate(12)
+}
+
+pub fn cross_by(tab: BrowserTab, releases: [Int]) {
+  release_at(tab, releases)
   expect becomes_true(3s, () => advice_on(tab) == "Everyone is over.")
 }

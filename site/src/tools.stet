@@ -5,9 +5,10 @@ import ./game
 import ./saved
 import ./sound
 
-pub type Tool = families | guide | sound | restart | help
+pub type Tool = hurry | families | guide | sound | restart | help
 
 pub const commands: List<Command<Tool>> = [
+  Command { id: :hurry, label: "Hurry", keys: "h" },
   Command { id: :families, label: "Families", keys: "f" },
   Command { id: :guide, label: "Guide", keys: "g" },
   Command { id: :sound, label: "Sound", keys: "s" },
@@ -17,6 +18,7 @@ pub const commands: List<Command<Tool>> = [
 
 pub fn use_tool(tool: Tool) {
   match tool {
+    :hurry => game.hurry()
     :families => game.open_panel(:families)
     :guide => saved.toggle_guide()
     :sound => saved.toggle_sound()
@@ -42,6 +44,8 @@ pub view Tools() {
         class="icon"
         aria-label={command.label}
         aria-pressed={is_on(command.id)}
+        // Unlike `disabled`, this leaves it its tooltip, and a focus to hand back.
+        aria-disabled={command.id == :hurry and not game.session.can_hurry()}
         data-tip={command.label}
         data-tip-keys={command.keys.upper_ascii()}
         on.click={
@@ -66,6 +70,7 @@ fn is_on(tool: Tool) -> Bool? {
 
 view ToolIcon(tool: Tool) {
   match tool {
+    :hurry => <Icon name={icons.fast_forward}/>
     :families => <Icon name={icons.layout_grid}/>
     :guide => <Icon name={if saved.shows_guide { icons.eye } else { icons.eye_off }}/>
     :sound => <Icon name={if saved.has_sound { icons.volume_2 } else { icons.volume_x }}/>

@@ -1,0 +1,141 @@
+import test_tabs { BrowserTab, becomes_true, css, open_blank_tab, wait }
+import ./player {
+  advice_on, backward_hold, good_hold, hold_space, open_game, release_at, roster_on, tally_on,
+}
+
+with test_tabs
+
+fn is_dimmed(tab: BrowserTab) -> Bool { tab.attribute("Hurry", "aria-disabled") == "true" }
+fn is_climbing(tab: BrowserTab) -> Bool { tab.count(css(".roster .is-climbing")) > 0 }
+
+// A mouse can click it whether it's dimmed or not.
+fn click_hurry(tab: BrowserTab) {
+  tab.point_at("Hurry", 16.0, 16.0)
+  tab.pointer_down()
+  tab.pointer_up()
+}
+
+fn miss(tab: BrowserTab, hold: Duration = backward_hold) {
+  hold_space(tab, hold)
+  wait(200ms)
+  expect is_dimmed(tab)
+  expect becomes_true(2s, () => is_climbing(tab))
+}
+
+fn expect_back_after(tab: BrowserTab, time: Duration) {
+  wait(time - 150ms)
+  expect is_climbing(tab)
+  wait(300ms)
+  expect not is_climbing(tab)
+}
+
+test "Hurry is dimmed at first, and neither a click nor H does anything, then or later" {
+  tab = open_game()
+  expect is_dimmed(tab)
+  tab.point_at("Hurry", 16.0, 16.0)
+  tab.pointer_down()
+  wait(good_hold)
+  tab.pointer_up()
+  tab.press("h")
+  wait(500ms)
+  expect advice_on(tab) == "Hold anywhere, or Space, to swing Mother."
+  expect tally_on(tab) == "0 of 2 over · 0 leaps"
+  miss(tab)
+  expect_back_after(tab, 4s)
+}
+
+test "H has Mother back within a second of her miss, with the fan on or off" {
+  tab = open_game()
+  if each(true, false) { tab.press("g") }
+  place = tab.bounding_box("Hurry")
+  miss(tab)
+  expect not is_dimmed(tab) and tab.bounding_box("Hurry") == place
+  tab.press("h")
+  wait(400ms)
+  expect roster_on(tab) == ["Mother: climbing", "Little One: up"]
+  wait(600ms)
+  expect roster_on(tab) == ["Mother: up", "Little One: waiting"] and is_dimmed(tab)
+  expect tally_on(tab) == "0 of 2 over · 1 leap"
+}
+
+test "a click hurries a helper, and Space swings afterward" {
+  set_time_limit(120s)
+  tab = open_game()
+  release_at(tab, [136])
+  expect becomes_true(10s, () => is_climbing(tab))
+  click_hurry(tab)
+  wait(1s)
+  expect roster_on(tab) == ["Mother: up", "Little One: waiting"]
+  expect tally_on(tab) == "0 of 2 over · 1 leap"
+  hold_space(tab, good_hold)
+  wait(200ms)
+  expect advice_on(tab) == "Mother flies…"
+}
+
+test "while Mother swings, Hurry is dimmed, and neither speeds her up nor lets her go" {
+  tab = open_game()
+  tab.press("f")
+  tab.click(css(".album strong", text: "Agile"))
+  tab.press("g")
+  miss(tab, hold: 500ms)
+  tab.key_down("space")
+  wait(1s)
+  expect is_dimmed(tab)
+  if each(true, false) { tab.press("h") } else { click_hurry(tab) }
+  expect_back_after(tab, 3s)
+  expect advice_on(tab) == "Let go on the way up." and tally_on(tab) == "0 of 3 over · 1 leap"
+}
+
+test "a crossing that a finger has hurried gets its study and its score" {
+  set_time_limit(120s)
+  tab = open_blank_tab()
+  tab.add_touch_screen()
+  tab.visit("/?wild=26")
+
+  // These are the ticks 151, 405, 885 and 1100, since Little One's slow flight adds 59.
+  release_at(tab, [151, 405, 944, 1159])
+  expect becomes_true(2s, () => is_climbing(tab))
+  expect roster_on(tab)[3] == "Mother: climbing" and tally_on(tab) == "3 of 4 over · 4 leaps"
+  tab.tap("Hurry")
+  wait(1s)
+  expect roster_on(tab)[3] == "Mother: up" and tally_on(tab) == "3 of 4 over · 4 leaps"
+
+  wait(500ms)
+  hold_space(tab, good_hold)
+  expect becomes_true(6s, () => tab.count(css("#plate")) == 1)
+  expect tab.attribute(css("#plate"), "aria-label") == "Wild family 26. 4 gibbons over in 5 leaps"
+  for key in ["escape", "f"] { tab.press(key) }
+  expect tab.is_visible("Wild family 26. Best: 5 leaps for 4")
+}
+
+test "How to play lists Hurry, whose key does nothing there or in the pause that follows" {
+  tab = open_game()
+  miss(tab)
+  tab.press("?")
+  expect tab.texts(css(".shortcuts dt, .shortcuts dd"))[..2] == ["Hurry", "H"]
+  tab.press("h")
+  tab.click("Close")
+  tab.press("h")
+  click_hurry(tab)
+  wait(1s)
+  expect advice_on(tab) == "Paused. Hold to carry on." and is_climbing(tab) and is_dimmed(tab)
+
+  // Little One hasn't reached the tip, so this tap would leave a hurry going.
+  tab.press("space")
+  expect_back_after(tab, 4s)
+}
+
+test "starting over or choosing a family ends a hurry" {
+  tab = open_game()
+  miss(tab)
+  tab.press("h")
+  if each(true, false) {
+    tab.press("r")
+  } else {
+    tab.press("f")
+    tab.click(css(".album strong", text: "Lar"))
+  }
+
+  miss(tab)
+  expect_back_after(tab, 4s)
+}
