@@ -230,3 +230,8 @@ dialog.help {
   .title { padding: 0.4rem 1rem 1.5rem; h1 { display: none } p { font-size: 0.8rem } }
   .hud { grid-template-columns: auto 1fr auto; padding: 1.5rem 0.9rem 0.4rem }
 }
+
+/* Six tools in a row would crowd out the gauge's label. */
+@media (max-height: 30rem) and (max-width: 54rem) {
+  .hud nav { display: grid; grid-template-columns: repeat(3, auto) }
+}
