@@ -6,6 +6,7 @@ import ./rules/catalog { FamilyId }
 import ./rules/checked
 import ./rules/crossing { Crossing, Event, shortest_hold }
 import ./rules/guide { Guide }
+import ./rules/laws { ticked }
 import ./rules/outlook { Outlook }
 import ./rules/time { tick_seconds }
 import ./rules/troop { Climber }
@@ -40,6 +41,11 @@ pub type Session {
   // During a hurry, the climb that it ends with.
   hurried: Climber? = none,
 }
+  // No hurry outlasts its climb, or goes on while a gibbon is swinging or in the air.
+  claim if @hurried is some(climber) {
+    @crossing.troop.climbers.has(climber)
+      and @crossing.turn is not (:swinging(_, _) | :flying(_, _))
+  }
 
 pub fn Session.new(id: FamilyId, is_demo: Bool = false) -> Session {
   crossing = Crossing(id.family())
@@ -80,6 +86,14 @@ pub fn Session.can_hurry(self) -> Bool {
 // The same ticks come sooner, so the rules never know of a hurry. Climbers come back in order, so
 // waiting for the last of them covers them all.
 pub fn Session.hurry(edit self) {
+  // A press is no hold, release or tick, and it leaves a pause alone.
+  claim identical(self, Session { ..old self, hurried: @hurried })
+  claim if @is_paused or @crossing.turn is (:swinging(_, _) | :flying(_, _)) {
+    identical(self, old self)
+  } else {
+    @hurried == @crossing.troop.climbers.last()
+  }
+
   if @can_hurry() { @hurried = @crossing.troop.climbers.last() }
 }
 
@@ -114,6 +128,20 @@ fn Session.wanted_pace(self, is_guided: Bool) -> F64 {
 }
 
 fn Session.tick(edit self) -> Event? {
+  // Hurried or not, it's a tick of the rules, with the player's own hold.
+  claim if not @is_demo {
+    identical(@crossing, ticked(old @crossing, old @is_held and not old @has_let_go))
+  }
+
+  // No leap begins or ends in a hurried tick.
+  claim if old @hurried is not none {
+    @crossing.leaps == old @crossing.leaps
+      and result is not some(:took_off(_) | :caught(_, _) | :missed(_))
+  }
+
+  // A hurry never starts by itself, or passes on to another climb.
+  claim @hurried is none or @hurried == old @hurried
+
   is_held = if @is_demo {
     checked.is_held(@id.checked().releases, @crossing)
   } else {
