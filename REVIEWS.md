@@ -62,3 +62,67 @@ Releases are ticks, with the player holding in between and not after the last.
 - Odd addresses, a worse score after a better one, starting over just after the last landing, and
   storage that's cut short, changed from outside or full. A demonstration, and saving the picture.
 - 24 window sizes, by mouse and by touch. I didn't listen to the sound, or try another browser.
+
+## 2027-01-09, a second look, at 44da996
+
+Three more bugs, all in the page. The code hasn't changed, so the three above still stand. This
+review looked at several fingers, zoom, sound, tabs and the machine under the page. I read the rules
+and saw nothing wrong, but didn't repeat the random games. Each bug was seen in the built page, in
+headless Chromium, with touch emulated.
+
+### Bugs, worst first
+
+1. **After zooming in on the study, a phone is stuck zoomed in, and trying to get out makes leaps.**
+   - Input: Lar, on a touch screen at 390 by 800. Cross, and pinch the study to see it larger (3.5
+     times, here). Drag to Next family, and tap it. Then pinch to zoom back out.
+   - Right: the game is seen whole again, by itself or after the pinch. The study is small on a
+     phone, so zooming in on it is natural. README says that an upright window shows everyone who's
+     waiting or across.
+   - Seen: Agile starts still zoomed in, with the far bough, the advice, the gauge and all six tools
+     out of view. Pinching, dragging and a double tap don't move the view. Each pinch is a hold, so
+     three tries made three leaps. The same pinch does work in a dialog, but no tool is in reach to
+     open one.
+2. **After the browser's graphics restart, the sky is gone and everything that moves smears.**
+   - Input: Lar, at 800 by 500, with the canvas drawn by the GPU (`--use-angle=swiftshader
+     --enable-unsafe-swiftshader --ignore-gpu-blocklist --enable-gpu-rasterization`). Restart the
+     GPU process, as a driver's reset would, by DevTools' `Browser.crashGpuProcess`. Once the
+     browser has restored the canvas, swing and let go.
+   - Right: the forest is drawn as before, with two gibbons in it. The game is still running, and
+     it's played by eye.
+   - Seen: the background is black, and no frame is wiped. Mother leaves a column of copies of
+     herself, and old fans stay on the screen. Starting over doesn't mend it. Resizing the window
+     does.
+3. **A tap on Hurry does nothing while another finger is holding.**
+   - Input: Lar, on a touch screen at 390 by 800. Send Mother over at tick 136, and let Little One
+     miss. As it climbs, hold one finger on the forest, ready for its turn, and tap Hurry with
+     another. Nobody is on the tip, and Hurry is lit.
+   - Right: Little One is back within a second, as the ticket says of one press. README allows a
+     hold with nobody on the tip during a hurry, and the first review found that it works with
+     Space held.
+   - Seen: Little One is back 3.7 seconds after the tap, at the usual pace. With no other finger
+     down, it's 0.8.
+
+### For the owner to decide
+
+- **On a small phone held sideways, the study hides Next family.** At 800 by 360 only the button's
+  top 9 px show, and at 667 by 320 none of it, which leaves Save the picture and Cross again. The
+  dialog does scroll to it.
+- **A double click on "Watch this family cross" shows no demonstration.** The second click ends it,
+  and the family is left at its start. A double tap does the same.
+- **With high contrast forced, in a light theme, the tools are black on the dark forest,** and hard
+  to find. The faces lose the rings that say who's up and who's across.
+- **With a Russian keyboard layout, F doesn't open Families.** I didn't try the other letters.
+
+### Tried, and found right
+
+- The browser's real audio, measured at its output: the first leap by key and by finger, the song,
+  silence once the sound is off, no old notes once it's on again, and sound at the next leap.
+- Scores from two tabs, and from a page that Back brought back. Storage that's blocked gives a
+  warning, and the game goes on.
+- A quick double click or tap on Families, How to play and See the motion study. Holding Enter on
+  Families. Caps Lock, and Ctrl+F. A hold on a face whose place changes.
+- Turning the phone in mid-swing, and windows from 1 by 1 to 5120 by 1440. The study for six.
+- With the processor slowed four times, a hurry took 0.7 seconds, and the longest frame 108 ms.
+- 3,000 random steps of Space, the mouse, keys, dialogs and leaving the window, in 12 games. None
+  brought an error, or left a game that couldn't go on.
+- I didn't try a real phone, or another browser.
