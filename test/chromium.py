@@ -61,14 +61,14 @@ class Browser:
                 return reply["result"]
 
     @contextlib.contextmanager
-    def open_game(self, width, height, is_touch=False, script=""):
+    def open_game(self, width, height, is_touch=False, is_phone=False, script=""):
         """A first visit, so it's Lar. The guide would slow time, and is turned off."""
         context = self.call("Target.createBrowserContext")
         target = self.call("Target.createTarget", url="about:blank", **context)
         tab = Tab(self, self.call("Target.attachToTarget", flatten=True, **target)["sessionId"])
         tab.call("Page.enable")
         tab.call("Emulation.setDeviceMetricsOverride",
-                 width=width, height=height, deviceScaleFactor=1, mobile=is_touch)
+                 width=width, height=height, deviceScaleFactor=1, mobile=is_phone)
         tab.call("Emulation.setTouchEmulationEnabled", enabled=is_touch, maxTouchPoints=5)
         tab.call("Page.addScriptToEvaluateOnNewDocument", source=f"{{{CLOCK}}} {{{script}}}")
         tab.call("Page.navigate", url=self.address)

@@ -1,5 +1,7 @@
 #!/usr/bin/env -S python3 -B
-"""A phone that was zoomed in on a dialog gets the whole game back, and makes no leap doing so."""
+"""After a zoom on a dialog, the whole game comes back, and getting it back makes no leap."""
+import random
+
 from chromium import expect, start_browser
 
 WIDTH, HEIGHT = 390, 800
@@ -33,9 +35,19 @@ def slide(tab, *paths):
 
 
 def pinch(tab, before, after, at=MIDDLE):
-    """Two fingers go from `before` pixels apart to `after`."""
+    """Two fingers go from `before` pixels apart to `after`, one above the other."""
     x, y = at
-    slide(tab, *(((x + side * before, y), (x + side * after, y)) for side in (-0.5, 0.5)))
+    slide(tab, *(((x, y + side * before), (x, y + side * after)) for side in (-0.5, 0.5)))
+
+
+def zoom_in(tab, spread=420):
+    pinch(tab, 130, spread)
+    assert zoom_of(tab) > 2.5
+
+
+def pinch_if_zoomed_in(tab):
+    if zoom_of(tab) > 1:
+        pinch(tab, 760, 60)
 
 
 def middle_of(tab, selector):
@@ -49,19 +61,21 @@ def middle_of(tab, selector):
 def drag_to_and_tap(tab, selector):
     for _ in range(10):
         x, y = middle_of(tab, selector)
-        if 0 < x < WIDTH and 0 < y < HEIGHT:
+        if not 0 < y < HEIGHT:
+            slide(tab, (MIDDLE, (WIDTH / 2, 10 if y > 0 else HEIGHT - 10)))
+        elif not 0 < x < WIDTH:
+            slide(tab, (MIDDLE, (10 if x > 0 else WIDTH - 10, HEIGHT / 2)))
+        else:
             touch(tab, "touchStart", (x, y))
             touch(tab, "touchEnd")
             return
-        slide(tab, (MIDDLE, (min(max(WIDTH - x, 10), WIDTH - 10),
-                             min(max(HEIGHT - y, 10), HEIGHT - 10))))
     raise AssertionError(f"{selector} can't be dragged into view")
 
 
 def leave_dialog_by(tab, selector):
     drag_to_and_tap(tab, selector)
     tab.wait_until("!document.querySelector('dialog')")
-    tab.pass_ticks(0)
+    tab.pass_ticks(20)
 
 
 def hold_finger(tab, ticks):
@@ -73,10 +87,9 @@ def hold_finger(tab, ticks):
 
 def study_then_next_family(tab):
     tab.cross_lar()
-    pinch(tab, 100, 340)
-    assert zoom_of(tab) > 2.5
+    zoom_in(tab)
     leave_dialog_by(tab, ".finale .primary")
-    pinch(tab, 340, 60)
+    pinch_if_zoomed_in(tab)
     expect((zoom_of(tab), tab.tally()), (1, "0 of 3 over · 0 leaps"))
     expect(tab.text(".title h2"), "The Agile family 2 of 7")
     hold_finger(tab, 144)
@@ -87,14 +100,59 @@ def study_then_next_family(tab):
 def help_then_close(tab):
     drag_to_and_tap(tab, "[aria-label='How to play']")
     tab.wait_until("document.querySelector('.help')")
-    pinch(tab, 100, 340)
-    assert zoom_of(tab) > 2.5
+    zoom_in(tab)
     leave_dialog_by(tab, "[aria-label=Close]")
-    pinch(tab, 340, 60)
+    pinch_if_zoomed_in(tab)
     expect((zoom_of(tab), tab.tally()), (1, "0 of 2 over · 0 leaps"))
 
 
+def fumble(tab, dice):
+    """One thing that a player might try on the forest, which leaves the page zoomed in."""
+    def spot():
+        return (dice.uniform(20, WIDTH - 20), dice.uniform(90, HEIGHT / 3))
+
+    at = spot()
+    dice.choice([
+        lambda: slide(tab, (at, at)),
+        lambda: slide(tab, (at, spot())),
+        lambda: slide(tab, (at, at), (MIDDLE, MIDDLE)),
+        lambda: pinch(tab, 170, 135, at),
+    ])()
+
+
+def any_way_back(tab, dice, is_phone, ticks_held, key):
+    """Whatever was going on, no touch plays until the game is whole, and then a hold does."""
+    tab.key("keyDown", " ")
+    tab.pass_ticks(ticks_held)
+    tab.press(key)
+    tab.key("keyUp", " ")
+    zoom_in(tab, dice.uniform(420, 760))
+    tab.press("Escape")
+    tab.pass_ticks(20)
+    if not is_phone:
+        for _ in range(3):
+            fumble(tab, dice)
+            expect(tab.tally(), "0 of 2 over · 0 leaps")
+            expect(tab.text(".advice"), "Pinch to zoom out, and then hold.")
+        pinch(tab, 760, 60)
+
+    expect((zoom_of(tab), tab.tally()), (1, "0 of 2 over · 0 leaps"))
+    expect(tab.text(".advice"), "Paused. Hold to carry on.")
+    hold_finger(tab, 40)
+    expect(tab.tally(), "0 of 2 over · 1 leap")
+
+
 with start_browser() as browser:
-    for case in [study_then_next_family, help_then_close]:
-        with browser.open_game(WIDTH, HEIGHT, is_touch=True) as tab:
-            case(tab)
+    # A phone has to zoom out by itself. A laptop's touch screen can't be made to, and needs a pinch.
+    for is_phone in [False, True]:
+        def open_game():
+            return browser.open_game(WIDTH, HEIGHT, is_touch=True, is_phone=is_phone)
+
+        # At 130 ticks Mother is inside the fan, where even a tap is a leap.
+        for seed, (ticks_held, key) in enumerate([(0, "?"), (60, "?"), (130, "f")]):
+            with open_game() as tab:
+                any_way_back(tab, random.Random(seed), is_phone, ticks_held, key)
+
+        for case in [study_then_next_family, help_then_close]:
+            with open_game() as tab:
+                case(tab)
