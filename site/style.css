@@ -19,6 +19,8 @@ main { position: fixed; inset: 0; color: var(--cream) }
   touch-action: none;
   -webkit-tap-highlight-color: transparent;
   -webkit-touch-callout: none;
+
+  &.zoomed { touch-action: auto }
 }
 
 /* These lie over the forest, and a press goes through them to it. */
@@ -125,6 +127,10 @@ dialog.finale {
     padding: 0.75rem;
   }
 }
+
+/* A drag that reaches a dialog's end goes on to pan a zoomed page, but never to reload it. */
+dialog { overscroll-behavior: auto }
+:root:has(:modal) { overscroll-behavior: contain }
 
 dialog > header { display: flex; align-items: center; justify-content: space-between }
 dialog h2 { margin: 0; font: 400 1.6rem var(--font-heading) }

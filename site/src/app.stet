@@ -8,6 +8,7 @@ import ./hud { Advice, Gauge, Roster, Title }
 import ./speaker { BrowserSpeaker, Speaker }
 import ./stage { Holdable, Stage, hold_by_key }
 import ./tools { Tools, commands, use_tool }
+import ./zoom { Viewport }
 
 with Speaker = BrowserSpeaker {}
 
@@ -25,6 +26,7 @@ view Page() {
     on.keydown={press_key(event)}
     on.keyup={if event.key == " " { game.release(:space) }}
   >
+    <Viewport has_dialog={game.panel is not none}/>
     <Stage/>
     <Title/>
     <footer class="hud">

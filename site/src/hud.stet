@@ -5,6 +5,7 @@ import ./saved
 import ./stage { Holdable }
 import ./titles { hint, ordinal, title }
 import ./words { advice, gauge_label, whereabouts }
+import ./zoom
 
 // The gauge is full at this much swing.
 const gauge_top = 220.0
@@ -59,7 +60,9 @@ pub view Face(coat: Coat) {
 }
 
 pub view Advice() {
-  live words = if game.session.is_paused {
+  live words = if zoom.needs_pinch {
+    "Pinch to zoom out, and then hold."
+  } else if game.session.is_paused {
     "Paused. Hold to carry on."
   } else if game.session.is_demo and not game.session.crossing.is_finished() {
     "This is one way across. Hold to try it yourself."

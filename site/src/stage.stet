@@ -4,6 +4,7 @@ import ./art/camera { Camera }
 import ./game
 import ./saved
 import ./scene { Scenery }
+import ./zoom
 
 // More pixels than this cost frames, and add nothing that shows.
 const most_pixels = 4_200_000.0
@@ -55,11 +56,17 @@ pub view Stage() {
   </Holdable>
 }
 
+fn hold_by_pointer(event: PointerEvent) {
+  if event.touch and zoom.takes_finger() { return }
+  if event.button == 0 { game.press(:pointer(event.id)) }
+}
+
 // Holding a finger or the mouse on what's in it swings the gibbon.
 pub view Holdable(children: view()) {
   <div
     class="holdable"
-    on.pointerdown={if event.button == 0 { game.press(:pointer(event.id)) }}
+    class.zoomed={zoom.is_zoomed_in}
+    on.pointerdown={hold_by_pointer(event)}
     // With this handler, it hears a release that happens outside it.
     on.pointermove={}
     on.pointerup={game.release(:pointer(event.id))}
