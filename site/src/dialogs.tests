@@ -1,5 +1,5 @@
 import test_tabs { BrowserTab, becomes_true, css, wait }
-import ./player { advice_on, open_game, release_at, tally_on }
+import ./player { advice_on, cross_by, open_game, release_at, tally_on }
 
 with test_tabs
 
@@ -40,4 +40,75 @@ test "a dialog that's opened while Space is held stays open, and a fresh Space w
   tab.key_up("space")
   expect tab.count(css("dialog")) == 0 and tally_on(tab) == "1 of 2 over · 1 leap"
   expect advice_on(tab) == "Paused. Hold to carry on."
+}
+
+type Hold = space | enter | mouse | finger
+
+// The mouse and the finger rest where the dialog will have its buttons.
+fn begin(tab: BrowserTab, hold: Hold) {
+  match hold {
+    :space | :enter => tab.key_down(hold.name)
+    :mouse => {
+      tab.point_at(css("#stage"), 120.0, 150.0)
+      tab.pointer_down()
+    }
+    :finger => tab.finger_down(css("#stage"), 120.0, 150.0)
+  }
+}
+
+fn go_on_and_end(tab: BrowserTab, hold: Hold) {
+  match hold {
+    :space | :enter => {
+      keep_repeating(tab, hold.name)
+      tab.key_up(hold.name)
+    }
+    :mouse => tab.pointer_up()
+    :finger => tab.finger_up()
+  }
+
+  wait(200ms)
+}
+
+test "nothing that's already down presses anything in a dialog, however that's opened" {
+  set_time_limit(120s)
+  hold = each(Hold.all)
+  tab = open_half_crossed()
+  for (tool, key) in [("Families", "f"), ("How to play", "?")] {
+    for is_by_key in [true, false] {
+      begin(tab, hold)
+      if is_by_key {
+        tab.press(key)
+      } else if hold == :mouse {
+        tab.press_in(tool, "enter")
+      } else {
+        tab.click(tool)
+      }
+
+      go_on_and_end(tab, hold)
+      expect tab.count(css("dialog")) == 1 and tally_on(tab) == "1 of 2 over · 1 leap"
+      tab.press("escape")
+      expect advice_on(tab) == "Paused. Hold to carry on."
+    }
+  }
+}
+
+test "nor does a held key press a button that the focus comes to, in a dialog or out of one" {
+  set_time_limit(120s)
+  hold = each(Hold.space, Hold.enter)
+  tab = open_game()
+  cross_by(tab, [136, 348])
+  for button in ["Start over", "See the motion study"] {
+    tab.focus(css("#stage"))
+    begin(tab, hold)
+    tab.focus(button)
+    go_on_and_end(tab, hold)
+    expect tab.count(css("dialog")) == 0 and tally_on(tab) == "2 of 2 over · 2 leaps"
+  }
+
+  tab.focus(css("#stage"))
+  begin(tab, hold)
+  expect becomes_true(6s, () => tab.count(css("#plate")) == 1)
+  tab.focus("Cross again")
+  go_on_and_end(tab, hold)
+  expect tab.count(css("#plate")) == 1 and tally_on(tab) == "2 of 2 over · 2 leaps"
 }
