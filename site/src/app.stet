@@ -7,7 +7,7 @@ import ./help { Help }
 import ./hud { Advice, Gauge, Roster, Title }
 import ./speaker { BrowserSpeaker, Speaker }
 import ./stage { Holdable, Stage, hold_by_key }
-import ./tools { Tools, commands, use_tool }
+import ./tools { Tools, commands, ignore_held_key, use_tool }
 import ./zoom { Viewport }
 
 with Speaker = BrowserSpeaker {}
@@ -15,6 +15,8 @@ with Speaker = BrowserSpeaker {}
 var listener = shortcuts.Listener()
 
 fn press_key(event: KeyEvent) {
+  ignore_held_key(event)
+
   // Space still swings when nothing has the focus, but a button that has it keeps its Space.
   if event.target_is_self { hold_by_key(event) }
   if not event.repeat and @listener.press(event, commands) is some(tool) { use_tool(tool) }

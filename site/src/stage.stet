@@ -71,6 +71,8 @@ pub view Holdable(children: view()) {
     on.pointermove={}
     on.pointerup={game.release(:pointer(event.id))}
     on.pointercancel={game.interrupt()}
+    // The browser would take the lift for a tap on a dialog that has opened under the finger.
+    on.touchend={if game.panel is not none { event.prevent_default() }}
     on.contextmenu.prevent={}
   >
     children()
