@@ -1,0 +1,59 @@
+import test_tabs { BoundingBox, BrowserTab, becomes_true, css, open_blank_tab }
+import ./art/camera { Camera }
+import ./player { advice_on, release_at }
+import ./rules/vector { Vector }
+
+// In the rules' units, the gibbon on the tip hangs no lower than this while the boughs are at rest.
+const lowest_on_tip = 170.0
+
+fn open_family(address: Str, is_touch: Bool) -> BrowserTab {
+  tab = open_blank_tab()
+  if is_touch { tab.add_touch_screen() }
+  tab.visit(address)
+  tab
+}
+
+// Each part is whole, in view, and clear of the others, of the title and of the gibbon on the tip.
+fn expect_all_fits(tab: BrowserTab, width: Int, height: Int, is_touch: Bool) {
+  tab.resize(width, height)
+  (right, bottom) = (F64(width), F64(height))
+  top = Camera(right, bottom).to_pixels(Vector { y: lowest_on_tip }).y
+  tools = tab.bounding_boxes(css("nav button"))
+  parts = tools + tab.bounding_boxes(css(".roster li, .roster p, .advice, .track, .gauge span"))
+  expect tools.size == 6 and parts.size == 10 + tab.count(css(".roster li"))
+  expect tools.all(box => min(box.width, box.height) >= if is_touch { 44.0 } else { 32.0 })
+  expect not tab.overflows_horizontally(css(".roster p, .advice, .gauge span"))
+
+  var taken: List<BoundingBox> = tab.bounding_boxes(css(".title p"))
+  for box in parts {
+    expect 0.0 <= box.x <= right - box.width and top <= box.y <= bottom - box.height
+    expect not taken.any(other => other.overlaps(box))
+    taken.push(box)
+  }
+}
+
+// Holds Little One until it has no chance left, and `helper` is behind it.
+fn reach_longest_advice(tab: BrowserTab, releases: [Int], helper: Str) {
+  release_at(tab, releases)
+  tab.key_down("space")
+  longest = "There's no good chance on this swing. Let go, so that {helper} can lend another."
+  expect becomes_true(20s, () => advice_on(tab) == longest)
+}
+
+// Grandmother misses first, and so ends up behind Little One.
+const wild_55_releases = [40, 232, 429, 632, 940]
+
+test "a small window shows everything, at the start and under the longest advice" with test_tabs {
+  set_time_limit(120s)
+  (is_touch, is_wild) = (each(true, false), each(true, false))
+  sizes = [(320, 400), (412, 440), (375, 480), (568, 320), (640, 360), (667, 320)]
+  tab = open_family(if is_wild { "/?wild=55" } else { "/" }, is_touch)
+  for (width, height) in sizes { expect_all_fits(tab, width, height, is_touch) }
+  if is_wild {
+    reach_longest_advice(tab, wild_55_releases, "Grandmother")
+  } else {
+    reach_longest_advice(tab, [136], "Mother")
+  }
+
+  for (width, height) in sizes { expect_all_fits(tab, width, height, is_touch) }
+}
