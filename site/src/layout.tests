@@ -1,10 +1,32 @@
+import random
 import test_tabs { BoundingBox, BrowserTab, becomes_true, css, open_blank_tab }
 import ./art/camera { Camera }
+import ./art/cast { Cast }
 import ./player { advice_on, release_at }
+import ./rules/catalog { all_families }
+import ./rules/crossing { Crossing, Family }
 import ./rules/vector { Vector }
 
 // In the rules' units, the gibbon on the tip hangs no lower than this while the boughs are at rest.
 const lowest_on_tip = 170.0
+
+test "whoever is on the tip hangs no lower than that, with the whole family's weight behind" {
+  set_time_limit(120s)
+  for id in all_families {
+    family = id.family()
+    for first in family.members {
+      members = [first] + family.members.filter(gibbon => gibbon != first)
+      for moment in 0..20 {
+        pose = Cast(Crossing(Family { ..family, members }, now: moment * 97)).actors[0].pose
+
+        // A limb is at most 5.45 thick, each way from its middle.
+        expect [pose.lead_foot, pose.trail_foot, pose.trail_hand].all(
+          end => end.y + 5.45 <= lowest_on_tip
+        )
+      }
+    }
+  }
+}
 
 fn open_family(address: Str, is_touch: Bool) -> BrowserTab {
   tab = open_blank_tab()
@@ -56,4 +78,24 @@ test "a small window shows everything, at the start and under the longest advice
   }
 
   for (width, height) in sizes { expect_all_fits(tab, width, height, is_touch) }
+}
+
+// The style sheet changes its layout at these, so each is tried with the pixel after it.
+const widths = [320, 400, 422, 512, 513, 568, 720, 721, 864, 865, 960, 961]
+const heights = [320, 400, 480, 481, 560]
+
+// No family has more faces than wild family 55, a higher mark or longer advice, and a finger's
+// tools are the largest.
+test "so does any window of at least 320 by 400, or 568 by 320" with test_tabs {
+  set_time_limit(240s)
+  expect all_families.all(id => id.family().members.size <= 6 and id.family().least_swing <= 62.0)
+  tab = open_family("/?wild=55", true)
+  reach_longest_advice(tab, wild_55_releases, "Grandmother")
+
+  var sizes = widths.flat_map(width => heights.map(height => (width, height)))
+  var dice = random.new(1)
+  for _ in 0..60 { sizes.push((320 + dice.below(700), 320 + dice.below(350))) }
+  for (width, height) in sizes {
+    if width >= 568 or height >= 400 { expect_all_fits(tab, width, height, true) }
+  }
 }
