@@ -79,8 +79,8 @@ main { position: fixed; inset: 0; color: var(--cream) }
   .level { height: 100%; border-radius: 3px; background: #b9c6bf; transition: width 0.15s linear }
   &.enough .level { background: var(--gold); box-shadow: 0 0 10px #ffc84a90 }
   .mark { position: absolute; top: -4px; width: 2px; height: 26px; background: var(--cream) }
-  p { position: relative; height: 1.3rem }
-  span { position: absolute; top: 3px; padding-left: 8px; font-size: 0.72rem; white-space: nowrap }
+  p { display: flex; align-items: start; min-height: 1.3rem }
+  span { padding: 3px 0 0 8px; font-size: 0.72rem }
 }
 
 .face { display: block; width: 100% }
@@ -220,24 +220,44 @@ dialog.help {
 /* There are no keys to tell a finger about. */
 @media (hover: none) { dialog.help dl.shortcuts { display: none } }
 
-@media (max-width: 60rem) and (min-height: 30rem) {
+/* A window is low up to 30rem, and narrow up to 32rem. layout.tests tries each size named here. */
+@media (width <= 60rem) and (height > 30rem) {
   .hud { grid-template-columns: auto 1fr; padding-inline: 0.9rem }
   .coach { grid-area: 1 / 1 / 2 / 3 }
 }
 
-@media (max-width: 32rem) {
-  dialog.album { padding-inline: 0.8rem }
-  .hud { grid-template-columns: 100%; justify-items: center; gap: 0.6rem }
-  .coach { grid-area: auto; width: 100% }
-  .roster { display: flex; align-items: end; gap: 0.8rem; ul { margin: 0; gap: 0.35rem } }
-}
-
-@media (max-height: 30rem) {
+@media (height <= 30rem) {
   .title { padding: 0.4rem 1rem 1.5rem; h1 { display: none } p { font-size: 0.8rem } }
   .hud { grid-template-columns: auto 1fr auto; padding: 1.5rem 0.9rem 0.4rem }
 }
 
 /* Six tools in a row would crowd out the gauge's label. */
-@media (max-height: 30rem) and (max-width: 54rem) {
+@media (height <= 30rem) and (32rem < width <= 54rem) {
   .hud nav { display: grid; grid-template-columns: repeat(3, auto) }
+}
+
+/* So would the faces, which go under it. */
+@media (height <= 30rem) and (32rem < width <= 45rem) {
+  .hud { grid-template-columns: 1fr auto }
+  .coach { grid-area: 1 / 1 }
+  .roster { grid-area: 2 / 1; justify-content: center; margin-top: 0.4rem }
+  .hud nav { grid-area: 1 / 2 / 3 }
+}
+
+@media (width <= 32rem) {
+  dialog.album { padding-inline: 0.8rem }
+  .hud { grid-template-columns: 100%; justify-items: center; gap: 0.6rem; padding-inline: 0.5rem }
+  .coach { grid-area: auto; width: 100% }
+}
+
+@media (width <= 32rem), (height <= 30rem) and (width <= 45rem) {
+  .roster { display: flex; align-items: end; gap: 0.8rem; ul { margin: 0; gap: 0.35rem } }
+}
+
+/* All of it has to fit under the gibbon on the tip, even if the advice takes three lines. */
+@media (width <= 22rem), (height <= 30rem) and (width <= 45rem) {
+  .hud { row-gap: 0.2rem }
+  .advice { font-size: 0.95rem; line-height: 1.15 }
+  .gauge { margin-top: 0.4rem }
+  .roster li { width: calc(var(--size) * min(1.5rem, 7vw)) }
 }

@@ -87,7 +87,7 @@ pub view Gauge() {
       <div class="level" style.width="{@percent}%"></div>
       <div class="mark" style.left="{@mark}%"></div>
     </div>
-    <p><span style.left="{@mark}%">{gauge_label(game.session.crossing)}</span></p>
+    <p><span style.margin-left="{@mark}%">{gauge_label(game.session.crossing)}</span></p>
   </div>
 }
 

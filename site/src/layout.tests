@@ -41,7 +41,12 @@ fn expect_all_fits(tab: BrowserTab, width: Int, height: Int, is_touch: Bool) {
   (right, bottom) = (F64(width), F64(height))
   top = Camera(right, bottom).to_pixels(Vector { y: lowest_on_tip }).y
   tools = tab.bounding_boxes(css("nav button"))
-  parts = tools + tab.bounding_boxes(css(".roster li, .roster p, .advice, .track, .gauge span"))
+
+  // Each face is raised in its turn, so there has to be room for that.
+  faces = tab.bounding_boxes(css(".roster li:not(.is-up)"))
+    .map(box => BoundingBox { ..box, y: box.y - 6.4, height: box.height + 6.4 })
+
+  parts = tools + faces + tab.bounding_boxes(css(".is-up, .roster p, .advice, .track, .gauge span"))
   expect tools.size == 6 and parts.size == 10 + tab.count(css(".roster li"))
   expect tools.all(box => min(box.width, box.height) >= if is_touch { 44.0 } else { 32.0 })
   expect not tab.overflows_horizontally(css(".roster p, .advice, .gauge span"))
@@ -74,14 +79,14 @@ test "a small window shows everything, at the start and under the longest advice
   if is_wild {
     reach_longest_advice(tab, wild_55_releases, "Grandmother")
   } else {
-    reach_longest_advice(tab, [136], "Mother")
+    reach_longest_advice(tab, [106], "Mother")
   }
 
   for (width, height) in sizes { expect_all_fits(tab, width, height, is_touch) }
 }
 
 // The style sheet changes its layout at these, so each is tried with the pixel after it.
-const widths = [320, 400, 422, 512, 513, 568, 720, 721, 864, 865, 960, 961]
+const widths = [320, 352, 353, 422, 512, 513, 568, 720, 721, 864, 865, 960, 961]
 const heights = [320, 400, 480, 481, 560]
 
 // No family has more faces than wild family 55, a higher mark or longer advice, and a finger's
