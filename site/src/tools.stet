@@ -29,8 +29,8 @@ pub fn use_tool(tool: Tool) {
   sound.wake()
 }
 
-// A held key repeats wherever the focus has gone since, and the browser would have it press a button
-// there that nobody chose.
+// A held key repeats wherever the focus has gone since, and the browser would have it press a
+// button there that nobody chose.
 pub fn ignore_held_key(event: KeyEvent) {
   if event.repeat and event.key is (" " | "Enter") { event.prevent_default() }
 }

@@ -1,4 +1,4 @@
-import test_tabs { BrowserTab, becomes_true, css, open_blank_tab, wait }
+import test_tabs { BrowserTab, becomes_true, css, open_blank_tab, role, wait }
 import ./player {
   advice_on, backward_hold, good_hold, hold_space, open_game, release_at, roster_on, tally_on,
 }
@@ -159,4 +159,38 @@ test "all six tools are in view at their full size, and cover nothing, by mouse 
       expect not (others + tools[..index]).any(other => other.overlaps(box))
     }
   }
+}
+
+fn rest_on(tab: BrowserTab, target: Str) {
+  tab.hover(target)
+  wait(400ms)
+  expect tab.count(role(:tooltip)) == 1
+}
+
+fn press_for(tab: BrowserTab, tool: Str, time: Duration) {
+  tab.point_at(tool, 16.0, 16.0)
+  tab.pointer_down()
+  wait(time)
+  tab.pointer_up()
+}
+
+test "a press reaches a tool that's under the tooltip of the one below it" {
+  set_time_limit(120s)
+  time = each(300ms, 80ms)
+  tab = open_game()
+  release_at(tab, [42])
+  tab.resize(800, 360)
+  expect becomes_true(2s, () => is_climbing(tab))
+  rest_on(tab, "Sound")
+  press_for(tab, "Hurry", time)
+  wait(1s)
+  expect not is_climbing(tab) and tally_on(tab) == "0 of 2 over · 1 leap"
+
+  tab.press("g")
+  rest_on(tab, "How to play")
+  press_for(tab, "Guide", time)
+  expect tab.attribute("Guide", "aria-pressed") == "false"
+  rest_on(tab, "Start over")
+  press_for(tab, "Families", time)
+  expect tab.count(css(".album")) == 1 and tally_on(tab) == "0 of 2 over · 1 leap"
 }
