@@ -194,3 +194,74 @@ test "a press reaches a tool that's under the tooltip of the one below it" {
   press_for(tab, "Families", time)
   expect tab.count(css(".album")) == 1 and tally_on(tab) == "0 of 2 over · 1 leap"
 }
+
+// There's a window for each place that the tools have beside the faces.
+const windows = [(320, 400), (568, 320), (800, 360), (520, 500)]
+
+// Brings up a tooltip afresh for each tool that it lies over, and goes to where they overlap.
+fn reach_tools_under(tab: BrowserTab, show_tooltip: fn()) {
+  show_tooltip()
+  tip = tab.bounding_box(role(:tooltip))
+  for index, box in tab.bounding_boxes(css("nav button")) {
+    x = (box.x + box.width / 2.0).clamp(tip.x + 1.0, tip.x + tip.width - 1.0) - box.x
+    y = (box.y + box.height / 2.0).clamp(tip.y + 1.0, tip.y + tip.height - 1.0) - box.y
+    if (x - 16.0).hypot(y - 16.0) > 14.0 { continue }
+    show_tooltip()
+
+    // This step fails if anything but the tool is there to take a press.
+    tab.point_at(commands[index].label, x, y)
+  }
+}
+
+fn leave_tools(tab: BrowserTab) {
+  tab.point_at(css("#stage"), 5.0, 5.0)
+  tab.focus(css("#stage"))
+}
+
+test "no tooltip, from the mouse or the keyboard, keeps the mouse from any tool" {
+  set_time_limit(120s)
+  (width, height) = each(windows)
+  tab = open_game("/?wild=55")
+  tab.resize(width, height)
+  tab.set_frame_rate(2)
+  faces = List.filled_by(6, place => css(".roster li:nth-child({place + 1})"))
+  for source in commands.map(command => command.label) + faces {
+    reach_tools_under(tab, () => {
+      leave_tools(tab)
+      rest_on(tab, source)
+    })
+  }
+
+  for index in 0..commands.size {
+    reach_tools_under(tab, () => {
+      leave_tools(tab)
+      for _ in 0..=index { tab.press("tab") }
+      wait(400ms)
+    })
+  }
+}
+
+test "a press that just misses a tool, or slides off it, does nothing, and Space still swings" {
+  set_time_limit(120s)
+  (width, height) = each(windows)
+  tab = open_game()
+  tab.resize(width, height)
+  miss(tab)
+  nav = tab.bounding_box(css("nav"))
+  for box in tab.bounding_boxes(css("nav button")) {
+    // A tool is round, so its corner is a miss.
+    for inset in [1.0, 16.0] {
+      tab.point_at(css("nav"), box.x - nav.x + inset, box.y - nav.y + inset)
+      tab.pointer_down()
+      wait(300ms)
+      tab.point_at(css("#stage"), 5.0, 5.0)
+      tab.pointer_up()
+      wait(100ms)
+      expect tally_on(tab) == "0 of 2 over · 1 leap" and tab.is_focused(css("#stage"))
+    }
+  }
+
+  hold_space(tab, good_hold)
+  wait(100ms)
+  expect tally_on(tab) == "0 of 2 over · 2 leaps"
+}
