@@ -27,6 +27,9 @@ main { position: fixed; inset: 0; color: var(--cream) }
 .title, .hud { position: absolute; inset-inline: 0; pointer-events: none }
 #stage, .title, .hud { -webkit-user-select: none; user-select: none }
 
+/* A press goes through a tooltip too, to a tool, a face or the forest. */
+.floating-panel { pointer-events: none }
+
 .title {
   top: 0;
   padding: 1.1rem 1rem 5rem;
@@ -51,7 +54,9 @@ main { position: fixed; inset: 0; color: var(--cream) }
   background: linear-gradient(transparent, #061517b8 45%, #061517ee);
 
   p { margin: 0 }
-  nav { display: flex; justify-content: end; gap: 0.3rem }
+
+  /* A press between two tools is meant for one of them, and mustn't be a hold. */
+  nav { display: flex; justify-self: end; gap: 0.3rem; pointer-events: auto }
 
   button {
     pointer-events: auto;
@@ -248,6 +253,7 @@ dialog.help {
   dialog.album { padding-inline: 0.8rem }
   .hud { grid-template-columns: 100%; justify-items: center; gap: 0.6rem; padding-inline: 0.5rem }
   .coach { grid-area: auto; width: 100% }
+  .hud nav { justify-self: center }
 }
 
 @media (width <= 32rem), (height <= 30rem) and (width <= 45rem) {

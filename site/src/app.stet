@@ -6,7 +6,7 @@ import ./game
 import ./help { Help }
 import ./hud { Advice, Gauge, Roster, Title }
 import ./speaker { BrowserSpeaker, Speaker }
-import ./stage { Holdable, Stage, hold_by_key }
+import ./stage { Stage, hold_by_key }
 import ./tools { Tools, commands, ignore_held_key, use_tool }
 import ./zoom { Viewport }
 
@@ -49,6 +49,6 @@ view Page() {
       some(:help) => <Help/>
       none => {}
     }
-    <Holdable><tooltips.Tooltips/></Holdable>
+    <tooltips.Tooltips/>
   </main>
 }

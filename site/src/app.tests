@@ -164,7 +164,8 @@ test "a hold on a face is like any other, even if it slides off or is cut short"
 test "a name that has come up can be held too" {
   tab = open_game()
   expect tip_at(tab, face(1)) == "Little One: waiting"
-  tab.hover(role(:tooltip))
+  name = tab.bounding_box(role(:tooltip))
+  tab.point_at(css(forest), name.x + name.width / 2.0, name.y + name.height / 2.0)
   tab.pointer_down()
   wait(good_hold)
   tab.pointer_up()

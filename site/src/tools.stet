@@ -43,9 +43,10 @@ pub fn press_key_in_dialog(event: KeyEvent) {
   if not event.repeat and listener.press(event, usable) is some(tool) { use_tool(tool) }
 }
 
-// Space presses a button that has the focus, so each one hands the focus back to the forest.
+// Space presses a button that has the focus, so the mouse gives none the focus, and a key's press
+// hands it back to the forest.
 pub view Tools() {
-  <nav aria-label="Tools">
+  <nav aria-label="Tools" on.mousedown.prevent={}>
     for command in commands key command.id {
       <button
         class="icon"
