@@ -19,10 +19,10 @@ CLOCK = """
   const requestFrame = requestAnimationFrame
   window.requestAnimationFrame = callback => requestFrame(() => callback(now))
   window.nextFrame = () => new Promise(done => requestFrame(() => setTimeout(done)))
-  window.passTicks = async ticks => {
+  window.passTicks = async (ticks, each) => {
     await nextFrame()
-    for (; ticks > 0; ticks -= 10) {
-      now += Math.min(ticks, 10) * 8.333334
+    for (; ticks > 0; ticks -= each) {
+      now += Math.min(ticks, each) * 8.333334
       await nextFrame()
     }
   }
@@ -67,8 +67,7 @@ class Browser:
         target = self.call("Target.createTarget", url="about:blank", **context)
         tab = Tab(self, self.call("Target.attachToTarget", flatten=True, **target)["sessionId"])
         tab.call("Page.enable")
-        tab.call("Emulation.setDeviceMetricsOverride",
-                 width=width, height=height, deviceScaleFactor=1, mobile=is_phone)
+        tab.resize(width, height, is_phone)
         tab.call("Emulation.setTouchEmulationEnabled", enabled=is_touch, maxTouchPoints=5)
         tab.call("Page.addScriptToEvaluateOnNewDocument", source=f"{{{CLOCK}}} {{{script}}}")
         tab.call("Page.navigate", url=self.address)
@@ -85,6 +84,10 @@ class Tab:
     def call(self, method, **params):
         return self.browser.call(method, self.session, **params)
 
+    def resize(self, width, height, is_phone=False):
+        self.call("Emulation.setDeviceMetricsOverride",
+                  width=width, height=height, deviceScaleFactor=1, mobile=is_phone)
+
     def run(self, code):
         reply = self.call("Runtime.evaluate", expression=code, awaitPromise=True, returnByValue=True)
         assert "exceptionDetails" not in reply, reply
@@ -96,8 +99,9 @@ class Tab:
             assert time.monotonic() < deadline, f"it never came true that {condition}"
             time.sleep(0.05)
 
-    def pass_ticks(self, ticks):
-        self.run(f"passTicks({ticks})")
+    def pass_ticks(self, ticks, each=11):
+        """A frame takes `each` of them, and the forest would drop any more than 11."""
+        self.run(f"passTicks({ticks}, {each})")
 
     def text(self, selector):
         return self.run(f"document.querySelector({selector!r}).textContent")
@@ -122,11 +126,13 @@ class Tab:
             self.key("keyUp", " ")
             self.pass_ticks(1)
 
-    def cross_lar(self):
-        """Leaves the study open, and fully drawn."""
+    def cross_lar(self, study_ticks=360):
+        """Leaves the study open. By default it has had the time to be fully drawn."""
         self.release_at([136, 348])
-        self.pass_ticks(900)
+        self.pass_ticks(150)
+        self.run("document.querySelector('.reopen').click()")
         self.wait_until("document.querySelector('#plate')")
+        self.pass_ticks(study_ticks, each=study_ticks)
 
 
 @contextlib.contextmanager
