@@ -23,7 +23,11 @@ fn develop(canvas: HTMLCanvasElement) {
     developed = (await Window.next_frame() - start) / developing_ms
   }
 
-  draw_plate(pen, game.session.study, @caption, 1.0)
+  // When the browser's graphics restart, it gives the canvas back blank.
+  loop {
+    draw_plate(pen, game.session.study, @caption, 1.0)
+    _ = await canvas.next_contextrestored()
+  }
 }
 
 // The picture is drawn afresh, so it's whole even if the one on the screen is still developing.

@@ -17,28 +17,33 @@ import ./session { Session }
 pub type Scenery {
   pub readonly species: Species,
   pub readonly camera: Camera,
-  back: HTMLCanvasElement,
-  front: HTMLCanvasElement,
+  pub readonly back: HTMLCanvasElement,
+  pub readonly front: HTMLCanvasElement,
 }
 
 pub fn Scenery.new(species: Species, camera: Camera) -> Scenery {
-  theme = theme_of(species)
-  wide = camera.panorama()
-  back = layer(wide, pen => paint_backdrop(pen, wide, theme))
-  front = layer(wide, pen => paint_thicket(pen, wide, theme))
-  Scenery { species, camera, back, front }
+  (back, front) = (document.create_element("canvas"), document.create_element("canvas"))
+  var scenery = Scenery { species, camera, back, front }
+  scenery.paint(species, camera)
+  scenery
 }
 
-fn layer(camera: Camera, paint: fn(Pen)) -> HTMLCanvasElement {
-  canvas = document.create_element("canvas")
+pub fn Scenery.paint(edit self, species: Species, camera: Camera) {
+  @species = species
+  @camera = camera
+  theme = theme_of(species)
+  wide = camera.panorama()
+  paint_layer(@back, wide, pen => paint_backdrop(pen, wide, theme))
+  paint_layer(@front, wide, pen => paint_thicket(pen, wide, theme))
+}
+
+// Setting a canvas's size also wipes it.
+fn paint_layer(canvas: HTMLCanvasElement, camera: Camera, paint: fn(Pen)) {
   canvas.width = camera.width
   canvas.height = camera.height
-  if canvas.get_context("2d") is some(pen) {
-    look_through(pen, camera)
-    paint(pen)
-  }
-
-  canvas
+  pen = canvas.get_context("2d") else return
+  look_through(pen, camera)
+  paint(pen)
 }
 
 pub fn Scenery.draw(self, pen: Pen, session: Session, shows_guide: Bool) {

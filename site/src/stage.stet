@@ -9,14 +9,23 @@ import ./zoom
 // More pixels than this cost frames, and add nothing that shows.
 const most_pixels = 4_200_000.0
 
+// When the browser's graphics restart, it gives each canvas back blank.
+var is_scenery_blank = false
+
 fn animate(canvas: HTMLCanvasElement) {
   pen = canvas.get_context("2d") else return
   var scenery = Scenery(game.session.id.species(), fit(canvas))
+  for layer in [scenery.back, scenery.front] {
+    layer.on_contextrestored(_ => @is_scenery_blank = true)
+  }
+
   var last_frame = await Window.next_frame()
   loop {
     camera = fit(canvas)
-    if camera != scenery.camera or game.session.id.species() != scenery.species {
-      scenery = Scenery(game.session.id.species(), camera)
+    species = game.session.id.species()
+    if @is_scenery_blank or camera != scenery.camera or species != scenery.species {
+      scenery.paint(species, camera)
+      @is_scenery_blank = false
     }
 
     scenery.draw(pen, game.session, saved.shows_guide)
