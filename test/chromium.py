@@ -1,4 +1,4 @@
-"""Plays the built page in Chromium, for what a page test can't do: keep a zoom, or lose a canvas."""
+"""Plays the built page in Chromium, since a page test can't keep a zoom or lose a canvas."""
 import contextlib
 import fcntl
 import functools
@@ -89,7 +89,8 @@ class Tab:
                   width=width, height=height, deviceScaleFactor=1, mobile=is_phone)
 
     def run(self, code):
-        reply = self.call("Runtime.evaluate", expression=code, awaitPromise=True, returnByValue=True)
+        reply = self.call("Runtime.evaluate",
+                          expression=code, awaitPromise=True, returnByValue=True)
         assert "exceptionDetails" not in reply, reply
         return reply["result"].get("value")
 

@@ -143,7 +143,7 @@ def any_way_back(tab, dice, is_phone, ticks_held, key):
 
 
 with start_browser() as browser:
-    # A phone has to zoom out by itself. A laptop's touch screen can't be made to, and needs a pinch.
+    # A phone has to zoom out by itself. A laptop can't be made to, and needs a pinch.
     for is_phone in [False, True]:
         def open_game():
             return browser.open_game(WIDTH, HEIGHT, is_touch=True, is_phone=is_phone)
