@@ -6,8 +6,8 @@ import ./rules/time { tick_seconds }
 import ./rules/wild { Wild }
 import ./session { Session }
 
-// Plays on to the tick `until`, holding up to the last of `releases` but for each of them. Returns
-// what happened at which tick.
+// Plays on to the tick `until`, holding up to the last of `releases` but for each of them, and not
+// after it. Returns what happened at which tick.
 fn Session.play(edit self, releases: [Int], until: Int) -> List<(Int, Event)> {
   var events = List<(Int, Event)>()
   while @crossing.now() < until {
@@ -21,7 +21,8 @@ fn Session.play(edit self, releases: [Int], until: Int) -> List<(Int, Event)> {
   events
 }
 
-fn played(id: FamilyId, releases: [Int], until: Int) -> Session {
+// The session at the tick `until`, for a player who does nothing more after `releases`.
+fn idle_after(id: FamilyId, releases: [Int], until: Int) -> Session {
   var session = Session(id)
   _ = session.play(releases, until)
   session
@@ -51,7 +52,7 @@ test "a press with nobody climbing isn't remembered, and Mother is back when she
 
 test "in every family, one who missed is seen to climb, and is back within a second" {
   (frames_a_second, is_guided) = each((10, true), (60, false))
-  var session = played(each(all_families), [42], 42)
+  var session = idle_after(each(all_families), [42], 42)
   while session.crossing.troop.climbers.is_empty() {
     expect not session.can_hurry()
     _ = session.advance(tick_seconds)
@@ -72,7 +73,7 @@ test "in every family, one who missed is seen to climb, and is back within a sec
 }
 
 test "a helper who has gone back can be hurried" {
-  var session = played(:named(:lar), [136], 1279)
+  var session = idle_after(:named(:lar), [136], 1279)
   expect not session.can_hurry()
   expect session.play([], 1280) == [(1280, :went_back(:mother))]
   session.hurry()
@@ -92,7 +93,7 @@ test "a press while Mother swings does nothing, and Father is back when he alway
 }
 
 test "taking hold ends a hurry within the frame, so that a tap is still no leap" {
-  var session = played(:named(:agile), [60], 230)
+  var session = idle_after(:named(:agile), [60], 230)
   session.hurry()
   _ = session.advance(0.1)
   start = session.crossing.now()
@@ -107,7 +108,7 @@ test "taking hold ends a hurry within the frame, so that a tap is still no leap"
 }
 
 test "one press is for both of two climbers, and a second adds nothing" {
-  var session = played(:named(:agile), [60, 270], 420)
+  var session = idle_after(:named(:agile), [60, 270], 420)
   expect session.crossing.troop.climbers.map(climber => climber.gibbon) == [:father, :mother]
   session.hurry()
   _ = session.advance(0.1)
@@ -117,7 +118,7 @@ test "one press is for both of two climbers, and a second adds nothing" {
 }
 
 test "Little One can be hurried, and a helper who sets out at the next tick takes its time" {
-  var session = played(:named(:lar), [136, 1100], 1187)
+  var session = idle_after(:named(:lar), [136, 1100], 1187)
   var waited = copy session
   expect waited.play([], 1668) == [(1667, :rejoined(:little_one)), (1668, :went_back(:mother))]
   session.hurry()
@@ -127,7 +128,7 @@ test "Little One can be hurried, and a helper who sets out at the next tick take
 
 test "a helper who sets out during a hurry needs a press of its own" {
   is_pressed = each(true, false)
-  var session = played(:named(:lar), [136, 900], 1033)
+  var session = idle_after(:named(:lar), [136, 900], 1033)
   session.hurry()
   expect session.play([], 1400) == [(1400, :went_back(:mother))]
   if is_pressed { session.hurry() }
@@ -139,7 +140,7 @@ test "a helper who sets out during a hurry needs a press of its own" {
 
 test "a pause holds a hurry up, and a press during one does nothing" {
   is_hurried = each(true, false)
-  var session = played(:wild(:wild_26), [151, 405, 885, 1100], 1202)
+  var session = idle_after(:wild(:wild_26), [151, 405, 885, 1100], 1202)
   if is_hurried { session.hurry() }
   session.interrupt()
   expect not session.can_hurry()
@@ -161,7 +162,7 @@ test "hurrying changes only how soon the ticks come, and only for the climbs tha
 ) {
   set_time_limit(120s)
   id = each(FamilyId.named(species), :wild(wild))
-  var session = played(id, [42], 42), crossing = copy session.crossing
+  var session = idle_after(id, [42], 42), crossing = copy session.crossing
   var climbs_to_hurry = 0
   for move in moves {
     if move.is_held { session.hold() } else { session.let_go() }

@@ -1,5 +1,6 @@
 import ./rules/catalog { all_families }
 import ./rules/families { Species }
+import ./rules/plays { Fumble, run, run_until }
 import ./rules/wild { Wild }
 import ./words { advice }
 
@@ -10,7 +11,7 @@ test "a crossing goes the same way at any frame rate" {
   for _ in 0..frames_a_second * 3 { _ = session.advance(1.0 / F64(frames_a_second)) }
 
   var crossing = Crossing(Species.lar.family())
-  while crossing.now() < session.crossing.now() { _ = crossing.tick(true) }
+  _ = run_until(edit crossing, session.crossing.now(), is_held: true)
   expect 359 <= crossing.now() <= 360 and session.crossing == crossing
 }
 
@@ -97,12 +98,10 @@ test "the boughs on the page move by the rules alone, however long a crossing ta
     is_held = frame % 30 < 12
     if is_held { session.hold() } else { session.let_go() }
     _ = session.advance(0.1, is_guided: true)
-    while crossing.now() < session.crossing.now() { _ = crossing.tick(is_held) }
+    _ = run_until(edit crossing, session.crossing.now(), is_held: is_held)
     expect session.crossing == crossing
   }
 }
-
-data Fumble { wait: u8, hold: u8 }
 
 fn Session.run(edit self, ticks: Int) {
   for _ in 0..ticks { _ = @tick() }

@@ -2,7 +2,7 @@ import ./rules/crossing { Family }
 import ./rules/families { Species }
 import ./rules/forecast { chances_within }
 import ./rules/guide { Guide }
-import ./rules/plays { at_little_ones_turn, either, played, with_little_one_last }
+import ./rules/plays { Fumble, at_little_ones_turn, either, holding_after, with_little_one_last }
 import ./rules/wild { Wild }
 
 // Holds or doesn't for `ticks`, and returns each new thing that's said meanwhile.
@@ -31,7 +31,7 @@ test "the advice follows a family whose swing is left to die" {
 }
 
 test "the advice names the helper from the landing on, if that leaves no chance" {
-  var crossing = played(:hainan, [144, 408, 954, 1412, 1713], 1713)
+  var crossing = holding_after(:hainan, [144, 408, 954, 1412, 1713], 1713)
   expect crossing.said(700, false) == [
     "Sister flies…",
     "There's no good chance on this swing. Father is coming to lend another.",
@@ -40,7 +40,7 @@ test "the advice names the helper from the landing on, if that leaves no chance"
 }
 
 test "a leap that leaves less than the mark is said to leave too little" {
-  var crossing = played(:lar, [156], 156)
+  var crossing = holding_after(:lar, [156], 156)
   expect crossing.said(400, false)
     == ["Mother flies…", "There's too little swing. Mother is coming to lend some."]
 }
@@ -61,12 +61,12 @@ test "one who holds Little One for too long is told to let go" {
 }
 
 test "one who holds Little One is told to keep holding only while a chance is coming" {
-  var in_step = played(:pileated, Species.pileated.checked().releases[..4], 1320)
+  var in_step = holding_after(:pileated, Species.pileated.checked().releases[..4], 1320)
   expect in_step.said(100, true, is_guided: true)[0]
     == "Keep holding until the gold fan appears, and let go in it."
 
   // This leap leaves a swing of 98 against a mark of 54, but the boughs are out of step.
-  var out_of_step = played(:pileated, [141, 562, 1089, 1372], 1372)
+  var out_of_step = holding_after(:pileated, [141, 562, 1089, 1372], 1372)
   expect out_of_step.said(1200, true, is_guided: true) == [
     "Brother flies…",
     "There's no good chance on this swing. Father is coming to lend another.",
@@ -76,7 +76,7 @@ test "one who holds Little One is told to keep holding only while a chance is co
 
 test "nobody is told to throw Little One away just before a chance" {
   // Mother has gone back, and her weight will rock the bough as she climbs onto it at tick 2067.
-  var crossing = played(:lar, [130], 2050)
+  var crossing = holding_after(:lar, [130], 2050)
   expect crossing.is_little_one_stuck()
   expect crossing.said(141, true, is_guided: true)
     == ["Keep holding until the gold fan appears, and let go in it."]
@@ -136,8 +136,6 @@ fn next_lender(take crossing: Crossing) -> Gibbon {
   }
 }
 
-data Fumble { wait: u8, hold: u8 }
-
 test "the advice names the one who does come, and never blames a swing that's over the mark" (
   species: Species,
   wild: Wild,
@@ -164,7 +162,7 @@ test "the advice names the one who does come, and never blames a swing that's ov
 }
 
 test "the advice doesn't flicker as a spent swing wavers about the mark" {
-  var crossing = played(:lar, [132], 132)
+  var crossing = holding_after(:lar, [132], 132)
   expect crossing.said(2100, false)[2..] == [
     "There's no good chance on this swing. Mother is coming to lend another.",
     "Hold to swing Mother.",
@@ -172,16 +170,16 @@ test "the advice doesn't flicker as a spent swing wavers about the mark" {
 }
 
 test "once Little One is over, the fan is all gold, and nothing speaks of lending" {
-  expect gauge_label(played(:agile, [60, 359, 576], 638))
+  expect gauge_label(holding_after(:agile, [60, 359, 576], 638))
     == "Lend Little One at least this much swing"
 
-  var crossing = played(:agile, [60, 359, 576], 639)
+  var crossing = holding_after(:agile, [60, 359, 576], 639)
   expect crossing.troop.across == [:mother, :little_one]
   expect gauge_label(crossing) == "Little One no longer needs the swing"
   expect crossing.said(854 - 639, true, is_guided: true)
     == ["Hold to swing Father.", "Let go in the fan."]
 
-  var replay = played(:agile, [60, 359, 576], 639), guide = Guide()
+  var replay = holding_after(:agile, [60, 359, 576], 639), guide = Guide()
   while replay.now() < 830 {
     _ = replay.tick(true)
     guide.follow(replay)

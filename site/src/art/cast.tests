@@ -1,10 +1,8 @@
 import ../rules/families { Species }
 import ../rules/forecast { chances_within }
-import ../rules/plays { either }
+import ../rules/plays { Fumble, either }
 import ../rules/wild { Wild }
 import ./thicket { thicket_top }
-
-data Fumble { wait: u8, hold: u8 }
 
 // Plays on for `ticks`, and returns the farthest that anyone above the thicket moved in one.
 fn Cast.longest_step(edit self, edit crossing: Crossing, ticks: Int, is_held: Bool) -> F64 {

@@ -2,10 +2,13 @@
 // as it comes up in play, with the others across and the swing dead.
 import ./catalog { FamilyId, all_families }
 import ./checked { is_held }
-import ./crossing { Crossing, Family, with_mark }
-import ./families { Species, after_hardest_miss }
+import ./crossing { Crossing, Family }
+import ./families { Species }
 import ./forecast { after_catch, chances_within, fair_chance }
-import ./plays { after_catches, at_little_ones_turn, either, with_little_one_last }
+import ./plays {
+  Fumble, after_catch_at, after_catches, after_hardest_miss, at_little_ones_turn, either, run,
+  wait_patiently, with_little_one_last, with_mark,
+}
 import ./time { ticks_per_second }
 import ./wild { Wild }
 
@@ -14,10 +17,6 @@ const between_winds = 150
 
 // In this time a swing fades to a 4,000th.
 const dying_ticks = 100 * ticks_per_second
-
-fn Crossing.run(edit self, ticks: Int, is_held: Bool = false) {
-  for _ in 0..ticks { _ = @tick(is_held) }
-}
 
 // Everyone but Little One has crossed, by the family's own releases if it lines up last.
 fn others_across(id: FamilyId, family: Family) -> Crossing {
@@ -31,14 +30,10 @@ fn others_across(id: FamilyId, family: Family) -> Crossing {
   crossing
 }
 
-fn Crossing.wait_patiently(edit self, ticks: Int) {
-  for _ in 0..ticks { _ = @tick_patiently(false) }
-}
-
 // The swing has died too. With patience and a mark of 0, nobody has gone back to help.
 fn left_alone(id: FamilyId) -> Crossing {
   var crossing = others_across(id, Family { ..id.family(), least_swing: 0.0 })
-  crossing.wait_patiently(dying_ticks)
+  wait_patiently(edit crossing, dying_ticks)
   expect crossing.troop.line == [:little_one] and crossing.troop.climbers.is_empty()
   crossing
 }
@@ -47,7 +42,7 @@ test "Little One has no chance once the others are across and the swing has died
   var crossing = left_alone(each(all_families))
   for _ in 0..20 {
     expect chances_within(copy crossing, 3 * ticks_per_second, patiently: true).is_empty()
-    crossing.wait_patiently(between_winds)
+    wait_patiently(edit crossing, between_winds)
   }
 }
 
@@ -62,7 +57,7 @@ test "nor can it work one up there by its own misses" {
 test "nor does holding on for over a minute give it one, once its helper is back in line" {
   id = each(all_families)
   var crossing = others_across(id, id.family())
-  crossing.run(dying_ticks, is_held: true)
+  _ = run(edit crossing, dying_ticks, is_held: true)
   expect crossing.troop.line.size == 2 and crossing.troop.line[0] == :little_one
   expect chances_within(crossing, 20 * ticks_per_second).is_empty()
 }
@@ -72,7 +67,7 @@ test "nor does holding on for over a minute give it one, once its helper is back
 fn has_chance_from_bounce(id: FamilyId, alone: Crossing, late: Int) -> Bool {
   var crossing = with_mark(alone, id.family().least_swing)
   expect crossing.tick(false) is some(:went_back(_))
-  crossing.run(late)
+  _ = run(edit crossing, late)
   while crossing.tick(true) is not some(:rejoined(_)) {}
   not chances_within(crossing, 2 * ticks_per_second).is_empty()
 }
@@ -83,11 +78,9 @@ test "nor does the weight of a helper who climbs back, and hasn't leapt yet" {
   var alone = left_alone(id)
   for _ in 0..20 {
     for late in 0..440 by 20 { expect not has_chance_from_bounce(id, alone, late) }
-    alone.wait_patiently(between_winds)
+    wait_patiently(edit alone, between_winds)
   }
 }
-
-data Fumble { wait: u8, hold: u8 }
 
 test "however the game is played, Little One has no chance with under half the mark's swing" (
   species: Species,
@@ -103,7 +96,7 @@ test "however the game is played, Little One has no chance with under half the m
   )
 
   for fumble in fumbles[..min(fumbles.size, 12)] {
-    crossing.run(Int(fumble.wait) * 8)
+    _ = run(edit crossing, Int(fumble.wait) * 8)
     for _ in 0..Int(fumble.hold) * 4 {
       is_faint = crossing.swing() < crossing.least_swing / 2.0
       if is_faint and crossing.troop.line.first() == :little_one {
@@ -128,9 +121,8 @@ test "a last lender who leaves less than the mark gives Little One no fair chanc
 
 test "but in the Agile family, the weight of the helper who then climbs back rarely does" {
   var crossing = after_catches(Species.agile.family(), 1, 1)
-  crossing.run(260)
-  crossing.run(834 - crossing.now(), is_held: true)
-  landed = after_catch(crossing) else panic("Mother missed")
+  _ = run(edit crossing, 260)
+  landed = after_catch_at(crossing, 835)
   expect landed.now() == 930 and landed.swing() < landed.least_swing
 
   // Father is back on the bough at tick 1410.

@@ -1,19 +1,12 @@
+import ./plays { events_in, run }
+
 fn family_of(members: [Gibbon]) -> Crossing {
   Crossing(Family { members, setting: Setting { width: 330.0, wind: 0.0 }, least_swing: 45.0 })
 }
 
-fn Crossing.run(edit self, ticks: Int, is_held: Bool = false) -> List<Event> {
-  var events = List<Event>()
-  for _ in 0..ticks {
-    if @tick(is_held) is some(event) { events.push(event) }
-  }
-
-  events
-}
-
 // Holds for `ticks`, lets go, and returns how the leap ended.
 fn Crossing.leap(edit self, ticks: Int) -> Event {
-  _ = @run(ticks, is_held: true)
+  _ = run(edit self, ticks, is_held: true)
   expect @tick(false) is some(:took_off(_))
   loop {
     if @tick(false) is some(event) and event is (:caught(_, _) | :missed(_)) { return event }
@@ -27,25 +20,25 @@ const backward_hold = 40
 test "nothing moves in still air until the player holds" {
   var crossing = family_of([:mother, :little_one])
   start = crossing.clearing.gap()
-  expect crossing.run(1000).is_empty()
+  expect run(edit crossing, 1000).is_empty()
   expect crossing.clearing.gap() == start and crossing.turn == :hanging
 }
 
 test "a gibbon swings for as long as it's held" {
   var crossing = family_of([:mother, :little_one])
-  expect crossing.run(30 * ticks_per_second, is_held: true).is_empty()
+  expect run(edit crossing, 30 * ticks_per_second, is_held: true).is_empty()
   expect crossing.turn is :swinging(_, _) and crossing.leaps == 0
 }
 
 test "a tap isn't a leap" {
   var crossing = family_of([:mother, :little_one])
-  _ = crossing.run(10, is_held: true)
-  expect crossing.run(200).is_empty() and crossing.turn == :hanging and crossing.leaps == 0
+  _ = run(edit crossing, 10, is_held: true)
+  expect run(edit crossing, 200).is_empty() and crossing.turn == :hanging and crossing.leaps == 0
 }
 
 test "a takeoff kicks only the near bough, and the landing rocks the far one" {
   var crossing = family_of([:mother, :little_one])
-  _ = crossing.run(good_hold, is_held: true)
+  _ = run(edit crossing, good_hold, is_held: true)
   expect crossing.tick(false) == :took_off(:mother)
   expect crossing.clearing.near.speed < -100.0
   while crossing.turn is :flying(_, _) {
@@ -77,7 +70,7 @@ test "after a leap the gap closes for a moment, and then settles wider than it w
 test "a gibbon that misses climbs back to the end of the line" {
   var crossing = family_of([:mother, :father, :brother])
   expect crossing.leap(backward_hold) == :missed(:mother)
-  expect crossing.run(climbing_ticks - 1).is_empty()
+  expect run(edit crossing, climbing_ticks - 1).is_empty()
   expect crossing.tick(false) == :rejoined(:mother)
   expect crossing.troop.line == [:father, :brother, :mother]
 }
@@ -85,7 +78,7 @@ test "a gibbon that misses climbs back to the end of the line" {
 test "a lone gibbon that misses gets another turn" {
   var crossing = family_of([:mother])
   _ = crossing.leap(backward_hold)
-  _ = crossing.run(60 * ticks_per_second)
+  _ = run(edit crossing, 60 * ticks_per_second)
   expect not crossing.is_finished()
   expect crossing.leap(good_hold) is :caught(:mother, _)
   expect crossing.is_finished() and crossing.leaps == 2
@@ -94,10 +87,10 @@ test "a lone gibbon that misses gets another turn" {
 test "once the swing has died, the heaviest goes back for Little One, and leaps first" {
   var crossing = family_of([:mother, :father, :little_one])
   _ = crossing.leap(good_hold)
-  _ = crossing.run(100 * ticks_per_second)
+  _ = run(edit crossing, 100 * ticks_per_second)
   expect crossing.leap(good_hold + 6) is :caught(:father, _)
-  expect crossing.run(5 * ticks_per_second).is_empty()
-  expect crossing.run(100 * ticks_per_second)
+  expect run(edit crossing, 5 * ticks_per_second).is_empty()
+  expect events_in(run(edit crossing, 100 * ticks_per_second))
     == [:went_back(:father), :rejoined(:father), :stepped_aside]
   expect crossing.troop.line == [:father, :little_one] and crossing.troop.across == [:mother]
 }
@@ -105,28 +98,21 @@ test "once the swing has died, the heaviest goes back for Little One, and leaps 
 test "Little One steps aside for one who missed, and nobody else goes back" {
   var crossing = family_of([:mother, :father, :little_one])
   _ = crossing.leap(good_hold)
-  _ = crossing.run(100 * ticks_per_second)
+  _ = run(edit crossing, 100 * ticks_per_second)
   expect crossing.leap(backward_hold) == :missed(:father)
-  expect crossing.run(100 * ticks_per_second) == [:rejoined(:father), :stepped_aside]
+  expect events_in(run(edit crossing, 100 * ticks_per_second))
+    == [:rejoined(:father), :stepped_aside]
 }
 
 test "Little One is never taken off the tip while it's held" {
   var crossing = family_of([:mother, :little_one])
   _ = crossing.leap(good_hold)
-  expect crossing.run(100 * ticks_per_second, is_held: true)
+  expect events_in(run(edit crossing, 100 * ticks_per_second, is_held: true))
     == [:went_back(:mother), :rejoined(:mother)]
   expect crossing.tick(false) == :took_off(:little_one)
 }
 
-// The same crossing with another mark, so that a test can choose when help sets out.
-pub fn with_mark(crossing: Crossing, least_swing: F64) -> Crossing {
-  Crossing { ..crossing, least_swing }
-}
-
-// The boughs are at rest at the tick `now`, and all of the family who aren't in `line` are across.
-pub fn at_rest(family: Family, line: [Gibbon], now: Int) -> Crossing {
-  var troop = Troop(family.members.filter(gibbon => not line.has(gibbon)) + line)
-  while troop.line.size > line.size { troop.land() }
-  clearing = Clearing(family.setting, resting_loads(troop), now: now)
-  Crossing { clearing, troop, least_swing: family.least_swing }
+// No other file has the right to write these fields, so plays.tests sets up crossings through this.
+pub fn rebuilt(crossing: Crossing, clearing: Clearing, troop: Troop, least_swing: F64) -> Crossing {
+  Crossing { ..crossing, clearing, troop, least_swing }
 }

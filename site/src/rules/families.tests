@@ -1,10 +1,10 @@
 // What the brief promises of every family. Each test tries the seven and the wild ones.
 import ./catalog { FamilyId, all_families }
 import ./checked { is_held }
-import ./crossing { Crossing, at_rest, resting_loads }
+import ./crossing { Crossing, resting_loads }
 import ./forecast { chances_within, fair_chance, next_chance }
 import ./gibbon { Gibbon }
-import ./plays { either, elders_of }
+import ./plays { Fumble, after_hardest_miss, at_rest, either, elders_of, run }
 import ./solver { fair_leaps, solve }
 import ./time { ticks_per_second }
 import ./troop { Troop }
@@ -69,27 +69,6 @@ test "Little One can't work up enough swing by leaping alone, however it's timed
   }
 }
 
-// Tries many times to wait and to hold, and keeps the one that leaves the most swing on its return.
-// No help comes early meanwhile.
-pub fn after_hardest_miss(crossing: Crossing) -> Crossing {
-  var best: Crossing? = none
-  for wait in 0..360 by 15 {
-    for hold in 120..340 by 8 {
-      var trial = copy crossing
-      for tick in 0..wait + hold { _ = trial.tick_patiently(tick >= wait) }
-      while trial.leaps == crossing.leaps and trial.turn is :swinging(_, _) {
-        _ = trial.tick_patiently(false)
-      }
-
-      if trial.leaps == crossing.leaps { continue }
-      while trial.tick_patiently(false) is not some(:rejoined(_)) { expect not trial.is_finished() }
-      if trial.swing() > (best?.swing() else 0.0) { best = trial }
-    }
-  }
-
-  best else panic("no trial leapt")
-}
-
 test "everyone else has a fair chance from rest, even at the widest gap" {
   id = each(all_families)
   for gibbon in elders_of(id.family()) { expect not fair_leaps(with_line(id, [gibbon])).is_empty() }
@@ -126,14 +105,12 @@ test "from rest, the heaviest can lend Little One a fair chance on its own" {
   }
 }
 
-data Fumble { wait: u8, hold: u8 }
-
 test "no run of mistakes strands a family" (species: Species, wild: Wild, fumbles: List<Fumble>) {
   set_time_limit(120s)
   var crossing = Crossing(either(species, wild))
   for fumble in fumbles {
-    for _ in 0..Int(fumble.wait) * 3 { _ = crossing.tick(false) }
-    for _ in 0..Int(fumble.hold) + 60 { _ = crossing.tick(true) }
+    _ = run(edit crossing, Int(fumble.wait) * 3)
+    _ = run(edit crossing, Int(fumble.hold) + 60, is_held: true)
   }
 
   // From here on the player takes each good leap, and otherwise waits for the family to regroup.
@@ -142,7 +119,7 @@ test "no run of mistakes strands a family" (species: Species, wild: Wild, fumble
     if fair_leaps(copy crossing).first() is some(leap) {
       crossing = copy leap.landed
     } else {
-      for _ in 0..30 * ticks_per_second { _ = crossing.tick(false) }
+      _ = run(edit crossing, 30 * ticks_per_second)
     }
   }
 

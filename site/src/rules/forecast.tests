@@ -1,5 +1,5 @@
 import ./families { Species }
-import ./plays { at_little_ones_turn, either }
+import ./plays { at_little_ones_turn, either, run, wait_patiently }
 import ./wild { Wild }
 
 test "a release catches exactly when it's within a chance" (
@@ -9,9 +9,9 @@ test "a release catches exactly when it's within a chance" (
 ) {
   var crossing = Crossing(either(species, wild))
   chances = chances_within(crossing, 260)
-  for _ in 0..Int(hold) { _ = crossing.tick(true) }
+  _ = run(edit crossing, Int(hold), is_held: true)
   release = crossing.now() + 1
-  for _ in 0..300 { _ = crossing.tick(false) }
+  _ = run(edit crossing, 300)
   expect chances.any(chance => chance.first <= release <= chance.last)
     == (crossing.troop.across.size == 1)
 }
@@ -23,7 +23,7 @@ test "the quick search finds the chance that trying every release finds" (
   wait: u8,
 ) {
   var crossing = at_little_ones_turn(either(species, wild), seed)
-  for _ in 0..Int(wait) { _ = crossing.tick_patiently(false) }
+  wait_patiently(edit crossing, Int(wait))
 
   var end = copy crossing
   while end.now() < crossing.now() + 700 and not end.is_swing_spent { _ = end.tick_patiently(true) }

@@ -1,14 +1,12 @@
 import ./catalog { all_families }
-import ./checked { is_held }
 import ./crossing { Family }
 import ./families { Species }
 import ./forecast { chances_within }
 import ./plays {
-  after_catches, at_little_ones_turn, either, lenders_in, played, with_little_one_last,
+  Fumble, after_catches, at_little_ones_turn, either, holding_after, lenders_in, replay,
+  with_little_one_last,
 }
 import ./wild { Wild }
-
-data Fumble { wait: u8, hold: u8 }
 
 test "a release catches exactly when the guide said that it would" (
   species: Species,
@@ -105,7 +103,7 @@ test "after a gold leap just ahead of it, Little One gets a twelfth of a second 
 }
 
 test "a leap that leaves plenty of swing isn't gold if the boughs are out of step" {
-  crossing = played(:pileated, [141, 562, 1089], 1300)
+  crossing = holding_after(:pileated, [141, 562, 1089], 1300)
   landed = landing(copy crossing, 1372)
   expect landed.swing().is_near(98.0, 0.5) and chances_within(landed, 840).is_empty()
   expect openings_shown(crossing, 100)
@@ -116,7 +114,7 @@ test "each family's own releases are gold from the last lender on" {
   checked = each(all_families).checked()
   var crossing = Crossing(checked.family)
   for release in checked.releases[lenders_in(checked.family) - 1..] {
-    while crossing.now() < release - 20 { _ = crossing.tick(is_held(checked.releases, crossing)) }
+    replay(edit crossing, checked.releases, release - 20)
     shown = openings_shown(copy crossing, 20)
     expect shown.any(opening => opening.release == release and opening.lends_enough)
   }
@@ -130,8 +128,8 @@ fn blade_under(crossing: Crossing, guide: Guide) -> Blade? {
 
 test "a gibbon that's swinging backward isn't shown inside the fan" {
   // On Father's swing, Mother can let go even before the bottom of her own.
-  start = played(:hoolock, [142], 250)
-  backward = played(:hoolock, [142], 305)
+  start = holding_after(:hoolock, [142], 250)
+  backward = holding_after(:hoolock, [142], 305)
   expect after_catch(copy backward) is none
   expect blade_under(backward, guide_after(start, 55)) is none
   expect guide_after(start, 100).blades()[0].from < 0.0

@@ -4,45 +4,37 @@ import ./checked { is_held }
 import ./crossing { Crossing, Event }
 import ./families { Species }
 import ./forecast { Chance, after_catch, chances_within }
-import ./plays { after_catches, either, lenders_in, played }
+import ./plays {
+  Fumble, after_catches, either, events_in, holding_after, lenders_in, replay, run, run_until,
+}
 import ./solver { solve }
 import ./wild { Wild }
 
-// Plays on to the tick `until`, and returns what happened at which tick.
-fn Crossing.events_until(edit self, until: Int, is_held: Bool) -> List<(Int, Event)> {
-  var events = List<(Int, Event)>()
-  while @now() < until {
-    if @tick(is_held) is some(event) { events.push((@now(), event)) }
-  }
-
-  events
-}
-
 test "a landing that leaves no chance sends the heaviest back at once, and the family gets over" {
-  var crossing = played(:hainan, [144, 408, 954, 1412, 1713], 1713)
-  expect crossing.events_until(1833, false) is [(1833, :caught(:sister, _))]
+  var crossing = holding_after(:hainan, [144, 408, 954, 1412, 1713], 1713)
+  expect run_until(edit crossing, 1833) is [(1833, :caught(:sister, _))]
   expect crossing.swing().is_near(144.0, 1.0)
-  expect crossing.events_until(1834, false) == [(1834, :went_back(:father))]
+  expect run_until(edit crossing, 1834) == [(1834, :went_back(:father))]
   expect crossing.swing().is_near(144.0, 1.0)
-  expect crossing.events_until(2400, false) == [(2314, :rejoined(:father)), (2315, :stepped_aside)]
+  expect run_until(edit crossing, 2400) == [(2314, :rejoined(:father)), (2315, :stepped_aside)]
 
   releases = solve(crossing) else panic("the family is stranded")
-  for _ in 0..3000 { _ = crossing.tick(is_held(releases, crossing)) }
+  replay(edit crossing, releases, crossing.now() + 3000)
   expect crossing.is_finished() and crossing.leaps == 7
 }
 
 test "with no chance ahead, Little One steps aside as it reaches the tip" {
-  var crossing = played(:pileated, [60, 523, 1074, 1311], 1353)
+  var crossing = holding_after(:pileated, [60, 523, 1074, 1311], 1353)
   expect crossing.troop.line == [:little_one, :father] and crossing.troop.across.size == 3
-  expect crossing.events_until(3000, false) == [(1423, :stepped_aside)]
+  expect run_until(edit crossing, 3000) == [(1423, :stepped_aside)]
   expect crossing.troop.line == [:father, :little_one] and crossing.leaps == 4
 }
 
 test "while Little One is held, help waits for its last chance to go by" {
-  var crossing = played(:lar, [136], 1279)
+  var crossing = holding_after(:lar, [136], 1279)
   expect crossing.troop.across == [:mother]
   expect after_catch(copy crossing)?.is_finished() == true
-  expect crossing.events_until(1500, true) == [(1283, :went_back(:mother))]
+  expect run_until(edit crossing, 1500, is_held: true) == [(1283, :went_back(:mother))]
 }
 
 test "with a family's own releases, nobody goes back or steps aside" {
@@ -60,16 +52,15 @@ test "once Little One is over, one who misses climbs back, nobody goes back, and
   wild = each(Wild.all.filter(it => it.members.last() != :little_one))
   var crossing = Crossing(wild.family())
   while not crossing.is_little_one_over() { _ = crossing.tick(is_held(wild.releases, crossing)) }
-  expect crossing.events_until(crossing.now() + 12_000, false).is_empty()
+  expect run(edit crossing, 12_000).is_empty()
 
   (next, behind) = (crossing.troop.line[0], copy crossing.troop.line[1..])
-  expect crossing.events_until(crossing.now() + 40, true).is_empty()
-  expect crossing.events_until(crossing.now() + 12_000, false).map(event => event.1)
-    == [:took_off(next), :missed(next), :rejoined(next)]
+  expect run(edit crossing, 40, is_held: true).is_empty()
+  expect events_in(run(edit crossing, 12_000)) == [:took_off(next), :missed(next), :rejoined(next)]
   expect crossing.troop.line == behind + [next]
 
   releases = solve(crossing) else panic("the family is stranded")
-  for _ in 0..3600 { _ = crossing.tick(is_held(releases, crossing)) }
+  replay(edit crossing, releases, crossing.now() + 3600)
   expect crossing.is_finished() and crossing.leaps == wild.members.size + 1
 }
 
@@ -81,8 +72,6 @@ fn chance_before_the_mark(crossing: Crossing) -> Chance? {
   chances_within(copy crossing, end.now() - crossing.now() + 40, patiently: true)
     .first_where(chance => chance.size() >= 4 and chance.first <= end.now())
 }
-
-data Fumble { wait: u8, hold: u8 }
 
 test "a swing is spent early just when trying every release finds no chance before the mark" (
   species: Species,

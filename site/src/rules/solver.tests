@@ -2,6 +2,7 @@
 // families.stet, and the tests use it to look for dead ends.
 import ./crossing { Crossing }
 import ./forecast { after_catch, chances_within, fair_chance }
+import ./plays { after_catch_at, run_until }
 import ./time { ticks_per_second }
 
 const patience = 7 * ticks_per_second
@@ -25,9 +26,8 @@ pub fn fair_leaps(take crossing: Crossing) -> List<Leap> {
   for chance in chances_within(crossing, patience) {
     if chance.size() < fair_chance { continue }
     release = chance.middle()
-    while crossing.now() + 1 < release { _ = crossing.tick(true) }
-    landed = after_catch(copy crossing) else panic("a chance didn't end in a catch")
-    leaps.push(Leap { release, landed })
+    _ = run_until(edit crossing, release - 1, is_held: true)
+    leaps.push(Leap { release, landed: after_catch_at(copy crossing, release) })
   }
 
   leaps.sorted_by(leap => F64(leap.release) * 0.04 - leap.landed.swing())

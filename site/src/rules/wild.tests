@@ -1,7 +1,7 @@
 // What sets the wild families apart. families.tests has what they share with the seven.
-import ./checked { is_held }
 import ./crossing { Crossing }
 import ./forecast { after_catch, chances_within }
+import ./plays { after_catch_at, replay, run, run_until }
 import ./solver { solve }
 
 const twelfth = 10
@@ -62,7 +62,7 @@ test "each release has a twelfth of a second's room, and comes within eight seco
   var crossing = Crossing(wild.family()), last = 0
   for release in releases {
     expect 0 < release - last <= 8 * second
-    while crossing.now() < release - twelfth { _ = crossing.tick(is_held(releases, crossing)) }
+    replay(edit crossing, releases, release - twelfth)
     expect chances_within(copy crossing, 2 * twelfth)
       .any(chance => chance.first <= release - twelfth / 2 and release + twelfth / 2 <= chance.last)
     last = release
@@ -75,15 +75,15 @@ type Ending = perfect | no_chance_for(Gibbon)
 // of a second. A chance of an even length has two middles, and `rounds_up` takes the later.
 fn haste(wild: Wild, start: Int, rounds_up: Bool) -> Ending {
   var crossing = Crossing(wild.family())
-  while crossing.now() < start { _ = crossing.tick(false) }
+  _ = run(edit crossing, start)
   while crossing.troop.line.first() is some(gibbon) {
     chance = chances_within(copy crossing, patience_of(copy crossing))
         .first_where(it => it.size() >= twelfth)
       else return :no_chance_for(gibbon)
 
     release = (chance.first + chance.last + Int(rounds_up)) / 2
-    while crossing.now() + 1 < release { expect crossing.tick(true) is none }
-    crossing = after_catch(crossing) else panic("a chance didn't end in a catch")
+    expect run_until(edit crossing, release - 1, is_held: true).is_empty()
+    crossing = after_catch_at(crossing, release)
   }
 
   expect crossing.is_finished() and crossing.leaps == wild.members.size
@@ -114,6 +114,6 @@ test "haste leaves Little One no chance in the last twenty, even one or two seco
 test "one who waits for better moments can be perfect there, even after a late start" {
   wild = each(numbered(41, 60))
   var crossing = Crossing(wild.family())
-  for _ in 0..each(0..=2) * second { _ = crossing.tick(false) }
+  _ = run(edit crossing, each(0..=2) * second)
   expect solve(crossing)?.size == wild.members.size
 }
