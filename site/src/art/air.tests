@@ -1,15 +1,11 @@
 import ../rules/families { Species }
+import ./shoot { Shoot }
 
 test "a takeoff and a landing each shake leaves loose, which are gone a few seconds later" {
-  var crossing = Crossing(Species.lar.family()), cast = Cast(crossing), air = Air()
-  for tick in 1..=700 {
-    event = crossing.tick(tick < 137)
-    cast.follow(crossing, event)
-    air.follow(crossing, cast, event)
-    if tick == 260 {
-      expect air.flurries.map(flurry => flurry.at.x.sign()) == [-1.0, 1.0]
-    }
-  }
-
-  expect air.flurries.is_empty()
+  var shoot = Shoot(Species.lar.family())
+  shoot.run(136, is_held: true)
+  shoot.run(260 - 136)
+  expect shoot.air.flurries.map(flurry => flurry.at.x.sign()) == [-1.0, 1.0]
+  shoot.run(700 - 260)
+  expect shoot.air.flurries.is_empty()
 }

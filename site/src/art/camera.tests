@@ -1,12 +1,12 @@
 import ../rules/catalog { all_families }
 import ../rules/checked { is_held }
-import ../rules/crossing { Crossing }
 import ../rules/families { Species }
 import ../rules/forecast { chances_within }
 import ../rules/plays { either }
 import ../rules/wild { Wild }
-import ./cast { Actor, Cast }
+import ./cast { Actor }
 import ./figure { arms_of }
+import ./shoot { Shoot }
 
 const phones = [(390.0, 800.0), (360.0, 640.0)]
 
@@ -32,33 +32,26 @@ const settling_ticks = 10_000
 test "an upright phone shows all of the Hainan family, at the start and with four across" {
   (width, height) = each(phones)
   camera = Camera(width, height)
-  var crossing = Crossing(Species.hainan.family()), cast = Cast(crossing)
-  expect cast.actors.count(actor => camera.shows(actor)) == 6
-  for _ in 0..1300 + settling_ticks {
-    event = crossing.tick(crossing.now() < 1300 and is_held([144, 418, 680, 1300], crossing))
-    cast.follow(crossing, event)
+  var shoot = Shoot(Species.hainan.family())
+  expect shoot.cast.actors.count(actor => camera.shows(actor)) == 6
+  for _ in 0..1300 {
+    shoot.run(1, is_held: is_held([144, 418, 680, 1300], shoot.crossing))
   }
 
-  expect crossing.troop.across.size == 4
-  expect cast.actors.count(actor => camera.shows(actor)) == 6
-}
-
-fn Cast.play(edit self, edit crossing: Crossing, ticks: Int, is_held: Bool) {
-  for _ in 0..ticks {
-    event = crossing.tick(is_held)
-    @follow(crossing, event)
-  }
+  shoot.run(settling_ticks)
+  expect shoot.crossing.troop.across.size == 4
+  expect shoot.cast.actors.count(actor => camera.shows(actor)) == 6
 }
 
 // Lets the boughs settle, and then looks through both of the wind's gusts.
-fn expect_all_in_view(edit cast: Cast, edit crossing: Crossing) {
-  cast.play(edit crossing, settling_ticks, false)
+fn expect_all_in_view(edit shoot: Shoot) {
+  shoot.run(settling_ticks)
   for _ in 0..50 {
-    cast.play(edit crossing, 30, false)
+    shoot.run(30)
     for (width, height) in phones {
       camera = Camera(width, height)
-      pan = if crossing.is_finished() { camera.room_to_pan() } else { 0.0 }
-      expect cast.actors.all(actor => camera.panned(pan).shows(actor))
+      pan = if shoot.crossing.is_finished() { camera.room_to_pan() } else { 0.0 }
+      expect shoot.cast.actors.all(actor => camera.panned(pan).shows(actor))
     }
   }
 }
@@ -69,26 +62,26 @@ test "an upright phone shows everyone at rest, whatever order catches and misses
   catches: [Bool; 9],
 ) {
   set_time_limit(120s)
-  var crossing = Crossing(either(species, wild)), cast = Cast(crossing)
-  expect_all_in_view(edit cast, edit crossing)
+  var shoot = Shoot(either(species, wild))
+  expect_all_in_view(edit shoot)
   for is_catch in catches {
-    chance = if is_catch { chances_within(copy crossing, 360).first() } else { none }
-    hold = if chance is some(it) { it.middle() - crossing.now() - 1 } else { 40 }
-    cast.play(edit crossing, hold, true)
-    expect_all_in_view(edit cast, edit crossing)
+    chance = if is_catch { chances_within(copy shoot.crossing, 360).first() } else { none }
+    hold = if chance is some(it) { it.middle() - shoot.crossing.now() - 1 } else { 40 }
+    shoot.run(hold, is_held: true)
+    expect_all_in_view(edit shoot)
   }
 }
 
 test "it shows every family at the start, and once it's over" {
   id = each(all_families)
-  var crossing = Crossing(id.family()), cast = Cast(crossing)
-  var waiting = copy crossing, waiters = copy cast
-  expect_all_in_view(edit waiters, edit waiting)
-  while not crossing.is_finished() {
-    cast.play(edit crossing, 1, is_held(id.checked().releases, crossing))
+  var shoot = Shoot(id.family())
+  var waiting = copy shoot
+  expect_all_in_view(edit waiting)
+  while not shoot.crossing.is_finished() {
+    shoot.run(1, is_held: is_held(id.checked().releases, shoot.crossing))
   }
 
-  expect_all_in_view(edit cast, edit crossing)
+  expect_all_in_view(edit shoot)
 }
 
 test "a phone draws the gap at least three quarters as wide as a view of the leap alone would" {

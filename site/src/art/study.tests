@@ -1,25 +1,14 @@
-import ../rules/catalog { FamilyId, all_families }
+import ../rules/catalog { all_families }
 import ../rules/checked { is_held }
-
-data Shoot { crossing: Crossing, cast: Cast, study: Study = Study() }
-
-fn Shoot.new(id: FamilyId) -> Shoot {
-  crossing = Crossing(id.family())
-  Shoot { cast: Cast(crossing), crossing }
-}
-
-fn Shoot.run(edit self, ticks: Int, is_held: Bool) {
-  for _ in 0..ticks {
-    event = @crossing.tick(is_held)
-    @cast.follow(@crossing, event)
-    @study.follow(@crossing, @cast, event)
-  }
-}
+import ../rules/families { Species }
+import ./shoot { Shoot }
 
 test "each gibbon's take runs without a break from the near tip to the far bough" {
   id = each(all_families)
-  var shoot = Shoot(id)
-  for _ in 0..3600 { shoot.run(1, is_held(id.checked().releases, shoot.crossing)) }
+  var shoot = Shoot(id.family())
+  for _ in 0..3600 {
+    shoot.run(1, is_held: is_held(id.checked().releases, shoot.crossing))
+  }
 
   expect shoot.study.crossings.map(it => it.gibbon) == id.family().members
   expect shoot.study.spares.is_empty()
@@ -35,21 +24,21 @@ test "each gibbon's take runs without a break from the near tip to the far bough
 }
 
 test "the leap of one who goes back becomes a spare" {
-  var shoot = Shoot(:named(:lar))
-  shoot.run(132, true)
-  shoot.run(200, false)
+  var shoot = Shoot(Species.lar.family())
+  shoot.run(132, is_held: true)
+  shoot.run(200)
   expect shoot.study.crossings.size == 1
-  shoot.run(3000, false)
+  shoot.run(3000)
   expect shoot.study.crossings.is_empty() and shoot.study.spares.map(it => it.gibbon) == [:mother]
 }
 
 test "long holds and many misses don't pile up" {
-  var shoot = Shoot(:named(:hainan))
-  shoot.run(5000, true)
+  var shoot = Shoot(Species.hainan.family())
+  shoot.run(5000, is_held: true)
   expect shoot.study.rolling.size == 34
   while shoot.crossing.leaps < 30 {
-    shoot.run(1, false)
-    shoot.run(40, true)
+    shoot.run(1)
+    shoot.run(40, is_held: true)
   }
 
   expect shoot.study.spares.size == 10
