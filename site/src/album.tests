@@ -1,6 +1,7 @@
-import test_tabs { BrowserTab, becomes_true, css, open_blank_tab, wait }
+import test_tabs { BrowserTab, becomes_true, css, wait }
 import ./player {
-  advice_on, backward_hold, cross_by, cross_first_family, open_game, tally_on, title_on,
+  advice_on, backward_hold, card, cross_by, cross_first_family, forest, open_game, roster_on,
+  tally_on, title_on,
 }
 
 with test_tabs
@@ -13,9 +14,9 @@ fn scores_on(tab: BrowserTab) -> List<Text> {
 test "any family can be chosen, and its members line up" {
   tab = open_game()
   expect scores_on(tab) == [2, 3, 4, 4, 5, 5, 6].map(size => "{size} to cross")
-  tab.click(css(".album strong", text: "Silvery"))
-  expect tab.texts(css(".title h2")) == ["The Silvery family 4 of 7"]
-  expect tab.texts(css(".roster li"))
+  tab.click(card("Silvery"))
+  expect title_on(tab) == "The Silvery family 4 of 7"
+  expect roster_on(tab)
     == ["Grandmother: up", "Brother: waiting", "Mother: waiting", "Little One: waiting"]
 }
 
@@ -24,11 +25,11 @@ test "a crossing is saved as it ends, and the next visit starts at the next fami
   tab = open_game()
   tab.store(:local, "scores", `{"fewest_leaps":{"lar":7,"hainan":9}}`)
   expect scores_on(tab)[0] == "Best: 7 leaps for 2"
-  tab.click(css(".album strong", text: "Lar"))
+  tab.click(card("Lar"))
   cross_first_family(tab)
   expect becomes_true(3s, () => advice_on(tab) == "Everyone is over.")
   tab.reload()
-  expect tab.texts(css(".title h2")) == ["The Agile family 2 of 7"]
+  expect title_on(tab) == "The Agile family 2 of 7"
   scores = scores_on(tab)
   expect scores[0] == "Perfect: 2 leaps" and scores[1] == "3 to cross"
   expect scores[6] == "Best: 9 leaps for 6"
@@ -40,7 +41,7 @@ test "one who has crossed the seven goes on to the wild families, and keeps thos
   seven = `"lar":2,"agile":4,"yellow_cheeked":4,"silvery":9,"pileated":5,"hoolock":6,"hainan":7`
   tab.store(:local, "scores", "\{\"fewest_leaps\":\{{seven}}}")
   tab.visit("/")
-  expect tab.texts(css(".title h2")) == ["Wild family 1 1 of 60"] and tab.address() == "/?wild=1"
+  expect title_on(tab) == "Wild family 1 1 of 60" and tab.address() == "/?wild=1"
   expect tab.texts(css(".title p")) == [
     "The trees drift in and out of step. Little One goes last, on the swing that Sister leaves.",
   ]
@@ -49,7 +50,7 @@ test "one who has crossed the seven goes on to the wild families, and keeps thos
   cross_by(tab, [40, 326, 555, 1231 + 43])
   expect tally_on(tab) == "3 of 3 over · 4 leaps"
   tab.visit("/")
-  expect tab.texts(css(".title h2")) == ["Wild family 2 2 of 60"]
+  expect title_on(tab) == "Wild family 2 2 of 60"
   expect tab.stored(:local, "scores") == "\{\"fewest_leaps\":\{{seven},\"wild_1\":4}}"
   expect scores_on(tab) == [
     "Perfect: 2 leaps", "Best: 4 leaps for 3", "Perfect: 4 leaps", "Best: 9 leaps for 4",
@@ -77,12 +78,8 @@ test "each wild family says in words whether it's uncrossed, crossed or perfect,
 const lar = "#family-0"
 
 fn open_on_phone(number: Int) -> BrowserTab {
-  tab = open_blank_tab()
-  tab.add_touch_screen()
-  tab.resize(360, 640)
-  tab.visit("/?wild={number}")
+  tab = open_game("/?wild={number}", size: (360, 640), is_touch: true)
   tab.set_frame_rate(10)
-  wait(200ms)
   tab
 }
 
@@ -143,7 +140,7 @@ test "so can the keys" {
 
   wait(1s)
   for key in ["f", "end", "enter"] { tab.press(key) }
-  expect title_on(tab) == "Wild family 60 60 of 60" and tab.is_focused(css("#stage"))
+  expect title_on(tab) == "Wild family 60 60 of 60" and tab.is_focused(forest())
 }
 
 test "scores that can't be read don't stop the game" {

@@ -1,13 +1,11 @@
-import test_tabs { BrowserTab, becomes_true, css, open_blank_tab, role, wait }
+import test_tabs { BrowserTab, becomes_true, css, role, wait }
 import ./art/coat { coat_of }
 import ./player {
-  advice_on, backward_hold, cross_first_family, good_hold, hold_space, open_game, roster_on,
-  tally_on,
+  advice_on, backward_hold, card, choose_family, cross_first_family, face, forest, good_hold,
+  hold_space, open_game, roster_on, tally_on, tip_at,
 }
 
 with test_tabs
-
-const forest = "#stage"
 
 fn gauge_on(tab: BrowserTab) -> F64 {
   tab.attribute(css("[role=meter]"), "aria-valuenow")?.to_float() else panic("there's no gauge")
@@ -75,7 +73,7 @@ test "the advice says who's coming once there's no chance left, with the fan on 
 
 test "the mouse can hold, and can let go over a button without pressing it" {
   tab = open_game()
-  tab.point_at(css(forest), 300.0, 300.0)
+  tab.point_at(forest(), 300.0, 300.0)
   tab.pointer_down()
   wait(good_hold)
   tab.point_at("Start over", 10.0, 10.0)
@@ -83,8 +81,6 @@ test "the mouse can hold, and can let go over a button without pressing it" {
   wait(1200ms)
   expect tally_on(tab) == "1 of 2 over · 1 leap"
 }
-
-fn face(place: Int) -> Text { css(".roster li:nth-child({place + 1})") }
 
 test "resting the mouse on a face shows its name, and holding there swings" {
   tab = open_game()
@@ -100,17 +96,10 @@ test "resting the mouse on a face shows its name, and holding there swings" {
   expect tally_on(tab) == "1 of 2 over · 1 leap"
 }
 
-fn tip_at(tab: BrowserTab, target: Str) -> Text {
-  tab.hover(target)
-  wait(600ms)
-  tab.texts(role(:tooltip)).join("")
-}
-
 test "all that's shown only as a picture names itself under the mouse" {
   set_time_limit(120s)
   tab = open_game()
-  tab.press("f")
-  tab.click(css(".album strong", text: "Hainan"))
+  choose_family(tab, "Hainan")
   for place, name in roster_on(tab) { expect tip_at(tab, face(place)) == name }
   for tool in ["Hurry", "Families", "Guide", "Sound", "Start over", "How to play"] {
     expect tip_at(tab, tool).starts_with(tool)
@@ -131,7 +120,7 @@ test "a face's name keeps up with its gibbon while the mouse rests there" {
 
 test "a hold on a face is like any other, even if it slides off or is cut short" {
   tab = open_game()
-  target = each(face(0), face(1), css(forest))
+  target = each(face(0), face(1), forest())
   tab.finger_down(target, 7.0, 7.0)
   wait(backward_hold)
   tab.cancel_touch()
@@ -165,7 +154,7 @@ test "a name that has come up can be held too" {
   tab = open_game()
   expect tip_at(tab, face(1)) == "Little One: waiting"
   name = tab.bounding_box(role(:tooltip))
-  tab.point_at(css(forest), name.x + name.width / 2.0, name.y + name.height / 2.0)
+  tab.point_at(forest(), name.x + name.width / 2.0, name.y + name.height / 2.0)
   tab.pointer_down()
   wait(good_hold)
   tab.pointer_up()
@@ -188,8 +177,8 @@ test "a hold on a face lasts while its gibbon moves up" {
 
 test "with two fingers down, the gibbon flies when the second one lifts" {
   tab = open_game()
-  tab.finger_down(css(forest), 200.0, 300.0, finger: 1)
-  tab.finger_down(css(forest), 400.0, 300.0, finger: 2)
+  tab.finger_down(forest(), 200.0, 300.0, finger: 1)
+  tab.finger_down(forest(), 400.0, 300.0, finger: 2)
   wait(backward_hold)
   tab.finger_up(finger: 1)
   wait(good_hold - backward_hold)
@@ -201,7 +190,7 @@ test "with two fingers down, the gibbon flies when the second one lifts" {
 
 test "a touch that's canceled pauses the swing, and the next hold carries it on" {
   tab = open_game()
-  tab.finger_down(css(forest), 200.0, 300.0)
+  tab.finger_down(forest(), 200.0, 300.0)
   wait(backward_hold)
   tab.cancel_touch()
   wait(700ms)
@@ -229,7 +218,7 @@ test "the click that brings a player back to the window drops nobody" {
   tab.hide()
   tab.show()
   tab.key_up("space")
-  tab.click(css(forest))
+  tab.click(forest())
   wait(500ms)
   expect advice_on(tab) == "Paused. Hold to carry on." and tally_on(tab) == "0 of 2 over · 0 leaps"
   hold_space(tab, good_hold - backward_hold)
@@ -254,7 +243,7 @@ test "starting over in mid-flight puts everyone back, and Space then swings agai
 // forward.
 fn has_gold_fan(tab: BrowserTab) -> Bool {
   any offset in -3..=3 {
-    color = tab.color_at(css(forest), 335.0 + F64(offset) * 2.0, 398.0 + F64(offset) * 2.0)
+    color = tab.color_at(forest(), 335.0 + F64(offset) * 2.0, 398.0 + F64(offset) * 2.0)
     color.r == 255 and color.g == 168 and color.b == 0
   }
 }
@@ -274,15 +263,12 @@ test "the gold fan shows where to let go, unless the guide is turned off, which 
 }
 
 test "on a small phone, the largest family and every button fit side by side" {
-  tab = open_blank_tab()
-  tab.add_touch_screen()
-  tab.resize(340, 640)
-  tab.visit("/")
+  tab = open_game(size: (340, 640), is_touch: true)
   tab.tap("Families")
 
   // A second tap in the same place and the same instant would be ignored as a double press.
   wait(1s)
-  tab.tap(css(".album strong", text: "Hainan"))
+  tab.tap(card("Hainan"))
   boxes = tab.bounding_boxes(css(".title, .advice, .gauge span, .roster li, .roster p, nav button"))
   expect boxes.size == 16
   for index, box in boxes {
@@ -295,14 +281,13 @@ test "an upright phone draws Little One at the end of the longest line" {
   (width, height, top) = each((390, 800, 465), (360, 640, 330))
   tab = open_game()
   tab.resize(width, height)
-  tab.press("f")
-  tab.click(css(".album strong", text: "Hainan"))
+  choose_family(tab, "Hainan")
   wait(200ms)
 
   // Its seat is about 20 pixels in from the edge.
   fur = coat_of(:hainan, :little_one).fur
   expect any y in top..top + 30 {
-    color = tab.color_at(css(forest), 18.0, F64(y))
+    color = tab.color_at(forest(), 18.0, F64(y))
     (F64(color.r), F64(color.g), F64(color.b)) == (fur.red, fur.green, fur.blue)
   }
 }
@@ -310,7 +295,7 @@ test "an upright phone draws Little One at the end of the longest line" {
 // Nothing else in the first forest is the brown of Mother's coat.
 fn has_mother_between(tab: BrowserTab, left: Int, right: Int, y: F64) -> Bool {
   any step in 0..(right - left) / 4 {
-    color = tab.color_at(css(forest), F64(left + step * 4), y)
+    color = tab.color_at(forest(), F64(left + step * 4), y)
     (color.r, color.g, color.b) == (0xa9, 0x6f, 0x3a)
   }
 }
@@ -333,7 +318,7 @@ test "random clicks and keys never break the page" {
 
 // Whether anything dark is drawn in this column, near the height of the tips.
 fn has_wood_at(tab: BrowserTab, x: F64) -> Bool {
-  any y in 245..285 { tab.color_at(css(forest), x, F64(y)).r < 70 }
+  any y in 245..285 { tab.color_at(forest(), x, F64(y)).r < 70 }
 }
 
 test "a leap is seen to swing both boughs into the gap, past where they rested" {

@@ -1,5 +1,5 @@
 import test_tabs { BrowserTab, becomes_true, css, wait }
-import ./player { advice_on, cross_by, open_game, release_at, tally_on }
+import ./player { advice_on, cross_by, forest, open_game, release_at, tally_on }
 
 with test_tabs
 
@@ -49,10 +49,10 @@ fn begin(tab: BrowserTab, hold: Hold) {
   match hold {
     :space | :enter => tab.key_down(hold.name)
     :mouse => {
-      tab.point_at(css("#stage"), 120.0, 150.0)
+      tab.point_at(forest(), 120.0, 150.0)
       tab.pointer_down()
     }
-    :finger => tab.finger_down(css("#stage"), 120.0, 150.0)
+    :finger => tab.finger_down(forest(), 120.0, 150.0)
   }
 }
 
@@ -98,14 +98,14 @@ test "nor does a held key press a button that the focus comes to, in a dialog or
   tab = open_game()
   cross_by(tab, [136, 348])
   for button in ["Start over", "See the motion study"] {
-    tab.focus(css("#stage"))
+    tab.focus(forest())
     begin(tab, hold)
     tab.focus(button)
     go_on_and_end(tab, hold)
     expect tab.count(css("dialog")) == 0 and tally_on(tab) == "2 of 2 over · 2 leaps"
   }
 
-  tab.focus(css("#stage"))
+  tab.focus(forest())
   begin(tab, hold)
   expect becomes_true(6s, () => tab.count(css("#plate")) == 1)
   tab.focus("Cross again")

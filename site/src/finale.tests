@@ -1,5 +1,8 @@
 import test_tabs { BrowserTab, TestColor, becomes_true, css, wait }
-import ./player { advice_on, cross_by, cross_first_family, open_game, tally_on }
+import ./player {
+  advice_on, choose_family, cross_by, cross_first_family, forest, open_game, tally_on, title_on,
+  watch_demo,
+}
 import ./rules/families { Species }
 import ./rules/wild { Wild }
 
@@ -59,20 +62,19 @@ test "the study can be saved, closed and seen again, and leads on to the next fa
   expect tab.count(css("#plate")) == 0 and advice_on(tab) == "Everyone is over."
   tab.click("See the motion study")
   tab.click("Next family")
-  expect tab.texts(css(".title h2")) == ["The Agile family 2 of 7"]
-  expect tally_on(tab) == "0 of 3 over · 0 leaps" and tab.is_focused(css("#stage"))
+  expect title_on(tab) == "The Agile family 2 of 7"
+  expect tally_on(tab) == "0 of 3 over · 0 leaps" and tab.is_focused(forest())
 }
 
 test "Hainan leads on to the first wild family" {
   set_time_limit(120s)
   tab = open_game()
-  tab.press("f")
-  tab.click(css(".album strong", text: "Hainan"))
+  choose_family(tab, "Hainan")
   cross_by(tab, Species.hainan.checked().releases)
   tab.click("See the motion study")
   tab.click("Next family")
-  expect tab.texts(css(".title h2")) == ["Wild family 1 1 of 60"] and tab.address() == "/?wild=1"
-  expect tally_on(tab) == "0 of 3 over · 0 leaps" and tab.is_focused(css("#stage"))
+  expect title_on(tab) == "Wild family 1 1 of 60" and tab.address() == "/?wild=1"
+  expect tally_on(tab) == "0 of 3 over · 0 leaps" and tab.is_focused(forest())
 }
 
 test "the last wild family earns its own score only when it's played, and leads to the list" {
@@ -80,8 +82,7 @@ test "the last wild family earns its own score only when it's played, and leads 
   tab = open_game("/?wild=60")
   tab.resize(480, 360)
   tab.set_frame_rate(10)
-  tab.press("?")
-  tab.click("Watch this family cross")
+  watch_demo(tab)
   expect becomes_true(40s, () => tab.is_visible("Your turn"))
   expect tab.attribute(css("#plate"), "aria-label")
     == "Wild family 60. 6 gibbons over in 6 leaps, and not one wasted"

@@ -1,21 +1,20 @@
 import test_tabs { BrowserTab, becomes_true, css, wait }
-import ./player { advice_on, good_hold, hold_space, open_game, tally_on }
+import ./player { advice_on, choose_family, good_hold, hold_space, open_game, tally_on, watch_demo }
 import ./rules/families { Species }
 import ./rules/wild { Wild }
 
 with test_tabs
 
-fn watch_demo() -> BrowserTab {
+fn open_demo() -> BrowserTab {
   tab = open_game()
-  tab.press("?")
-  tab.click("Watch this family cross")
+  watch_demo(tab)
   expect advice_on(tab) == "This is one way across. Hold to try it yourself."
   tab
 }
 
 test "a demonstration ends in a study, earns no score, and hands over to the player" {
   set_time_limit(120s)
-  tab = watch_demo()
+  tab = open_demo()
   expect becomes_true(10s, () => tab.is_visible("Your turn"))
   expect tally_on(tab) == "2 of 2 over · 2 leaps"
   tab.click("Your turn")
@@ -25,7 +24,7 @@ test "a demonstration ends in a study, earns no score, and hands over to the pla
 }
 
 test "holding during a demonstration starts the player's own crossing" {
-  tab = watch_demo()
+  tab = open_demo()
   wait(2500ms)
   expect tally_on(tab) == "1 of 2 over · 1 leap"
   hold_space(tab, good_hold)
@@ -70,8 +69,7 @@ test "every family's releases work in the browser too" {
   tab.set_frame_rate(10)
   for species in Species.all {
     size = species.family().members.size
-    tab.press("f")
-    tab.click(css(".album strong", text: species.title))
+    choose_family(tab, species.title)
     tab.press("?")
     wait(1s)
     tab.click("Watch this family cross")
@@ -89,8 +87,7 @@ test "so do every wild family's" {
     size = wild.members.size
     tab.visit("/?wild={wild.number()}")
     tab.set_frame_rate(10)
-    tab.press("?")
-    tab.click("Watch this family cross")
+    watch_demo(tab)
     wait(1s * wild.releases[size - 1] / 120)
     expect becomes_true(10s, () => advice_on(tab) == "Everyone is over.")
     expect tally_on(tab) == "{size} of {size} over · {size} leaps"

@@ -1,8 +1,8 @@
 import random
-import test_tabs { BoundingBox, BrowserTab, becomes_true, css, open_blank_tab }
+import test_tabs { BoundingBox, BrowserTab, becomes_true, css }
 import ./art/camera { Camera }
 import ./art/cast { Cast }
-import ./player { advice_on, release_at }
+import ./player { advice_on, open_game, release_at }
 import ./rules/catalog { all_families }
 import ./rules/crossing { Crossing, Family }
 import ./rules/vector { Vector }
@@ -26,13 +26,6 @@ test "whoever is on the tip hangs no lower than that, with the whole family's we
       }
     }
   }
-}
-
-fn open_family(address: Str, is_touch: Bool) -> BrowserTab {
-  tab = open_blank_tab()
-  if is_touch { tab.add_touch_screen() }
-  tab.visit(address)
-  tab
 }
 
 // Each part is whole, in view, and clear of the others, of the title and of the gibbon on the tip.
@@ -74,7 +67,7 @@ test "a small window shows everything, at the start and under the longest advice
   set_time_limit(120s)
   (is_touch, is_wild) = (each(true, false), each(true, false))
   sizes = [(320, 400), (412, 440), (375, 480), (568, 320), (640, 360), (667, 320)]
-  tab = open_family(if is_wild { "/?wild=55" } else { "/" }, is_touch)
+  tab = open_game(if is_wild { "/?wild=55" } else { "/" }, is_touch: is_touch)
   for (width, height) in sizes { expect_all_fits(tab, width, height, is_touch) }
   if is_wild {
     reach_longest_advice(tab, wild_55_releases, "Grandmother")
@@ -94,7 +87,7 @@ const heights = [320, 400, 480, 481, 560]
 test "so does any window of at least 320 by 400, or 568 by 320" with test_tabs {
   set_time_limit(240s)
   expect all_families.all(id => id.family().members.size <= 6 and id.family().least_swing <= 62.0)
-  tab = open_family("/?wild=55", true)
+  tab = open_game("/?wild=55", is_touch: true)
   reach_longest_advice(tab, wild_55_releases, "Grandmother")
 
   var sizes = widths.flat_map(width => heights.map(height => (width, height)))

@@ -1,20 +1,50 @@
 // Steps that the page tests share.
-import test_tabs { BrowserTab, becomes_true, css, open_blank_tab, wait }
+import test_tabs { BrowserTab, becomes_true, css, open_blank_tab, role, wait }
 
 // Every frame has to be painted, so the window is small and the frames are few.
-pub fn open_game(address: Str = "/") -> BrowserTab {
+pub fn open_game(
+  address: Str = "/",
+  size: (Int, Int) = (760, 720),
+  is_touch: Bool = false,
+) -> BrowserTab {
   tab = open_blank_tab()
-  tab.resize(760, 720)
+  if is_touch { tab.add_touch_screen() }
+  tab.resize(size.0, size.1)
   tab.visit(address)
   tab.set_frame_rate(20)
   wait(100ms)
   tab
 }
 
+pub fn forest() -> Text { css("#stage") }
+pub fn face(place: Int) -> Text { css(".roster li:nth-child({place + 1})") }
+
+// The card in Families of one of the seven.
+pub fn card(title: Str) -> Text { css(".album strong", text: title) }
+
 pub fn title_on(tab: BrowserTab) -> Text { tab.texts(css(".title h2")).join("") }
 pub fn advice_on(tab: BrowserTab) -> Text { tab.texts(css(".advice")).join("") }
 pub fn roster_on(tab: BrowserTab) -> List<Text> { tab.texts(css(".roster li")) }
 pub fn tally_on(tab: BrowserTab) -> Text { tab.texts(css(".roster p")).join("") }
+
+pub fn is_climbing(tab: BrowserTab) -> Bool { tab.count(css(".roster .is-climbing")) > 0 }
+
+// Rests the mouse on `target`, and reads its tooltip.
+pub fn tip_at(tab: BrowserTab, target: Str) -> Text {
+  tab.hover(target)
+  wait(600ms)
+  tab.texts(role(:tooltip)).join("")
+}
+
+pub fn choose_family(tab: BrowserTab, title: Str) {
+  tab.press("f")
+  tab.click(card(title))
+}
+
+pub fn watch_demo(tab: BrowserTab) {
+  tab.press("?")
+  tab.click("Watch this family cross")
+}
 
 pub fn hold_space(tab: BrowserTab, time: Duration) {
   tab.key_down("space")

@@ -1,6 +1,7 @@
 import test_tabs { BrowserTab, becomes_true, css, wait }
 import ./player {
-  advice_on, backward_hold, cross_first_family, good_hold, hold_space, open_game, tally_on,
+  advice_on, backward_hold, cross_first_family, good_hold, hold_space, is_climbing, open_game,
+  tally_on,
 }
 
 with test_tabs
@@ -92,7 +93,7 @@ fn make_noise(tab: BrowserTab, noise: Noise) {
     :takeoff => hold_space(tab, good_hold)
     :miss => {
       hold_space(tab, backward_hold)
-      expect becomes_true(3s, () => tab.count(css(".is-climbing")) == 1)
+      expect becomes_true(3s, () => is_climbing(tab))
     }
     :song => start_song(tab)
     :song_behind_the_study => {

@@ -1,12 +1,12 @@
-import test_tabs { BrowserTab, becomes_true, css, open_blank_tab, role, wait }
+import test_tabs { BrowserTab, becomes_true, css, role, wait }
 import ./player {
-  advice_on, backward_hold, good_hold, hold_space, open_game, release_at, roster_on, tally_on,
+  advice_on, backward_hold, choose_family, face, forest, good_hold, hold_space, is_climbing,
+  open_game, release_at, roster_on, tally_on,
 }
 
 with test_tabs
 
 fn is_dimmed(tab: BrowserTab) -> Bool { tab.attribute("Hurry", "aria-disabled") == "true" }
-fn is_climbing(tab: BrowserTab) -> Bool { tab.count(css(".roster .is-climbing")) > 0 }
 
 // A mouse can click it whether it's dimmed or not.
 fn click_hurry(tab: BrowserTab) {
@@ -74,8 +74,7 @@ test "a click hurries a helper, and Space swings afterward" {
 
 test "while Mother swings, Hurry is dimmed, and neither speeds her up nor lets her go" {
   tab = open_game()
-  tab.press("f")
-  tab.click(css(".album strong", text: "Agile"))
+  choose_family(tab, "Agile")
   tab.press("g")
   miss(tab, hold: 500ms)
   tab.key_down("space")
@@ -88,9 +87,7 @@ test "while Mother swings, Hurry is dimmed, and neither speeds her up nor lets h
 
 test "a crossing that a finger has hurried gets its study and its score" {
   set_time_limit(120s)
-  tab = open_blank_tab()
-  tab.add_touch_screen()
-  tab.visit("/?wild=26")
+  tab = open_game("/?wild=26", is_touch: true)
 
   // These are the ticks 151, 405, 885 and 1100, since Little One's slow flight adds 59.
   release_at(tab, [151, 405, 944, 1159])
@@ -129,12 +126,7 @@ test "starting over or choosing a family ends a hurry" {
   tab = open_game()
   miss(tab)
   tab.press("h")
-  if each(true, false) {
-    tab.press("r")
-  } else {
-    tab.press("f")
-    tab.click(css(".album strong", text: "Lar"))
-  }
+  if each(true, false) { tab.press("r") } else { choose_family(tab, "Lar") }
 
   miss(tab)
   expect_back_after(tab, 4s)
@@ -143,9 +135,7 @@ test "starting over or choosing a family ends a hurry" {
 test "all six tools are in view at their full size, and cover nothing, by mouse or by finger" {
   set_time_limit(120s)
   (is_touch, size) = each((false, 32.0), (true, 44.0))
-  tab = open_blank_tab()
-  if is_touch { tab.add_touch_screen() }
-  tab.visit("/?wild=55")
+  tab = open_game("/?wild=55", is_touch: is_touch)
 
   // After the first three come the narrowest window of each layout that has the tools in a row.
   for (width, height) in [(360, 640), (800, 360), (1280, 720), (513, 640), (865, 360), (961, 720)] {
@@ -214,8 +204,8 @@ fn reach_tools_under(tab: BrowserTab, show_tooltip: fn()) {
 }
 
 fn leave_tools(tab: BrowserTab) {
-  tab.point_at(css("#stage"), 5.0, 5.0)
-  tab.focus(css("#stage"))
+  tab.point_at(forest(), 5.0, 5.0)
+  tab.focus(forest())
 }
 
 test "no tooltip, from the mouse or the keyboard, keeps the mouse from any tool" {
@@ -224,7 +214,7 @@ test "no tooltip, from the mouse or the keyboard, keeps the mouse from any tool"
   tab = open_game("/?wild=55")
   tab.resize(width, height)
   tab.set_frame_rate(2)
-  faces = List.filled_by(6, place => css(".roster li:nth-child({place + 1})"))
+  faces = List.filled_by(6, place => face(place))
   for source in commands.map(command => command.label) + faces {
     reach_tools_under(tab, () => {
       leave_tools(tab)
@@ -254,10 +244,10 @@ test "a press that just misses a tool, or slides off it, does nothing, and Space
       tab.point_at(css("nav"), box.x - nav.x + inset, box.y - nav.y + inset)
       tab.pointer_down()
       wait(300ms)
-      tab.point_at(css("#stage"), 5.0, 5.0)
+      tab.point_at(forest(), 5.0, 5.0)
       tab.pointer_up()
       wait(100ms)
-      expect tally_on(tab) == "0 of 2 over · 1 leap" and tab.is_focused(css("#stage"))
+      expect tally_on(tab) == "0 of 2 over · 1 leap" and tab.is_focused(forest())
     }
   }
 
