@@ -1,8 +1,8 @@
 import test_tabs { BrowserTab, becomes_true, css, role, wait }
 import ./art/coat { coat_of }
 import ./player {
-  advice_on, backward_hold, card, choose_family, cross_first_family, face, forest, good_hold,
-  hold_space, open_game, roster_on, tally_on, tip_at,
+  advice_on, backward_hold, choose_family, cross_first_family, face, forest, good_hold, hold_space,
+  open_game, roster_on, tally_on, tip_at,
 }
 
 with test_tabs
@@ -260,21 +260,6 @@ test "the gold fan shows where to let go, unless the guide is turned off, which 
   tab.key_down("space")
   wait(600ms)
   expect not has_gold_fan(tab) and advice_on(tab) == "Let go on the way up."
-}
-
-test "on a small phone, the largest family and every button fit side by side" {
-  tab = open_game(size: (340, 640), is_touch: true)
-  tab.tap("Families")
-
-  // A second tap in the same place and the same instant would be ignored as a double press.
-  wait(1s)
-  tab.tap(card("Hainan"))
-  boxes = tab.bounding_boxes(css(".title, .advice, .gauge span, .roster li, .roster p, nav button"))
-  expect boxes.size == 16
-  for index, box in boxes {
-    expect 0.0 <= box.x and box.x + box.width <= 340.0 and box.y + box.height <= 640.0
-    expect not boxes[..index].any(other => other.overlaps(box))
-  }
 }
 
 test "an upright phone draws Little One at the end of the longest line" {

@@ -1,8 +1,8 @@
 import random
-import test_tabs { BoundingBox, BrowserTab, becomes_true, css }
+import test_tabs { BoundingBox, BrowserTab, becomes_true, css, wait }
 import ./art/camera { Camera }
 import ./art/cast { Cast }
-import ./player { advice_on, open_game, release_at }
+import ./player { advice_on, card, open_game, release_at, roster_on }
 import ./rules/catalog { all_families }
 import ./rules/crossing { Crossing, Family }
 import ./rules/vector { Vector }
@@ -10,7 +10,7 @@ import ./rules/vector { Vector }
 // In the rules' units, the gibbon on the tip hangs no lower than this while the boughs are at rest.
 const lowest_on_tip = 170.0
 
-test "whoever is on the tip hangs no lower than that, with the whole family's weight behind" {
+test "whoever is on the tip hangs no lower than the layout allows, with the whole family behind" {
   set_time_limit(120s)
   for id in all_families {
     family = id.family()
@@ -44,11 +44,40 @@ fn expect_all_fits(tab: BrowserTab, width: Int, height: Int, is_touch: Bool) {
   expect tools.all(box => min(box.width, box.height) >= if is_touch { 44.0 } else { 32.0 })
   expect not tab.overflows_horizontally(css(".roster p, .advice, .gauge span"))
 
-  var taken: List<BoundingBox> = tab.bounding_boxes(css(".title p"))
+  gauge = tab.bounding_box(css(".gauge"))
+  expect not tools.any(box => box.overlaps(gauge))
+
+  title = tab.bounding_box(css(".title"))
+  expect 0.0 <= title.x <= right - title.width
+
+  var taken: List<BoundingBox> = [title]
   for box in parts {
     expect 0.0 <= box.x <= right - box.width and top <= box.y <= bottom - box.height
     expect not taken.any(other => other.overlaps(box))
     taken.push(box)
+  }
+}
+
+test "a small phone shows everything for Hainan, the largest of the seven" with test_tabs {
+  tab = open_game(size: (340, 640), is_touch: true)
+  tab.tap("Families")
+
+  // A second tap in the same place and the same instant would be ignored as a double press.
+  wait(1s)
+  tab.tap(card("Hainan"))
+  expect roster_on(tab).size == 6
+  expect_all_fits(tab, 340, 640, true)
+}
+
+test "common windows show everything for a family of six, by mouse or by finger" with test_tabs {
+  set_time_limit(120s)
+  is_touch = each(false, true)
+  tab = open_game("/?wild=55", is_touch: is_touch)
+  expect roster_on(tab).size == 6
+
+  // After the first three come the narrowest window of each layout that has the tools in a row.
+  for (width, height) in [(360, 640), (800, 360), (1280, 720), (513, 640), (865, 360), (961, 720)] {
+    expect_all_fits(tab, width, height, is_touch)
   }
 }
 
@@ -84,7 +113,7 @@ const heights = [320, 400, 480, 481, 560]
 
 // No family has more faces than wild family 55, a higher mark or longer advice, and a finger's
 // tools are the largest.
-test "so does any window of at least 320 by 400, or 568 by 320" with test_tabs {
+test "any window of at least 320 by 400, or 568 by 320, shows everything" with test_tabs {
   set_time_limit(240s)
   expect all_families.all(id => id.family().members.size <= 6 and id.family().least_swing <= 62.0)
   tab = open_game("/?wild=55", is_touch: true)

@@ -132,25 +132,6 @@ test "starting over or choosing a family ends a hurry" {
   expect_back_after(tab, 4s)
 }
 
-test "all six tools are in view at their full size, and cover nothing, by mouse or by finger" {
-  set_time_limit(120s)
-  (is_touch, size) = each((false, 32.0), (true, 44.0))
-  tab = open_game("/?wild=55", is_touch: is_touch)
-
-  // After the first three come the narrowest window of each layout that has the tools in a row.
-  for (width, height) in [(360, 640), (800, 360), (1280, 720), (513, 640), (865, 360), (961, 720)] {
-    tab.resize(width, height)
-    tools = tab.bounding_boxes(css("nav button"))
-    others = tab.bounding_boxes(css(".roster li, .roster p, .advice, .gauge, .gauge span"))
-    expect tools.size == 6 and others.size == 10
-    for index, box in tools {
-      expect box.width >= size and box.height >= size
-      expect 0.0 <= box.x <= F64(width) - box.width and 0.0 <= box.y <= F64(height) - box.height
-      expect not (others + tools[..index]).any(other => other.overlaps(box))
-    }
-  }
-}
-
 fn rest_on(tab: BrowserTab, target: Str) {
   tab.hover(target)
   wait(400ms)
