@@ -32,7 +32,7 @@ test "an address starts its wild family, the same at each visit, until one of th
   expect title_on(tab) == "The Lar family 1 of 7"
 }
 
-test "anything but a whole number from 1 to 60 is ignored" {
+test "an address with anything but a whole number from 1 to 60 is ignored" {
   tab = open_game()
   for text in ["0", "61", "-3", "2.5", "abc", "", "%2B3", "1e1", "17x", "99999999999999999999"] {
     tab.visit("/?wild={text}")
@@ -41,7 +41,7 @@ test "anything but a whole number from 1 to 60 is ignored" {
   }
 }
 
-test "the first and the last can be opened, and Space swings at once" {
+test "the first and the last wild family can be opened by address, and Space swings at once" {
   number = each(1, 60)
   tab = open_game("/?from=a-friend&wild={number}")
   expect title_on(tab) == "Wild family {number} {number} of 60"

@@ -1,7 +1,6 @@
 import test_tabs { BrowserTab, becomes_true, css, wait }
 import ./player {
-  advice_on, backward_hold, card, cross_by, cross_first_family, forest, open_game, roster_on,
-  tally_on, title_on,
+  advice_on, card, cross_by, cross_first_family, forest, open_game, roster_on, tally_on, title_on,
 }
 
 with test_tabs
@@ -127,7 +126,7 @@ test "a finger can scroll to Lar and to 60, and choose either" {
   expect title_on(tab) == "Wild family 60 60 of 60"
 }
 
-test "so can the keys" {
+test "the keys can reach Lar and wild family 60, and choose either" {
   tab = open_on_phone(55)
   tab.press("f")
   expect tab.is_focused(tile(55))
@@ -148,16 +147,4 @@ test "scores that can't be read don't stop the game" {
   tab.store(:local, "scores", "[oops")
   tab.reload()
   expect tally_on(tab) == "0 of 2 over · 0 leaps"
-}
-
-test "opening the list in the middle of a swing drops nobody" {
-  tab = open_game()
-  tab.key_down("space")
-  wait(backward_hold)
-  tab.click("Families")
-  wait(500ms)
-  tab.click("Close")
-  tab.key_up("space")
-  wait(500ms)
-  expect advice_on(tab) == "Paused. Hold to carry on." and tally_on(tab) == "0 of 2 over · 0 leaps"
 }

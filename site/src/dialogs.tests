@@ -1,5 +1,5 @@
 import test_tabs { BrowserTab, becomes_true, css, wait }
-import ./player { advice_on, cross_by, forest, open_game, release_at, tally_on }
+import ./player { advice_on, backward_hold, cross_by, forest, open_game, release_at, tally_on }
 
 with test_tabs
 
@@ -13,6 +13,18 @@ fn open_half_crossed() -> BrowserTab {
   )
   wait(600ms)
   tab
+}
+
+test "opening Families in the middle of a swing drops nobody" {
+  tab = open_game()
+  tab.key_down("space")
+  wait(backward_hold)
+  tab.click("Families")
+  wait(500ms)
+  tab.click("Close")
+  tab.key_up("space")
+  wait(500ms)
+  expect advice_on(tab) == "Paused. Hold to carry on." and tally_on(tab) == "0 of 2 over · 0 leaps"
 }
 
 fn keep_repeating(tab: BrowserTab, key: Str) {
@@ -92,7 +104,7 @@ test "nothing that's already down presses anything in a dialog, however that's o
   }
 }
 
-test "nor does a held key press a button that the focus comes to, in a dialog or out of one" {
+test "a held key presses no button that the focus comes to, in a dialog or out of one" {
   set_time_limit(120s)
   hold = each(Hold.space, Hold.enter)
   tab = open_game()

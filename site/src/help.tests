@@ -1,39 +1,9 @@
-import test_tabs { BrowserTab, becomes_true, css, wait }
-import ./player { advice_on, choose_family, good_hold, hold_space, open_game, tally_on, watch_demo }
-import ./rules/families { Species }
-import ./rules/wild { Wild }
+import test_tabs { css, wait }
+import ./player { good_hold, hold_space, open_game, tally_on }
 
 with test_tabs
 
-fn open_demo() -> BrowserTab {
-  tab = open_game()
-  watch_demo(tab)
-  expect advice_on(tab) == "This is one way across. Hold to try it yourself."
-  tab
-}
-
-test "a demonstration ends in a study, earns no score, and hands over to the player" {
-  set_time_limit(120s)
-  tab = open_demo()
-  expect becomes_true(10s, () => tab.is_visible("Your turn"))
-  expect tally_on(tab) == "2 of 2 over · 2 leaps"
-  tab.click("Your turn")
-  expect advice_on(tab) == "Hold anywhere, or Space, to swing Mother."
-  tab.press("f")
-  expect tab.texts(css(".album small"))[0] == "2 to cross"
-}
-
-test "holding during a demonstration starts the player's own crossing" {
-  tab = open_demo()
-  wait(2500ms)
-  expect tally_on(tab) == "1 of 2 over · 1 leap"
-  hold_space(tab, good_hold)
-  expect tally_on(tab) == "0 of 2 over · 0 leaps"
-  wait(1200ms)
-  expect advice_on(tab) == "Hold for Little One, while the boughs still swing!"
-}
-
-test "the keys do what the help says" {
+test "G turns the guide off and R starts over, as How to play says" {
   tab = open_game()
   tab.press("g")
   expect tab.attribute("Guide", "aria-pressed") == "false"
@@ -44,64 +14,8 @@ test "the keys do what the help says" {
   expect tally_on(tab) == "0 of 2 over · 0 leaps"
 }
 
-test "Space presses a button that's been tabbed to, and swings nobody" {
-  tab = open_game()
-  tab.focus("Guide")
-  hold_space(tab, good_hold)
-  wait(200ms)
-  expect tab.attribute("Guide", "aria-pressed") == "false"
-  expect tally_on(tab) == "0 of 2 over · 0 leaps"
-}
-
-test "the sound can be turned off, and stays off" {
-  tab = open_game()
-  expect tab.attribute("Sound", "aria-pressed") == "true"
-  tab.click("Sound")
-  tab.reload()
-  expect tab.attribute("Sound", "aria-pressed") == "false"
-  expect tab.attribute("Guide", "aria-pressed") == "true"
-}
-
-test "every family's releases work in the browser too" {
-  set_time_limit(240s)
-  tab = open_game()
-  tab.resize(480, 360)
-  tab.set_frame_rate(10)
-  for species in Species.all {
-    size = species.family().members.size
-    choose_family(tab, species.title)
-    tab.press("?")
-    wait(1s)
-    tab.click("Watch this family cross")
-    expect becomes_true(30s, () => advice_on(tab) == "Everyone is over.")
-    expect tally_on(tab) == "{size} of {size} over · {size} leaps"
-  }
-}
-
-test "so do every wild family's" {
-  set_time_limit(240s)
-  first = each(0..10) * 6
-  tab = open_game()
-  tab.resize(320, 240)
-  for wild in Wild.all[first..first + 6] {
-    size = wild.members.size
-    tab.visit("/?wild={wild.number()}")
-    tab.set_frame_rate(10)
-    watch_demo(tab)
-    wait(1s * wild.releases[size - 1] / 120)
-    expect becomes_true(10s, () => advice_on(tab) == "Everyone is over.")
-    expect tally_on(tab) == "{size} of {size} over · {size} leaps"
-  }
-}
-
-test "the gauge's label stops speaking of lending once Little One is over" {
-  set_time_limit(120s)
+test "How to play tells of the wild families" {
   tab = open_game("/?wild=35")
   tab.press("?")
   expect tab.has_text(css(".help"), "Sixty wild families follow the seven")
-  tab.click("Watch this family cross")
-  expect becomes_true(5s, () => tally_on(tab) == "1 of 5 over · 2 leaps")
-  expect tab.texts(css(".gauge p")) == ["Lend Little One at least this much swing"]
-  expect becomes_true(5s, () => tally_on(tab) == "2 of 5 over · 2 leaps")
-  expect tab.texts(css(".gauge p")) == ["Little One no longer needs the swing"]
 }

@@ -27,6 +27,10 @@ pub fn advice_on(tab: BrowserTab) -> Text { tab.texts(css(".advice")).join("") }
 pub fn roster_on(tab: BrowserTab) -> List<Text> { tab.texts(css(".roster li")) }
 pub fn tally_on(tab: BrowserTab) -> Text { tab.texts(css(".roster p")).join("") }
 
+pub fn gauge_on(tab: BrowserTab) -> F64 {
+  tab.attribute(css("[role=meter]"), "aria-valuenow")?.to_float() else panic("there's no gauge")
+}
+
 pub fn is_climbing(tab: BrowserTab) -> Bool { tab.count(css(".roster .is-climbing")) > 0 }
 
 // Rests the mouse on `target`, and reads its tooltip.

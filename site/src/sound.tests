@@ -58,6 +58,15 @@ test "a leap is heard with the sound on, and not once it's off" {
   expect not is_leap_heard(tab)
 }
 
+test "the sound can be turned off, and stays off" {
+  tab = open_game()
+  expect tab.attribute("Sound", "aria-pressed") == "true"
+  tab.click("Sound")
+  tab.reload()
+  expect tab.attribute("Sound", "aria-pressed") == "false"
+  expect tab.attribute("Guide", "aria-pressed") == "true"
+}
+
 // Whether anything is heard while `time` passes.
 fn is_heard_in(time: Duration) -> Bool {
   start = Clock.now()
