@@ -123,7 +123,7 @@ test "one who holds Little One is told to give up only if no chance is left" (
   expect_true_advice_while_held(family, seed)
 }
 
-test "that holds for a chance that's under way, or that comes up to 19 seconds after help sets out" {
+test "nobody is told to give up on a chance that's under way, or up to 19 s after help sets out" {
   (wild, seed) = each((Wild.wild_40, 12), (:wild_40, 226), (:wild_18, 197), (:wild_55, 129))
   expect_true_advice_while_held(wild.family(), u32(seed))
 }

@@ -72,7 +72,7 @@ test "an upright phone shows everyone at rest, whatever order catches and misses
   }
 }
 
-test "it shows every family at the start, and once it's over" {
+test "an upright phone shows every family at the start, and once it's over" {
   id = each(all_families)
   var shoot = Shoot(id.family())
   var waiting = copy shoot

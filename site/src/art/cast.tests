@@ -37,7 +37,7 @@ test "a gibbon never jumps from place to place, except in the thicket" (
   }
 }
 
-test "nor does it jump after any catch that a swing allows" (
+test "a gibbon never jumps from place to place after any catch that a swing allows" (
   species: Species,
   wild: Wild,
   waits: [u8; 6],

@@ -1,13 +1,13 @@
 // Little One can cross only on a swing that someone else's leap has lent it. These tests try that
-// as it comes up in play, with the others across and the swing dead.
+// from boughs at rest, and then as it comes up in play, with the others across and the swing dead.
 import ./catalog { FamilyId, all_families }
 import ./checked { is_held }
 import ./crossing { Crossing, Family }
 import ./families { Species }
 import ./forecast { after_catch, chances_within, fair_chance }
 import ./plays {
-  Fumble, after_catch_at, after_catches, after_hardest_miss, at_little_ones_turn, either, run,
-  wait_patiently, with_little_one_last, with_mark,
+  Fumble, after_catch_at, after_catches, after_hardest_miss, at_little_ones_turn, at_rest, either,
+  elders_of, run, subsets_of, wait_patiently, with_line, with_little_one_last, with_mark,
 }
 import ./time { ticks_per_second }
 import ./wild { Wild }
@@ -17,6 +17,32 @@ const between_winds = 150
 
 // In this time a swing fades to a 4,000th.
 const dying_ticks = 100 * ticks_per_second
+
+test "Little One has no chance from boughs at rest, whoever weighs them down" {
+  id = each(all_families)
+  elders = elders_of(id.family())
+  now = each(0..20) * between_winds
+  for count in 0..=elders.size {
+    crossing = with_line(id, [:little_one] + elders[..count], now: now)
+    expect chances_within(crossing, 3 * ticks_per_second).is_empty()
+  }
+}
+
+test "Little One has no chance from boughs at rest, whoever is across" {
+  family = each(all_families).family()
+  for index, waiting in subsets_of(elders_of(family)) {
+    crossing = at_rest(family, [:little_one] + waiting, index * between_winds)
+    expect chances_within(crossing, 3 * ticks_per_second).is_empty()
+  }
+}
+
+test "Little One can't work up enough swing by leaping alone, however it's timed" {
+  var crossing = with_line(each(all_families), [:little_one])
+  for _ in 0..8 {
+    expect chances_within(copy crossing, 6 * ticks_per_second).is_empty()
+    crossing = after_hardest_miss(crossing)
+  }
+}
 
 // Everyone but Little One has crossed, by the family's own releases if it lines up last.
 fn others_across(id: FamilyId, family: Family) -> Crossing {
@@ -46,7 +72,7 @@ test "Little One has no chance once the others are across and the swing has died
   }
 }
 
-test "nor can it work one up there by its own misses" {
+test "Little One can't work up a chance by its own misses, once the others are across" {
   var crossing = left_alone(each(all_families))
   for _ in 0..8 {
     crossing = after_hardest_miss(crossing)
@@ -54,7 +80,7 @@ test "nor can it work one up there by its own misses" {
   }
 }
 
-test "nor does holding on for over a minute give it one, once its helper is back in line" {
+test "holding Little One for over a minute gives it no chance, once its helper is back in line" {
   id = each(all_families)
   var crossing = others_across(id, id.family())
   _ = run(edit crossing, dying_ticks, is_held: true)
@@ -72,7 +98,7 @@ fn has_chance_from_bounce(id: FamilyId, alone: Crossing, late: Int) -> Bool {
   not chances_within(crossing, 2 * ticks_per_second).is_empty()
 }
 
-test "nor does the weight of a helper who climbs back, and hasn't leapt yet" {
+test "the weight of a helper who climbs back onto a dead bough gives Little One no chance" {
   set_time_limit(120s)
   id = each(all_families)
   var alone = left_alone(id)
@@ -119,7 +145,7 @@ test "a last lender who leaves less than the mark gives Little One no fair chanc
   expect chances_within(crossing, 10 * ticks_per_second).all(chance => chance.size() < fair_chance)
 }
 
-test "but in the Agile family, the weight of the helper who then climbs back rarely does" {
+test "in the Agile family, a helper's weight can give a fair chance after a leap under the mark" {
   var crossing = after_catches(Species.agile.family(), 1, 1)
   _ = run(edit crossing, 260)
   landed = after_catch_at(crossing, 835)

@@ -1,18 +1,14 @@
 // What the brief promises of every family. Each test tries the seven and the wild ones.
-import ./catalog { FamilyId, all_families }
+// borrowing.tests has the promise that Little One can't cross alone.
+import ./catalog { all_families }
 import ./checked { is_held }
 import ./crossing { Crossing, resting_loads }
-import ./forecast { chances_within, fair_chance, next_chance }
-import ./gibbon { Gibbon }
-import ./plays { Fumble, after_hardest_miss, at_rest, either, elders_of, run }
+import ./forecast { fair_chance, next_chance }
+import ./plays { Fumble, at_rest, either, elders_of, run, subsets_of, with_line }
 import ./solver { fair_leaps, solve }
 import ./time { ticks_per_second }
 import ./troop { Troop }
 import ./wild { Wild }
-
-fn with_line(id: FamilyId, members: [Gibbon], now: Int = 0) -> Crossing {
-  Crossing(Family { ..id.family(), members }, now: now)
-}
 
 test "in the seven, Little One lines up last, and no role comes twice" {
   members = each(Species.all).family().members
@@ -49,44 +45,16 @@ fn closest_gap(take crossing: Crossing) -> F64 {
   closest
 }
 
-test "Little One has no chance from boughs at rest, whoever weighs them down" {
-  id = each(all_families)
-  elders = elders_of(id.family())
-
-  // The wind's two gusts come round in about 5 and 12 seconds.
-  now = each(0..20) * 150
-  for count in 0..=elders.size {
-    crossing = with_line(id, [:little_one] + elders[..count], now: now)
-    expect chances_within(crossing, 3 * ticks_per_second).is_empty()
-  }
-}
-
-test "Little One can't work up enough swing by leaping alone, however it's timed" {
-  var crossing = with_line(each(all_families), [:little_one])
-  for _ in 0..8 {
-    expect chances_within(copy crossing, 6 * ticks_per_second).is_empty()
-    crossing = after_hardest_miss(crossing)
-  }
-}
-
-test "everyone else has a fair chance from rest, even at the widest gap" {
+test "everyone but Little One has a fair chance from rest, even at the widest gap" {
   id = each(all_families)
   for gibbon in elders_of(id.family()) { expect not fair_leaps(with_line(id, [gibbon])).is_empty() }
 }
 
-// Every choice from `gibbons`, including none and all.
-fn subsets_of(gibbons: [Gibbon]) -> List<List<Gibbon>> {
-  first = gibbons.first() else return [[]]
-  rest = subsets_of(gibbons[1..])
-  rest + rest.map(subset => [first] + subset)
-}
-
-// Waiting brings any crossing to rest. So between them, these two leave no dead end.
-test "from rest, anyone bigger has a fair chance and Little One has none, whoever is across" {
+// Waiting brings any crossing to rest. So between them, this test and the next leave no dead end.
+test "from rest, anyone bigger than Little One has a fair chance, whoever is across" {
   family = each(all_families).family()
   for index, waiting in subsets_of(elders_of(family)) {
     now = index * 150
-    expect chances_within(at_rest(family, [:little_one] + waiting, now), 360).is_empty()
     for first in waiting {
       line = [first] + waiting.filter(gibbon => gibbon != first)
       for crossing in [at_rest(family, line, now), at_rest(family, line + [:little_one], now)] {

@@ -1,5 +1,6 @@
 // Ways of playing that several tests share.
 import random
+import ./catalog { FamilyId }
 import ./checked { is_held }
 import ./clearing { Clearing }
 import ./crossing { Crossing, Event, Family, rebuilt, resting_loads }
@@ -17,6 +18,13 @@ pub data Fumble { wait: u8, hold: u8 }
 
 pub fn elders_of(family: Family) -> List<Gibbon> {
   family.members.filter(gibbon => gibbon != :little_one)
+}
+
+// Every choice from `gibbons`, including none and all.
+pub fn subsets_of(gibbons: [Gibbon]) -> List<List<Gibbon>> {
+  first = gibbons.first() else return [[]]
+  rest = subsets_of(gibbons[1..])
+  rest + rest.map(subset => [first] + subset)
 }
 
 // How many line up ahead of Little One.
@@ -110,6 +118,11 @@ pub fn after_hardest_miss(crossing: Crossing) -> Crossing {
 // The same crossing with another mark, so that a test can choose when help sets out.
 pub fn with_mark(crossing: Crossing, least_swing: F64) -> Crossing {
   rebuilt(crossing, crossing.clearing, crossing.troop, least_swing)
+}
+
+// The family's trees at the tick `now`, with only `members` there, all in line.
+pub fn with_line(id: FamilyId, members: [Gibbon], now: Int = 0) -> Crossing {
+  Crossing(Family { ..id.family(), members }, now: now)
 }
 
 // The boughs are at rest at the tick `now`, and all of the family who aren't in `line` are across.

@@ -9,12 +9,12 @@ const second = 120
 
 fn numbered(first: Int, last: Int) -> [Wild] { Wild.all[first - 1..last] }
 
-test "there are sixty, and each row's name has its number" {
+test "there are sixty wild families, and each row's name has its number" {
   expect Wild.all.all(wild => wild.name == "wild_{wild.number()}")
   expect Wild.all.map(wild => wild.number()) == List.filled_by(60, i => i + 1)
 }
 
-test "each has Little One, never first, and as many different bigger gibbons as its twenty asks" {
+test "a wild family has Little One, never first, and as many different others as its twenty asks" {
   (first, fewest, most) = each((1, 3, 4), (21, 4, 6), (41, 5, 6))
   for wild in numbered(first, first + 19) {
     members = wild.family().members
@@ -111,7 +111,7 @@ test "haste leaves Little One no chance in the last twenty, even one or two seco
   expect wild.members.last() == :little_one and wild.needs_planning()
 }
 
-test "one who waits for better moments can be perfect there, even after a late start" {
+test "one who waits for better moments can be perfect in the last twenty, even after a late start" {
   wild = each(numbered(41, 60))
   var crossing = Crossing(wild.family())
   _ = run(edit crossing, each(0..=2) * second)
