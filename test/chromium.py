@@ -1,4 +1,4 @@
-"""Plays the built page in Chromium, since a page test can't keep a zoom or lose a canvas."""
+"""Plays the built page in Chromium, for what a page test can't do."""
 import contextlib
 import fcntl
 import functools
@@ -61,8 +61,8 @@ class Browser:
                 return reply["result"]
 
     @contextlib.contextmanager
-    def open_game(self, width, height, is_touch=False, is_phone=False, script=""):
-        """A first visit, so it's Lar. The guide would slow time, and is turned off."""
+    def open_game(self, width, height, is_touch=False, is_phone=False, is_guided=False, script=""):
+        """A first visit, so it's Lar. The guide would slow time, and is off unless `is_guided`."""
         context = self.call("Target.createBrowserContext")
         target = self.call("Target.createTarget", url="about:blank", **context)
         tab = Tab(self, self.call("Target.attachToTarget", flatten=True, **target)["sessionId"])
@@ -72,7 +72,8 @@ class Browser:
         tab.call("Page.addScriptToEvaluateOnNewDocument", source=f"{{{CLOCK}}} {{{script}}}")
         tab.call("Page.navigate", url=self.address)
         tab.wait_until("document.activeElement?.id == 'stage'")
-        tab.press("g")
+        if not is_guided:
+            tab.press("g")
         yield tab
         self.call("Target.disposeBrowserContext", **context)
 

@@ -50,3 +50,8 @@ test "the first and the last wild family can be opened by address, and Space swi
   wait(100ms)
   expect tally_on(tab).ends_with(" 1 leap")
 }
+
+test "an address whose number has a leading zero starts that family, and loses the zero" {
+  tab = open_game("/?wild=017")
+  expect title_on(tab) == "Wild family 17 17 of 60" and tab.address() == "/?wild=17"
+}

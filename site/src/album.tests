@@ -142,6 +142,22 @@ test "the keys can reach Lar and wild family 60, and choose either" {
   expect title_on(tab) == "Wild family 60 60 of 60" and tab.is_focused(forest())
 }
 
+test "the arrows go round from Lar to 60 and on from Hainan to 1, and choose nobody" {
+  tab = open_game()
+  tab.click("Families")
+  expect tab.is_focused(css(lar))
+  tab.press("left")
+  expect tab.is_focused(tile(60))
+  tab.press("right")
+  expect tab.is_focused(css(lar))
+  for _ in 0..6 { tab.press("right") }
+  expect tab.texts(css(":focus strong")) == ["Hainan"]
+  tab.press("right")
+  expect tab.is_focused(tile(1))
+  expect tab.count(css(".album")) == 1 and title_on(tab) == "The Lar family 1 of 7"
+  expect tab.texts(css("[aria-current=true] strong")) == ["Lar"]
+}
+
 test "scores that can't be read don't stop the game" {
   tab = open_game()
   tab.store(:local, "scores", "[oops")

@@ -34,6 +34,28 @@ test "holding during a demonstration starts the player's own crossing" {
   expect advice_on(tab) == "Hold for Little One, while the boughs still swing!"
 }
 
+test "a demonstration waits behind a dialog, and then goes on with no hold" {
+  set_time_limit(120s)
+  tab = open_demo()
+  expect becomes_true(3s, () => tally_on(tab) == "1 of 2 over · 1 leap")
+  tab.click("How to play")
+  wait(4s)
+  expect tally_on(tab) == "1 of 2 over · 1 leap"
+  tab.click("Close")
+  expect advice_on(tab) == "This is one way across. Hold to try it yourself."
+  expect becomes_true(10s, () => tab.is_visible("Your turn"))
+  expect tab.count(css("#plate")) == 1 and tally_on(tab) == "2 of 2 over · 2 leaps"
+}
+
+test "R ends a demonstration, and Mother then waits for the player" {
+  tab = open_demo()
+  wait(each(500ms, 2500ms))
+  tab.press("r")
+  wait(3s)
+  expect advice_on(tab) == "Hold anywhere, or Space, to swing Mother."
+  expect tally_on(tab) == "0 of 2 over · 0 leaps"
+}
+
 test "each of the seven families' releases take it across in the browser" {
   set_time_limit(240s)
   tab = open_game()

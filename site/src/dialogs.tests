@@ -15,6 +15,15 @@ fn open_half_crossed() -> BrowserTab {
   tab
 }
 
+test "a dialog that's opened and closed before any hold doesn't pause the game" {
+  tab = open_game()
+  tab.click("How to play")
+  expect tab.count(css(".help")) == 1
+  tab.click("Close")
+  wait(500ms)
+  expect advice_on(tab) == "Hold anywhere, or Space, to swing Mother."
+}
+
 test "opening Families in the middle of a swing drops nobody" {
   tab = open_game()
   tab.key_down("space")

@@ -8,8 +8,9 @@ import ./rules/wild { Wild }
 
 with test_tabs
 
-fn open_study() -> BrowserTab {
+fn open_study(is_motion_reduced: Bool = false) -> BrowserTab {
   tab = open_game()
+  tab.set_reduced_motion(is_motion_reduced)
   cross_first_family(tab)
   expect becomes_true(6s, () => tab.count(css("#plate")) == 1)
   tab
@@ -22,19 +23,25 @@ fn is_pink(color: TestColor) -> Bool {
   color.r > 130 and color.b > color.g + 10 and color.r > color.b + 35
 }
 
-// How many of a grid of points on the plate have such a color, on its left and its right half.
-fn count_points(tab: BrowserTab, matches: fn(TestColor) -> Bool) -> [Int; 2] {
+// The colors at a grid of points on the plate, column by column from the left.
+fn colors_on(tab: BrowserTab) -> List<TestColor> {
   box = tab.bounding_box(css("#plate"))
-  var counts = [0, 0]
+  var colors = List<TestColor>()
   for column in 0..40 {
     for row in 5..12 {
-      color =
-        tab.color_at(css("#plate"), box.width * F64(column) / 40.0, box.height * F64(row) / 20.0)
-      if matches(color) { counts[column / 20] += 1 }
+      (x, y) = (box.width * F64(column) / 40.0, box.height * F64(row) / 20.0)
+      colors.push(tab.color_at(css("#plate"), x, y))
     }
   }
 
-  counts
+  colors
+}
+
+// How many of those points have such a color, on the plate's left and its right half.
+fn count_points(tab: BrowserTab, matches: fn(TestColor) -> Bool) -> [Int; 2] {
+  colors = colors_on(tab)
+  half = colors.size / 2
+  [colors[..half].count(matches), colors[half..].count(matches)]
 }
 
 test "a finished crossing is drawn as a study, with each gibbon on both sides of the gap" {
@@ -46,6 +53,19 @@ test "a finished crossing is drawn as a study, with each gibbon on both sides of
   wait(3s)
   expect count_points(tab, is_gold).all(count => count > 0)
   expect count_points(tab, is_pink).all(count => count > 0)
+}
+
+test "the study is whole at once with reduced motion, and otherwise develops" {
+  set_time_limit(120s)
+  is_motion_reduced = each(true, false)
+  tab = open_study(is_motion_reduced: is_motion_reduced)
+
+  // It's first drawn at the next frame.
+  wait(50ms)
+  at_first = colors_on(tab)
+  wait(3s)
+  expect (colors_on(tab) == at_first) == is_motion_reduced
+  expect count_points(tab, is_gold).all(count => count > 0)
 }
 
 test "the study can be saved, closed and seen again, and leads on to the next family" {

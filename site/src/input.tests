@@ -1,4 +1,5 @@
-// What counts as a hold, by key, mouse or finger, and what interrupts one.
+// What counts as a hold, by key, mouse or finger, and what interrupts one. test/input.py has the
+// mouse's other buttons, and a stall.
 import test_tabs { role, wait }
 import ./player {
   advice_on, backward_hold, face, forest, good_hold, hold_space, open_game, roster_on, tally_on,
@@ -98,6 +99,21 @@ test "with two fingers down, the gibbon flies when the second one lifts" {
   wait(good_hold - backward_hold)
   expect tally_on(tab) == "0 of 2 over · 0 leaps"
   tab.finger_up(finger: 2)
+  wait(1200ms)
+  expect tally_on(tab) == "1 of 2 over · 1 leap"
+}
+
+test "with Space and the mouse both down, the gibbon flies when the second one lets go" {
+  is_space_first = each(true, false)
+  tab = open_game()
+  tab.point_at(forest(), 300.0, 300.0)
+  tab.key_down("space")
+  tab.pointer_down()
+  wait(backward_hold)
+  if is_space_first { tab.key_up("space") } else { tab.pointer_up() }
+  wait(good_hold - backward_hold)
+  expect tally_on(tab) == "0 of 2 over · 0 leaps"
+  if is_space_first { tab.pointer_up() } else { tab.key_up("space") }
   wait(1200ms)
   expect tally_on(tab) == "1 of 2 over · 1 leap"
 }
