@@ -1,9 +1,9 @@
 // The dialog in which a family is chosen.
 import icons { Icon }
-import widgets/dialog
 import widgets/list_keys
 import ./art/coat { coat_of }
 import ./art/theme { theme_of }
+import ./dialogs { DialogHeader, GameDialog }
 import ./game
 import ./hud { Face }
 import ./rules/catalog { FamilyId, all_families }
@@ -11,26 +11,15 @@ import ./rules/families { Species }
 import ./rules/wild { Wild }
 import ./saved
 import ./titles { title }
-import ./tools { press_key_in_dialog }
 
 pub view Album() {
-  <dialog.Dialog
-    class="album"
-    aria-label="Families"
-    on.close={game.close_panel()}
-    on.keydown={press_key_in_dialog(event)}
-  >
-    <header>
-      <h2>"Families"</h2>
-      <button class="icon ghost" aria-label="Close" on.click={game.close_panel()}>
-        <Icon name={icons.x}/>
-      </button>
-    </header>
+  <GameDialog class="album" aria-label="Families">
+    <DialogHeader title="Families"/>
     <ul>
       for species in Species.all { <li><Card species={species}/></li> }
     </ul>
     <WildFamilies/>
-  </dialog.Dialog>
+  </GameDialog>
 }
 
 // Tab reaches every family, but there are many. So the arrows, Home and End move among them too.

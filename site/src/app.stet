@@ -1,33 +1,19 @@
-import widgets/shortcuts
 import widgets/tooltips
 import ./album { Album }
 import ./finale { Finale }
 import ./game
 import ./help { Help }
 import ./hud { Advice, Gauge, Roster, Title }
+import ./input { key_down_on_page, key_up_on_page }
 import ./speaker { BrowserSpeaker, Speaker }
-import ./stage { Stage, hold_by_key }
-import ./tools { Tools, commands, ignore_held_key, use_tool }
+import ./stage { Stage }
+import ./tools { Tools }
 import ./zoom { Viewport }
 
 with Speaker = BrowserSpeaker {}
 
-var listener = shortcuts.Listener()
-
-fn press_key(event: KeyEvent) {
-  ignore_held_key(event)
-
-  // Space still swings when nothing has the focus, but a button that has it keeps its Space.
-  if event.target_is_self { hold_by_key(event) }
-  if not event.repeat and @listener.press(event, commands) is some(tool) { use_tool(tool) }
-}
-
 view Page() {
-  <main
-    class="dark"
-    on.keydown={press_key(event)}
-    on.keyup={if event.key == " " { game.release(:space) }}
-  >
+  <main class="dark" on.keydown={key_down_on_page(event)} on.keyup={key_up_on_page(event)}>
     <Viewport has_dialog={game.panel is not none}/>
     <Stage/>
     <Title/>

@@ -1,11 +1,10 @@
 // The dialog that shows a finished crossing's motion study.
 import browser
 import icons { Icon }
-import widgets/dialog
 import ./art/plate { Caption, draw_plate, plate_height, plate_width }
+import ./dialogs { GameDialog }
 import ./game
 import ./titles { picture_name, title }
-import ./tools { press_key_in_dialog }
 import ./words { summary }
 
 const developing_ms = 2600.0
@@ -44,12 +43,7 @@ action save_picture() {
 }
 
 pub view Finale() {
-  <dialog.Dialog
-    class="finale"
-    aria-label="Motion study"
-    on.close={game.close_panel()}
-    on.keydown={press_key_in_dialog(event)}
-  >
+  <GameDialog class="finale" aria-label="Motion study">
     // The picture takes the focus, so that a Space that's still down can't press a button.
     <canvas
       id="plate"
@@ -67,7 +61,7 @@ pub view Finale() {
       <button on.click={save_picture()}><Icon name={icons.download}/>"Save the picture"</button>
       <Onward/>
     </footer>
-  </dialog.Dialog>
+  </GameDialog>
 }
 
 view Onward() {

@@ -76,13 +76,6 @@ pub fn interrupt() {
   @holders.clear()
 }
 
-task pause_when_away {
-  loop {
-    await Window.wait_for(["blur"])
-    interrupt()
-  }
-}
-
 pub fn advance(seconds: F64) {
   if @panel is not none { return }
   events = @session.advance(min(seconds, longest_frame_seconds), is_guided: saved.shows_guide)

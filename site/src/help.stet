@@ -1,22 +1,12 @@
 import icons { Icon }
-import widgets/dialog
 import widgets/shortcuts
+import ./dialogs { DialogHeader, GameDialog }
 import ./game
-import ./tools { commands, press_key_in_dialog }
+import ./tools { commands }
 
 pub view Help() {
-  <dialog.Dialog
-    class="help"
-    aria-label="How to play"
-    on.close={game.close_panel()}
-    on.keydown={press_key_in_dialog(event)}
-  >
-    <header>
-      <h2>"How to play"</h2>
-      <button class="icon ghost" aria-label="Close" on.click={game.close_panel()}>
-        <Icon name={icons.x}/>
-      </button>
-    </header>
+  <GameDialog class="help" aria-label="How to play">
+    <DialogHeader title="How to play"/>
     <ol>
       <li>
         <strong>"Hold to swing, and let go to leap. "</strong>
@@ -50,5 +40,5 @@ pub view Help() {
         "Watch this family cross"
       </button>
     </footer>
-  </dialog.Dialog>
+  </GameDialog>
 }

@@ -1,8 +1,8 @@
 // The words and gauges that lie over the forest.
 import ./art/coat { Coat, coat_of }
 import ./game
+import ./input { Holdable }
 import ./saved
-import ./stage { Holdable }
 import ./titles { hint, ordinal, title }
 import ./words { advice, gauge_label, whereabouts }
 import ./zoom

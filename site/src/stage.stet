@@ -2,9 +2,9 @@
 import browser
 import ./art/camera { Camera }
 import ./game
+import ./input { Holdable, key_down_on_forest }
 import ./saved
 import ./scene { Scenery }
-import ./zoom
 
 // More pixels than this cost frames, and add nothing that shows.
 const most_pixels = 4_200_000.0
@@ -45,12 +45,6 @@ fn fit(canvas: HTMLCanvasElement) -> Camera {
   Camera(width, height)
 }
 
-pub fn hold_by_key(event: KeyEvent) {
-  if event.key != " " { return }
-  event.prevent_default()
-  if not event.repeat { game.press(:space) }
-}
-
 pub view Stage() {
   <Holdable>
     <canvas
@@ -60,30 +54,7 @@ pub view Stage() {
       tabindex="0"
       autofocus
       on.mount={await animate(element)}
-      on.keydown={hold_by_key(event)}
+      on.keydown={key_down_on_forest(event)}
     ></canvas>
   </Holdable>
-}
-
-fn hold_by_pointer(event: PointerEvent) {
-  if event.touch and zoom.takes_finger() { return }
-  if event.button == 0 { game.press(:pointer(event.id)) }
-}
-
-// Holding a finger or the mouse on what's in it swings the gibbon.
-pub view Holdable(children: view()) {
-  <div
-    class="holdable"
-    class.zoomed={zoom.is_zoomed_in}
-    on.pointerdown={hold_by_pointer(event)}
-    // With this handler, it hears a release that happens outside it.
-    on.pointermove={}
-    on.pointerup={game.release(:pointer(event.id))}
-    on.pointercancel={game.interrupt()}
-    // The browser would take the lift for a tap on a dialog that has opened under the finger.
-    on.touchend={if game.panel is not none { event.prevent_default() }}
-    on.contextmenu.prevent={}
-  >
-    children()
-  </div>
 }

@@ -1,4 +1,4 @@
-// The buttons in the corner, and the keys that do the same things.
+// The buttons in the corner, and what each does. input.stet hears their keys.
 import icons { Icon }
 import widgets/shortcuts { Command }
 import ./game
@@ -27,20 +27,6 @@ pub fn use_tool(tool: Tool) {
   }
 
   sound.wake()
-}
-
-// A held key repeats wherever the focus has gone since, and the browser would have it press a
-// button there that nobody chose.
-pub fn ignore_held_key(event: KeyEvent) {
-  if event.repeat and event.key is (" " | "Enter") { event.prevent_default() }
-}
-
-// A key never leaves a dialog, but the song goes on behind one. So each lets the sound's key work.
-pub fn press_key_in_dialog(event: KeyEvent) {
-  ignore_held_key(event)
-  var listener = shortcuts.Listener()
-  usable = commands.filter(command => command.id == :sound)
-  if not event.repeat and listener.press(event, usable) is some(tool) { use_tool(tool) }
 }
 
 // Space presses a button that has the focus, so the mouse gives none the focus, and a key's press

@@ -9,6 +9,8 @@ pub var is_zoomed_in = false
 // Whether a finger has tried the forest since the page was zoomed in.
 pub var needs_pinch = false
 
+// This is the viewport tag that counts. It replaces the one in index.html as the page starts.
+//
 // A phone goes back to the page's initial scale whenever the page gives it a new one. So there's
 // none while a dialog is open. A maximum scale wouldn't do, since browsers may ignore it.
 pub view Viewport(has_dialog: Bool) {
@@ -17,12 +19,8 @@ pub view Viewport(has_dialog: Bool) {
   <meta name="viewport" content="width=device-width{scale}"/>
 }
 
-// Some browsers stay zoomed in all the same. There a finger is left to the browser, so that it can
-// drag and pinch.
-pub fn takes_finger() -> Bool {
-  @needs_pinch = @is_zoomed_in
-  @is_zoomed_in
-}
+// Some browsers stay zoomed in all the same. This has the advice say so, until the zoom is gone.
+pub fn ask_for_pinch() { @needs_pinch = true }
 
 task follow_zoom {
   viewport = window.visual_viewport else return
