@@ -75,7 +75,7 @@ pub view Advice() {
 
 pub view Gauge() {
   live percent = percent_of(game.session.crossing.swing())
-  live mark = percent_of(game.session.crossing.least_swing)
+  live mark = percent_of(game.session.crossing.mark)
 
   <div class="gauge" class.enough={game.session.outlook.is_swing_enough(game.session.crossing)}>
     <div

@@ -115,7 +115,7 @@ const heights = [320, 400, 480, 481, 560]
 // tools are the largest.
 test "any window of at least 320 by 400, or 568 by 320, shows everything" with test_tabs {
   set_time_limit(240s)
-  expect all_families.all(id => id.family().members.size <= 6 and id.family().least_swing <= 62.0)
+  expect all_families.all(id => id.family().members.size <= 6 and id.family().mark <= 62.0)
   tab = open_game("/?wild=55", is_touch: true)
   reach_longest_advice(tab, wild_55_releases, "Grandmother")
 

@@ -151,7 +151,7 @@ test "the advice names the one who does come, and never blames a swing that's ov
       _ = crossing.tick(tick >= wait)
       outlook.follow(crossing)
       line = advice(crossing, outlook, is_guided: true)
-      if line.contains("too little swing") { expect crossing.swing() < crossing.least_swing }
+      if line.contains("too little swing") { expect crossing.swing() < crossing.mark }
       if is_giving_up(line) and line != last_line {
         expect line.contains(next_lender(copy crossing).title)
       }

@@ -58,7 +58,7 @@ fn others_across(id: FamilyId, family: Family) -> Crossing {
 
 // The swing has died too. With patience and a mark of 0, nobody has gone back to help.
 fn left_alone(id: FamilyId) -> Crossing {
-  var crossing = others_across(id, Family { ..id.family(), least_swing: 0.0 })
+  var crossing = others_across(id, Family { ..id.family(), mark: 0.0 })
   wait_patiently(edit crossing, dying_ticks)
   expect crossing.troop.line == [:little_one] and crossing.troop.climbers.is_empty()
   crossing
@@ -91,7 +91,7 @@ test "holding Little One for over a minute gives it no chance, once its helper i
 // Whether the bounce of a helper climbing onto the near bough gives Little One a chance, if it
 // starts to swing `late` ticks after the helper has set out.
 fn has_chance_from_bounce(id: FamilyId, alone: Crossing, late: Int) -> Bool {
-  var crossing = with_mark(alone, id.family().least_swing)
+  var crossing = with_mark(alone, id.family().mark)
   expect crossing.tick(false) is some(:went_back(_))
   _ = run(edit crossing, late)
   while crossing.tick(true) is not some(:rejoined(_)) {}
@@ -124,7 +124,7 @@ test "however the game is played, Little One has no chance with under half the m
   for fumble in fumbles[..min(fumbles.size, 12)] {
     _ = run(edit crossing, Int(fumble.wait) * 8)
     for _ in 0..Int(fumble.hold) * 4 {
-      is_faint = crossing.swing() < crossing.least_swing / 2.0
+      is_faint = crossing.swing() < crossing.mark / 2.0
       if is_faint and crossing.troop.line.first() == :little_one {
         expect after_catch(copy crossing) is none
       }
@@ -141,7 +141,7 @@ test "a last lender who leaves less than the mark gives Little One no fair chanc
 ) {
   set_time_limit(120s)
   crossing = at_little_ones_turn(with_little_one_last(either(species, wild)), seed)
-  if crossing.swing() >= crossing.least_swing { return }
+  if crossing.swing() >= crossing.mark { return }
   expect chances_within(crossing, 10 * ticks_per_second).all(chance => chance.size() < fair_chance)
 }
 
@@ -149,7 +149,7 @@ test "in the Agile family, a helper's weight can give a fair chance after a leap
   var crossing = after_catches(Species.agile.family(), 1, 1)
   _ = run(edit crossing, 260)
   landed = after_catch_at(crossing, 835)
-  expect landed.now() == 930 and landed.swing() < landed.least_swing
+  expect landed.now() == 930 and landed.swing() < landed.mark
 
   // Father is back on the bough at tick 1410.
   expect chances_within(landed, 1200).map(chance => (chance.first, chance.last)) == [(1465, 1475)]

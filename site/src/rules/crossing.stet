@@ -20,9 +20,9 @@ pub const shortest_hold = 24
 const kick_share = 0.04
 const wrench = 130.0
 
-// `members` is the order that they line up in. With less swing than `least_swing` in the boughs,
-// Little One stops hoping, and lets someone bigger go first.
-pub data Family { members: List<Gibbon>, setting: Setting, least_swing: F64 }
+// `members` is the order that they line up in. `mark` is the line on the gauge. With less swing
+// than that in the boughs, Little One stops hoping, and lets someone bigger go first.
+pub data Family { members: List<Gibbon>, setting: Setting, mark: F64 }
 
 // What the first in line is doing. Each `since` is a tick.
 pub type Turn =
@@ -44,10 +44,10 @@ pub type Crossing {
   pub readonly troop: Troop,
   pub readonly turn: Turn = :hanging,
   pub readonly leaps: Int = 0,
-  pub readonly least_swing: F64,
-  // Once the swing has fallen below that, or has no chance left for Little One, it counts as spent
-  // until the next leap. Otherwise Little One would change its mind at every gust, and whenever
-  // someone climbed onto the bough.
+  pub readonly mark: F64,
+  // Once the swing has fallen under the mark, or has no chance left for Little One, it counts as
+  // spent until the next leap. Otherwise Little One would change its mind at every gust, and
+  // whenever someone climbed onto the bough.
   pub readonly is_swing_spent: Bool = true,
   // The chance that Little One is waiting for. A look ahead is slow, so this is kept until it has
   // gone by, or the player takes hold or leaps.
@@ -62,7 +62,7 @@ pub fn Crossing.new(family: Family, now: Int = 0) -> Crossing {
   Crossing {
     clearing: Clearing(family.setting, resting_loads(troop), now: now),
     troop,
-    least_swing: family.least_swing,
+    mark: family.mark,
   }
 }
 
@@ -207,7 +207,7 @@ fn Crossing.regroup(edit self) -> Event? {
   }
 
   if @turn is :flying(_, _) { return none }
-  if @swing() < @least_swing { @is_swing_spent = true }
+  if @swing() < @mark { @is_swing_spent = true }
   if not @is_little_one_stuck() { return none }
   if @troop.line.size > 1 and @turn == :hanging {
     @troop.step_aside()

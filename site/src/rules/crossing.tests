@@ -1,7 +1,7 @@
 import ./plays { events_in, run }
 
 fn family_of(members: [Gibbon]) -> Crossing {
-  Crossing(Family { members, setting: Setting { width: 330.0, wind: 0.0 }, least_swing: 45.0 })
+  Crossing(Family { members, setting: Setting { width: 330.0, wind: 0.0 }, mark: 45.0 })
 }
 
 // Holds for `ticks`, lets go, and returns how the leap ended.
@@ -113,6 +113,6 @@ test "Little One is never taken off the tip while it's held" {
 }
 
 // No other file has the right to write these fields, so plays.tests sets up crossings through this.
-pub fn rebuilt(crossing: Crossing, clearing: Clearing, troop: Troop, least_swing: F64) -> Crossing {
-  Crossing { ..crossing, clearing, troop, least_swing }
+pub fn rebuilt(crossing: Crossing, clearing: Clearing, troop: Troop, mark: F64) -> Crossing {
+  Crossing { ..crossing, clearing, troop, mark }
 }

@@ -18,37 +18,37 @@ fn Species.draft(self) -> Family {
     :lar => Family {
       members: [:mother, :little_one],
       setting: Setting { width: 325.0, give: 3.0, wind: 3.0 },
-      least_swing: 46.0,
+      mark: 46.0,
     }
     :agile => Family {
       members: [:father, :mother, :little_one],
       setting: Setting { width: 335.0, give: 2.4 },
-      least_swing: 50.0,
+      mark: 50.0,
     }
     :yellow_cheeked => Family {
       members: [:father, :mother, :brother, :little_one],
       setting: Setting { width: 345.0, give: 1.8, wind: 14.0 },
-      least_swing: 54.0,
+      mark: 54.0,
     }
     :silvery => Family {
       members: [:grandmother, :brother, :mother, :little_one],
       setting: Setting { width: 300.0, rise: 30.0, give: 1.6, wind: 7.0 },
-      least_swing: 54.0,
+      mark: 54.0,
     }
     :pileated => Family {
       members: [:father, :sister, :mother, :brother, :little_one],
       setting: Setting { width: 345.0, give: 1.6, near_period: 2.8, far_period: 2.3 },
-      least_swing: 54.0,
+      mark: 54.0,
     }
     :hoolock => Family {
       members: [:father, :mother, :grandmother, :sister, :little_one],
       setting: Setting { width: 390.0, rise: -35.0, give: 1.6, near_period: 3.0, far_period: 3.0 },
-      least_swing: 62.0,
+      mark: 62.0,
     }
     :hainan => Family {
       members: [:father, :mother, :grandmother, :brother, :sister, :little_one],
       setting: Setting { width: 348.0, give: 1.25, far_period: 2.7, wind: 10.0 },
-      least_swing: 58.0,
+      mark: 58.0,
     }
   }
 }

@@ -3,7 +3,7 @@ import ./crossing { Crossing }
 import ./forecast { after_catch, fair_chance, next_chance }
 import ./time { ticks_per_second }
 
-// Swing fades while Little One gets ready, so a leap has to leave this many times its least.
+// Swing fades while Little One gets ready, so a leap has to leave this many times the mark.
 const plenty = 1.8
 
 // After a gold leap, Little One's chance comes within this many ticks of the landing.
@@ -89,6 +89,6 @@ fn opening_at(crossing: Crossing) -> Opening? {
 // has to be a fair chance ahead, for a player who takes hold by the time that it reaches the tip.
 fn lends_enough(landed: Crossing) -> Bool {
   if landed.is_little_one_over() { return true }
-  if landed.swing() < plenty * landed.least_swing { return false }
+  if landed.swing() < plenty * landed.mark { return false }
   not landed.is_little_one_next() or next_chance(copy landed, fair_chance, longest_wait) is not none
 }

@@ -23,7 +23,7 @@ pub fn Outlook.follow(edit self, crossing: Crossing) {
   }
 
   // A fading swing crosses the mark many times. This never changes back, so the advice is steady.
-  if self == :too_little and crossing.swing() >= crossing.least_swing { self = :no_chance }
+  if self == :too_little and crossing.swing() >= crossing.mark { self = :no_chance }
 }
 
 fn look_ahead(crossing: Crossing) -> Chance? {
@@ -52,5 +52,5 @@ fn Outlook.is_stale(self, crossing: Crossing) -> Bool {
 
 // Whether the gauge is lit.
 pub fn Outlook.is_swing_enough(self, crossing: Crossing) -> Bool {
-  crossing.swing() >= crossing.least_swing and not crossing.is_swing_spent and self != :no_chance
+  crossing.swing() >= crossing.mark and not crossing.is_swing_spent and self != :no_chance
 }

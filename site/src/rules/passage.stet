@@ -162,7 +162,7 @@ pub proof fn swing_is_spent_below_the_mark(before: Crossing, is_held: Bool) {
   after = patient_outcome(before, is_held).after
   was_spent = before.is_swing_spent
 
-  claim identical(after.least_swing, before.least_swing)
+  claim identical(after.mark, before.mark)
   claim match patient_outcome(before, is_held).event {
     some(:took_off(_)) => not after.is_swing_spent
     some(:caught(_, _) | :missed(_) | :rejoined(_)) => after.is_swing_spent == was_spent
@@ -177,7 +177,7 @@ pub proof fn swing_is_spent_below_the_mark(before: Crossing, is_held: Bool) {
 
 // While a gibbon is in the air, its landing may yet add to the swing.
 spec fn is_under_the_mark(crossing: Crossing, loads: Loads) -> Bool {
-  crossing.turn is not :flying(_, _) and crossing.clearing.swing(loads) < crossing.least_swing
+  crossing.turn is not :flying(_, _) and crossing.clearing.swing(loads) < crossing.mark
 }
 
 // A real tick differs from a patient one in just this. On Little One's turn, the swing is also
@@ -192,7 +192,7 @@ pub proof fn swing_is_spent_without_a_chance(before: Crossing, is_held: Bool) {
     and identical(after.clearing, unjudged.clearing)
     and identical(after.troop, unjudged.troop)
     and identical(after.turn, unjudged.turn)
-    and identical(after.least_swing, unjudged.least_swing)
+    and identical(after.mark, unjudged.mark)
 
   claim if is_up and not is_waiting and not unjudged.is_swing_spent {
     after.awaited == chance_on_this_swing(unjudged)

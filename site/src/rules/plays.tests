@@ -116,8 +116,8 @@ pub fn after_hardest_miss(crossing: Crossing) -> Crossing {
 }
 
 // The same crossing with another mark, so that a test can choose when help sets out.
-pub fn with_mark(crossing: Crossing, least_swing: F64) -> Crossing {
-  rebuilt(crossing, crossing.clearing, crossing.troop, least_swing)
+pub fn with_mark(crossing: Crossing, mark: F64) -> Crossing {
+  rebuilt(crossing, crossing.clearing, crossing.troop, mark)
 }
 
 // The family's trees at the tick `now`, with only `members` there, all in line.
@@ -130,5 +130,5 @@ pub fn at_rest(family: Family, line: [Gibbon], now: Int) -> Crossing {
   var troop = Troop(family.members.filter(gibbon => not line.has(gibbon)) + line)
   while troop.line.size > line.size { troop.land() }
   clearing = Clearing(family.setting, resting_loads(troop), now: now)
-  rebuilt(Crossing(family), clearing, troop, family.least_swing)
+  rebuilt(Crossing(family), clearing, troop, family.mark)
 }

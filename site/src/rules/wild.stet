@@ -7,7 +7,7 @@ import ./families { Species }
 import ./gibbon { Gibbon }
 
 // A family wears the coats and sky of its `species`. The columns from `width` to `wind` are its
-// Setting, where `near` and `far` are the periods, and `mark` is its least swing. If the rules are
+// Setting, where `near` and `far` are the periods. If the rules are
 // retuned, solver.tests can find new `releases`. Scores and addresses go by a row's number.
 pub table Wild | species: Species | width: F64 | rise: F64 | give: Give | near: F64 | far: F64
     | wind: F64 | mark: F64 | members: List<Gibbon> | releases: List<Int> {
@@ -83,7 +83,7 @@ fn Wild.draft(self) -> Family {
     wind: @wind,
   }
 
-  Family { members: @members, setting, least_swing: @mark }
+  Family { members: @members, setting, mark: @mark }
 }
 
 // This is worked out as the page is built, and the build fails if a family has no way across.
