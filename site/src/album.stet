@@ -6,9 +6,7 @@ import ./art/theme { theme_of }
 import ./dialogs { DialogHeader, GameDialog }
 import ./game
 import ./hud { Face }
-import ./rules/catalog { FamilyId, all_families }
-import ./rules/families { Species }
-import ./rules/wild { Wild }
+import ./rules/families { FamilyId, named_families, wild_families }
 import ./saved
 import ./titles { title }
 
@@ -16,7 +14,7 @@ pub view Album() {
   <GameDialog class="album" aria-label="Families">
     <DialogHeader title="Families"/>
     <ul>
-      for species in Species.all { <li><Card species={species}/></li> }
+      for id in named_families { <li><Card id={id}/></li> }
     </ul>
     <WildFamilies/>
   </GameDialog>
@@ -25,13 +23,13 @@ pub view Album() {
 // Tab reaches every family, but there are many. So the arrows, Home and End move among them too.
 fn move_focus(event: KeyEvent, from: Size) {
   move = list_keys.move_for(event.key, :row) else return
-  to = list_keys.item_after(move, from, all_families.size, :wrap, _ => true) else return
+  to = list_keys.item_after(move, from, FamilyId.all.size, :wrap, _ => true) else return
   event.prevent_default()
   Window.focus("family-{to}")
 }
 
 view Choice(id: FamilyId, children: view(), ...button) {
-  index = all_families.find(id) else return
+  index = Int(id)
   is_current = id == game.session.id
 
   <button
@@ -47,9 +45,8 @@ view Choice(id: FamilyId, children: view(), ...button) {
   </button>
 }
 
-view Card(species: Species) {
-  id = FamilyId.named(species)
-  members = species.family().members
+view Card(id: FamilyId) {
+  (species, members) = (id.species, id.family().members)
   (sky, mist) = (theme_of(species).sky, theme_of(species).mist)
 
   <Choice id={id}>
@@ -77,23 +74,22 @@ fn standing(id: FamilyId) -> Text {
 }
 
 view WildFamilies() {
-  crossed = Wild.all.count(wild => saved.scores.best(:wild(wild)) is not none)
-  perfect = Wild.all.count(wild => saved.scores.is_perfect(:wild(wild)))
+  crossed = wild_families.count(id => saved.scores.best(id) is not none)
+  perfect = wild_families.count(id => saved.scores.is_perfect(id))
 
   <section class="wild" aria-label="Wild families">
     <header>
       <h3>"Wild families"</h3>
-      <p>"{crossed} of {Wild.all.size} crossed, {perfect} perfect"</p>
+      <p>"{crossed} of {wild_families.size} crossed, {perfect} perfect"</p>
     </header>
     <ul>
-      for wild in Wild.all { <li><Tile wild={wild}/></li> }
+      for id in wild_families { <li><Tile id={id}/></li> }
     </ul>
   </section>
 }
 
-view Tile(wild: Wild) {
-  id = FamilyId.wild(wild)
-  sky = theme_of(wild.species).sky
+view Tile(id: FamilyId) {
+  sky = theme_of(id.species).sky
   (best, is_perfect) = (saved.scores.best(id), saved.scores.is_perfect(id))
 
   <Choice id={id} aria-label="{title(id)}. {standing(id)}">
@@ -104,7 +100,7 @@ view Tile(wild: Wild) {
       style.--sky="rgb({sky.red} {sky.green} {sky.blue})"
     >
       <b>
-        "{wild.number()}"
+        "{id.number()}"
         if is_perfect {
           <Icon name={icons.star}/>
         } else if best is not none {
@@ -112,7 +108,7 @@ view Tile(wild: Wild) {
         }
       </b>
       match best {
-        none => "{wild.members.size} to cross"
+        none => "{id.members.size} to cross"
         some(_) if is_perfect => "Perfect"
         some(leaps) => "{leaps} leaps"
       }

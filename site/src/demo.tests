@@ -1,8 +1,7 @@
 // "Watch this family cross", which plays a family's stored releases.
 import test_tabs { BrowserTab, becomes_true, css, wait }
 import ./player { advice_on, choose_family, good_hold, hold_space, open_game, tally_on, watch_demo }
-import ./rules/families { Species }
-import ./rules/wild { Wild }
+import ./rules/families { named_families, wild_families }
 
 with test_tabs
 
@@ -61,9 +60,9 @@ test "each of the seven families' releases take it across in the browser" {
   tab = open_game()
   tab.resize(480, 360)
   tab.set_frame_rate(10)
-  for species in Species.all {
-    size = species.family().members.size
-    choose_family(tab, species.title)
+  for id in named_families {
+    size = id.family().members.size
+    choose_family(tab, id.species.title)
     tab.press("?")
     wait(1s)
     tab.click("Watch this family cross")
@@ -77,7 +76,7 @@ test "each wild family's releases take it across in the browser" {
   first = each(0..10) * 6
   tab = open_game()
   tab.resize(320, 240)
-  for wild in Wild.all[first..first + 6] {
+  for wild in wild_families[first..first + 6] {
     size = wild.members.size
     tab.visit("/?wild={wild.number()}")
     tab.set_frame_rate(10)

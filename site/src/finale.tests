@@ -3,8 +3,7 @@ import ./player {
   advice_on, choose_family, cross_by, cross_first_family, forest, open_game, tally_on, title_on,
   watch_demo,
 }
-import ./rules/families { Species }
-import ./rules/wild { Wild }
+import ./rules/families { FamilyId }
 
 with test_tabs
 
@@ -90,7 +89,7 @@ test "Hainan leads on to the first wild family" {
   set_time_limit(120s)
   tab = open_game()
   choose_family(tab, "Hainan")
-  cross_by(tab, Species.hainan.checked().releases)
+  cross_by(tab, FamilyId.hainan.checked().releases)
   tab.click("See the motion study")
   tab.click("Next family")
   expect title_on(tab) == "Wild family 1 1 of 60" and tab.address() == "/?wild=1"
@@ -113,7 +112,7 @@ test "the last wild family earns its own score only when it's played, and leads 
   expect tab.texts(css(".wild p")) == ["0 of 60 crossed, 0 perfect"]
 
   tab.press("escape")
-  cross_by(tab, Wild.wild_60.releases)
+  cross_by(tab, FamilyId.wild_60.releases)
   tab.click("See the motion study")
   tab.click("All the families")
   expect tab.texts(css(".wild p")) == ["1 of 60 crossed, 1 perfect"]

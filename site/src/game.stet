@@ -1,7 +1,7 @@
 // The page's state, and what the player can do to it.
 import ./address { family_in_address, show_in_address }
 import ./calls { notes_for, song_of }
-import ./rules/catalog { FamilyId }
+import ./rules/families { FamilyId }
 import ./saved
 import ./session { Session }
 import ./sound

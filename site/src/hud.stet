@@ -34,7 +34,7 @@ pub view Roster() {
           <li class="is-{place.name}" style.--size={gibbon.size}>
             // A tooltip that's showing doesn't follow its text, so each place has its own element.
             <div key={place} data-tip={label}>
-              <Face coat={coat_of(@id.species(), gibbon)}/>
+              <Face coat={coat_of(@id.species, gibbon)}/>
             </div>
             <span class="sr-only">{label}</span>
           </li>

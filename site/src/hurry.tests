@@ -1,9 +1,8 @@
 // Hurrying a climb, tick by tick. tools.tests has the button and the key.
-import ./rules/catalog { FamilyId, all_families }
 import ./rules/crossing { Crossing, Event }
-import ./rules/families { Species }
+import ./rules/families { FamilyId }
+import ./rules/plays { Named, Wild }
 import ./rules/time { tick_seconds }
-import ./rules/wild { Wild }
 import ./session { Session }
 
 // Plays on to the tick `until`, holding up to the last of `releases` but for each of them, and not
@@ -40,10 +39,10 @@ fn Session.seconds_until_back(edit self, count: Int = 1) -> F64 {
 }
 
 test "a press with nobody climbing isn't remembered, and Mother is back when she always was" {
-  var session = Session(:named(:lar))
+  var session = Session(:lar)
   expect not session.can_hurry()
   session.hurry()
-  expect session == Session(:named(:lar))
+  expect session == Session(:lar)
   expect session.play([42], 141) == [(42, :took_off(:mother)), (141, :missed(:mother))]
   var timed = copy session
   expect timed.seconds_until_back().is_near(4.0, 0.02)
@@ -52,7 +51,7 @@ test "a press with nobody climbing isn't remembered, and Mother is back when she
 
 test "in every family, one who missed is seen to climb, and is back within a second" {
   (frames_a_second, is_guided) = each((10, true), (60, false))
-  var session = idle_after(each(all_families), [42], 42)
+  var session = idle_after(each(FamilyId.all), [42], 42)
   while session.crossing.troop.climbers.is_empty() {
     expect not session.can_hurry()
     _ = session.advance(tick_seconds)
@@ -73,7 +72,7 @@ test "in every family, one who missed is seen to climb, and is back within a sec
 }
 
 test "a helper who has gone back can be hurried" {
-  var session = idle_after(:named(:lar), [136], 1279)
+  var session = idle_after(:lar, [136], 1279)
   expect not session.can_hurry()
   expect session.play([], 1280) == [(1280, :went_back(:mother))]
   session.hurry()
@@ -81,7 +80,7 @@ test "a helper who has gone back can be hurried" {
 }
 
 test "a press while Mother swings does nothing, and Father is back when he always was" {
-  var session = Session(:named(:agile))
+  var session = Session(:agile)
   expect session.play([60], 153).last() == (153, :missed(:father))
   session.hold()
   _ = session.play([], 240)
@@ -93,7 +92,7 @@ test "a press while Mother swings does nothing, and Father is back when he alway
 }
 
 test "taking hold ends a hurry within the frame, so that a tap is still no leap" {
-  var session = idle_after(:named(:agile), [60], 230)
+  var session = idle_after(:agile, [60], 230)
   session.hurry()
   _ = session.advance(0.1)
   start = session.crossing.now()
@@ -108,7 +107,7 @@ test "taking hold ends a hurry within the frame, so that a tap is still no leap"
 }
 
 test "one press is for both of two climbers, and a second adds nothing" {
-  var session = idle_after(:named(:agile), [60, 270], 420)
+  var session = idle_after(:agile, [60, 270], 420)
   expect session.crossing.troop.climbers.map(climber => climber.gibbon) == [:father, :mother]
   session.hurry()
   _ = session.advance(0.1)
@@ -118,7 +117,7 @@ test "one press is for both of two climbers, and a second adds nothing" {
 }
 
 test "Little One can be hurried, and a helper who sets out at the next tick takes its time" {
-  var session = idle_after(:named(:lar), [136, 1100], 1187)
+  var session = idle_after(:lar, [136, 1100], 1187)
   var waited = copy session
   expect waited.play([], 1668) == [(1667, :rejoined(:little_one)), (1668, :went_back(:mother))]
   session.hurry()
@@ -128,7 +127,7 @@ test "Little One can be hurried, and a helper who sets out at the next tick take
 
 test "a helper who sets out during a hurry needs a press of its own" {
   is_pressed = each(true, false)
-  var session = idle_after(:named(:lar), [136, 900], 1033)
+  var session = idle_after(:lar, [136, 900], 1033)
   session.hurry()
   expect session.play([], 1400) == [(1400, :went_back(:mother))]
   if is_pressed { session.hurry() }
@@ -140,7 +139,7 @@ test "a helper who sets out during a hurry needs a press of its own" {
 
 test "a pause holds a hurry up, and a press during one does nothing" {
   is_hurried = each(true, false)
-  var session = idle_after(:wild(:wild_26), [151, 405, 885, 1100], 1202)
+  var session = idle_after(:wild_26, [151, 405, 885, 1100], 1202)
   if is_hurried { session.hurry() }
   session.interrupt()
   expect not session.can_hurry()
@@ -156,12 +155,12 @@ data Move { frames: u8, is_held: Bool, presses_hurry: Bool }
 
 // The model is a crossing that's given the same holds at the same ticks, and knows of no hurry.
 test "hurrying changes only how soon the ticks come, and only for the climbs that it's for" (
-  species: Species,
+  named: Named,
   wild: Wild,
   moves: [Move; 24],
 ) {
   set_time_limit(120s)
-  id = each(FamilyId.named(species), :wild(wild))
+  id = each(named, wild)
   var session = idle_after(id, [42], 42), crossing = copy session.crossing
   var climbs_to_hurry = 0
   for move in moves {

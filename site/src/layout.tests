@@ -3,8 +3,8 @@ import test_tabs { BoundingBox, BrowserTab, becomes_true, css, wait }
 import ./art/camera { Camera }
 import ./art/cast { Cast }
 import ./player { advice_on, card, open_game, release_at, roster_on }
-import ./rules/catalog { all_families }
 import ./rules/crossing { Crossing, Family }
+import ./rules/families { FamilyId }
 import ./rules/vector { Vector }
 
 // In the rules' units, the gibbon on the tip hangs no lower than this while the boughs are at rest.
@@ -12,7 +12,7 @@ const lowest_on_tip = 170.0
 
 test "whoever is on the tip hangs no lower than the layout allows, with the whole family behind" {
   set_time_limit(120s)
-  for id in all_families {
+  for id in FamilyId.all {
     family = id.family()
     for first in family.members {
       members = [first] + family.members.filter(gibbon => gibbon != first)
@@ -115,7 +115,7 @@ const heights = [320, 400, 480, 481, 560]
 // tools are the largest.
 test "any window of at least 320 by 400, or 568 by 320, shows everything" with test_tabs {
   set_time_limit(240s)
-  expect all_families.all(id => id.family().members.size <= 6 and id.family().mark <= 62.0)
+  expect FamilyId.all.all(id => id.family().members.size <= 6 and id.family().mark <= 62.0)
   tab = open_game("/?wild=55", is_touch: true)
   reach_longest_advice(tab, wild_55_releases, "Grandmother")
 

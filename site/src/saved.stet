@@ -1,7 +1,7 @@
 // What the browser remembers between visits.
 import json { Json }
 import storage
-import ./rules/catalog { FamilyId }
+import ./rules/families { FamilyId }
 import ./scores { Scores }
 
 data Choices { shows_guide: Bool = true, has_sound: Bool = true }

@@ -10,7 +10,7 @@ import ./art/figure { draw_gibbon }
 import ./art/theme { theme_of }
 import ./art/thicket { paint_thicket }
 import ./art/tree { draw_tree }
-import ./rules/families { Species }
+import ./rules/species { Species }
 import ./session { Session }
 
 // The still layers, painted for one family's forest at one size.

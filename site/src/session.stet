@@ -2,9 +2,9 @@
 import ./art/air { Air }
 import ./art/cast { Cast }
 import ./art/study { Study }
-import ./rules/catalog { FamilyId }
 import ./rules/checked
 import ./rules/crossing { Crossing, Event, shortest_hold }
+import ./rules/families { FamilyId }
 import ./rules/guide { Guide }
 import ./rules/laws { ticked }
 import ./rules/outlook { Outlook }

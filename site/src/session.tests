@@ -1,22 +1,19 @@
-import ./rules/catalog { all_families }
-import ./rules/families { Species }
-import ./rules/plays { Fumble, run, run_until }
-import ./rules/wild { Wild }
+import ./rules/plays { Fumble, Named, Wild, run, run_until }
 import ./words { advice }
 
 test "a crossing goes the same way at any frame rate" {
   frames_a_second = each(20, 60, 144)
-  var session = Session(:named(:lar))
+  var session = Session(:lar)
   session.hold()
   for _ in 0..frames_a_second * 3 { _ = session.advance(1.0 / F64(frames_a_second)) }
 
-  var crossing = Crossing(Species.lar.family())
+  var crossing = Crossing(FamilyId.lar.family())
   _ = run_until(edit crossing, session.crossing.now(), is_held: true)
   expect 359 <= crossing.now() <= 360 and session.crossing == crossing
 }
 
 test "a release isn't lost if the player presses again before the next frame" {
-  var session = Session(:named(:lar))
+  var session = Session(:lar)
   session.hold()
   _ = session.advance(1.1)
   session.let_go()
@@ -35,12 +32,12 @@ fn Session.run_frames(edit self, count: Int) {
 }
 
 test "a gibbon leaps just when it's let go on purpose, however the holds are interrupted" (
-  species: Species,
+  named: Named,
   wild: Wild,
   gestures: List<Gesture>,
 ) {
   set_time_limit(120s)
-  var session = Session(each(FamilyId.named(species), :wild(wild)))
+  var session = Session(each(named, wild))
   for gesture in gestures[..min(gestures.size, 12)] {
     leaps = session.crossing.leaps
     frames = Int(gesture.hold) % if gesture.is_brief { 8 } else { 50 }
@@ -70,7 +67,7 @@ fn opening_seconds(take session: Session, is_guided: Bool) -> F64 {
 }
 
 test "with the guide, Little One's opening lasts a quarter of a second" {
-  var session = Session(:named(:lar))
+  var session = Session(:lar)
   session.hold()
   _ = session.advance(1.1)
   session.let_go()
@@ -80,7 +77,7 @@ test "with the guide, Little One's opening lasts a quarter of a second" {
 }
 
 test "a demonstration takes its family across without a miss, whatever the player does" {
-  id = each(all_families)
+  id = each(FamilyId.all)
   var session = Session(id, is_demo: true)
   for frame in 0..1800 {
     if frame % 50 == 0 { session.let_go() } else { session.hold() }
@@ -91,7 +88,7 @@ test "a demonstration takes its family across without a miss, whatever the playe
 }
 
 test "the boughs on the page move by the rules alone, however long a crossing takes" {
-  id = each(all_families)
+  id = each(FamilyId.all)
   var session = Session(id), crossing = Crossing(id.family())
   for frame in 0..900 {
     // A leap every three seconds catches now and then, and misses otherwise.
@@ -118,12 +115,12 @@ fn Session.is_told_to_let_go(self) -> Bool {
 }
 
 test "after any mistakes, one who only follows the fan and the advice gets the family over" (
-  species: Species,
+  named: Named,
   wild: Wild,
   fumbles: List<Fumble>,
 ) {
   set_time_limit(120s)
-  var session = Session(each(FamilyId.named(species), :wild(wild)))
+  var session = Session(each(named, wild))
   for fumble in fumbles[..min(fumbles.size, 8)] {
     session.run(Int(fumble.wait) * 3)
     session.hold()

@@ -14,7 +14,7 @@ var is_scenery_blank = false
 
 fn animate(canvas: HTMLCanvasElement) {
   pen = canvas.get_context("2d") else return
-  var scenery = Scenery(game.session.id.species(), fit(canvas))
+  var scenery = Scenery(game.session.id.species, fit(canvas))
   for layer in [scenery.back, scenery.front] {
     layer.on_contextrestored(_ => @is_scenery_blank = true)
   }
@@ -22,7 +22,7 @@ fn animate(canvas: HTMLCanvasElement) {
   var last_frame = await Window.next_frame()
   loop {
     camera = fit(canvas)
-    species = game.session.id.species()
+    species = game.session.id.species
     if @is_scenery_blank or camera != scenery.camera or species != scenery.species {
       scenery.paint(species, camera)
       @is_scenery_blank = false

@@ -1,46 +1,43 @@
 // What the page calls each family, and says of it.
-import ./rules/catalog { FamilyId }
 import ./rules/clearing { Setting }
-import ./rules/families { Species }
+import ./rules/families { FamilyId, named_families, wild_families }
 import ./rules/gibbon { Gibbon }
-import ./rules/wild { Wild }
 
 pub fn title(id: FamilyId) -> Text {
-  match id {
-    :named(species) => "The {species.title} family"
-    :wild(wild) => "Wild family {wild.number()}"
-  }
+  if id.is_wild() { "Wild family {id.number()}" } else { "The {id.species.title} family" }
 }
 
 pub fn ordinal(id: FamilyId) -> Text {
-  match id {
-    :named(species) => "{Int(species) + 1} of {Species.all.size}"
-    :wild(wild) => "{wild.number()} of {Wild.all.size}"
-  }
+  count = if id.is_wild() { wild_families.size } else { named_families.size }
+  "{id.number()} of {count}"
 }
 
 pub fn picture_name(id: FamilyId) -> Text {
-  match id {
-    :named(species) => "gibbons-{species.name}.png"
-    :wild(wild) => "gibbons-wild-{wild.number()}.png"
-  }
+  if id.is_wild() { "gibbons-wild-{id.number()}.png" } else { "gibbons-{id.name}.png" }
 }
 
 // A wild family's is worked out from its trees and its line, so that it can't go stale.
 pub fn hint(id: FamilyId) -> Text {
-  match id {
-    :named(species) => species.hint
-    :wild(wild) => {
-      family = wild.family()
-      plan = if wild.needs_planning() {
-        "The first chance isn't always the best."
-      } else {
-        about_line(family.members)
-      }
-
-      "{about_trees(family.setting)} {plan}"
-    }
+  if written_hint(id) is some(written) { return written }
+  family = id.family()
+  plan = if id.needs_planning() {
+    "The first chance isn't always the best."
+  } else {
+    about_line(family.members)
   }
+
+  "{about_trees(family.setting)} {plan}"
+}
+
+table written_hint(id: FamilyId) -> Str? {
+  :lar            => "Mother goes first, and her leap lends Little One a swing."
+  :agile          => "A leap can add to the swing that's there, or use it up."
+  :yellow_cheeked => "The wind is up, and it leans on both trees."
+  :silvery        => "The far bough is higher. Grandmother takes her time."
+  :pileated       => "These two trees keep different time, and drift in and out of step."
+  :hoolock        => "Sister is too light to lend much. Build up the swing before her turn."
+  :hainan         => "The rarest of all, and there are six to get across."
+  else            => none
 }
 
 // Whatever stands out the most.

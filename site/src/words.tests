@@ -1,9 +1,10 @@
 import ./rules/crossing { Family }
-import ./rules/families { Species }
+import ./rules/families { FamilyId }
 import ./rules/forecast { chances_within }
 import ./rules/guide { Guide }
-import ./rules/plays { Fumble, at_little_ones_turn, either, holding_after, with_little_one_last }
-import ./rules/wild { Wild }
+import ./rules/plays {
+  Fumble, Named, Wild, at_little_ones_turn, either, holding_after, with_little_one_last,
+}
 
 // Holds or doesn't for `ticks`, and returns each new thing that's said meanwhile.
 fn Crossing.said(edit self, ticks: Int, is_held: Bool, is_guided: Bool = false) -> List<Text> {
@@ -19,7 +20,7 @@ fn Crossing.said(edit self, ticks: Int, is_held: Bool, is_guided: Bool = false) 
 }
 
 test "the advice follows a family whose swing is left to die" {
-  var crossing = Crossing(Species.lar.family())
+  var crossing = Crossing(FamilyId.lar.family())
   expect advice(crossing, :not_asked) == "Hold anywhere, or Space, to swing Mother."
   expect crossing.said(132, true) == ["Let go on the way up."]
   expect crossing.said(4000, false) == [
@@ -46,14 +47,14 @@ test "a leap that leaves less than the mark is said to leave too little" {
 }
 
 test "the advice follows a miss" {
-  var crossing = Crossing(Species.agile.family())
+  var crossing = Crossing(FamilyId.agile.family())
   _ = crossing.said(40, true)
   expect crossing.said(800, false)
     == ["Father flies…", "Father is climbing back. Hold to swing Mother.", "Hold to swing Mother."]
 }
 
 test "one who holds Little One for too long is told to let go" {
-  var crossing = Crossing(Species.lar.family())
+  var crossing = Crossing(FamilyId.lar.family())
   _ = crossing.said(132, true)
   _ = crossing.said(1, false)
   expect crossing.said(6000, true).last()
@@ -61,7 +62,7 @@ test "one who holds Little One for too long is told to let go" {
 }
 
 test "one who holds Little One is told to keep holding only while a chance is coming" {
-  var in_step = holding_after(:pileated, Species.pileated.checked().releases[..4], 1320)
+  var in_step = holding_after(:pileated, FamilyId.pileated.checked().releases[..4], 1320)
   expect in_step.said(100, true, is_guided: true)[0]
     == "Keep holding until the gold fan appears, and let go in it."
 
@@ -114,17 +115,17 @@ fn expect_true_advice_while_held(family: Family, seed: u32) {
 }
 
 test "one who holds Little One is told to give up only if no chance is left" (
-  species: Species,
+  named: Named,
   wild: Wild,
   seed: u32,
 ) {
   set_time_limit(120s)
-  family = each(species.family(), wild.family(), with_little_one_last(wild.family()))
+  family = each(named.family(), wild.family(), with_little_one_last(wild.family()))
   expect_true_advice_while_held(family, seed)
 }
 
 test "nobody is told to give up on a chance that's under way, or up to 19 s after help sets out" {
-  (wild, seed) = each((Wild.wild_40, 12), (:wild_40, 226), (:wild_18, 197), (:wild_55, 129))
+  (wild, seed) = each((FamilyId.wild_40, 12), (:wild_40, 226), (:wild_18, 197), (:wild_55, 129))
   expect_true_advice_while_held(wild.family(), u32(seed))
 }
 
@@ -137,13 +138,13 @@ fn next_lender(take crossing: Crossing) -> Gibbon {
 }
 
 test "the advice names the one who does come, and never blames a swing that's over the mark" (
-  species: Species,
+  named: Named,
   wild: Wild,
   seed: u32,
   fumbles: [Fumble; 6],
 ) {
   set_time_limit(120s)
-  family = either(species, wild)
+  family = either(named, wild)
   var crossing = at_little_ones_turn(family, seed), outlook = Outlook.not_asked, last_line = ""
   for fumble in fumbles {
     wait = Int(fumble.wait) * 4
@@ -192,7 +193,7 @@ test "once Little One is over, the fan is all gold, and nothing speaks of lendin
 }
 
 test "the summary counts a miss as a leap" {
-  var crossing = Crossing(Family { ..Species.lar.family(), members: [:father, :mother] })
+  var crossing = Crossing(Family { ..FamilyId.lar.family(), members: [:father, :mother] })
   for hold in [40, 135, 140] {
     _ = crossing.said(hold, true)
     _ = crossing.said(12_000, false)

@@ -1,8 +1,8 @@
-import ../rules/families { Species }
+import ../rules/families { FamilyId }
 import ./shoot { Shoot }
 
 test "a takeoff and a landing each shake leaves loose, which are gone a few seconds later" {
-  var shoot = Shoot(Species.lar.family())
+  var shoot = Shoot(FamilyId.lar.family())
   shoot.run(136, is_held: true)
   shoot.run(260 - 136)
   expect shoot.air.flurries.map(flurry => flurry.at.x.sign()) == [-1.0, 1.0]

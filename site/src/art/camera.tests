@@ -1,9 +1,7 @@
-import ../rules/catalog { all_families }
 import ../rules/checked { is_held }
-import ../rules/families { Species }
+import ../rules/families { FamilyId }
 import ../rules/forecast { chances_within }
-import ../rules/plays { either }
-import ../rules/wild { Wild }
+import ../rules/plays { Named, Wild, either }
 import ./cast { Actor }
 import ./figure { arms_of }
 import ./shoot { Shoot }
@@ -32,7 +30,7 @@ const settling_ticks = 10_000
 test "an upright phone shows all of the Hainan family, at the start and with four across" {
   (width, height) = each(phones)
   camera = Camera(width, height)
-  var shoot = Shoot(Species.hainan.family())
+  var shoot = Shoot(FamilyId.hainan.family())
   expect shoot.cast.actors.count(actor => camera.shows(actor)) == 6
   for _ in 0..1300 {
     shoot.run(1, is_held: is_held([144, 418, 680, 1300], shoot.crossing))
@@ -57,12 +55,12 @@ fn expect_all_in_view(edit shoot: Shoot) {
 }
 
 test "an upright phone shows everyone at rest, whatever order catches and misses leave them in" (
-  species: Species,
+  named: Named,
   wild: Wild,
   catches: [Bool; 9],
 ) {
   set_time_limit(120s)
-  var shoot = Shoot(either(species, wild))
+  var shoot = Shoot(either(named, wild))
   expect_all_in_view(edit shoot)
   for is_catch in catches {
     chance = if is_catch { chances_within(copy shoot.crossing, 360).first() } else { none }
@@ -73,7 +71,7 @@ test "an upright phone shows everyone at rest, whatever order catches and misses
 }
 
 test "an upright phone shows every family at the start, and once it's over" {
-  id = each(all_families)
+  id = each(FamilyId.all)
   var shoot = Shoot(id.family())
   var waiting = copy shoot
   expect_all_in_view(edit waiting)

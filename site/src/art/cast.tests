@@ -1,7 +1,6 @@
-import ../rules/families { Species }
+import ../rules/families { FamilyId }
 import ../rules/forecast { chances_within }
-import ../rules/plays { Fumble, either }
-import ../rules/wild { Wild }
+import ../rules/plays { Fumble, Named, Wild, either }
 import ./shoot { Shoot }
 import ./thicket { thicket_top }
 
@@ -24,11 +23,11 @@ fn Shoot.longest_step(edit self, ticks: Int, is_held: Bool = false) -> F64 {
 const smooth_step = 14.0
 
 test "a gibbon never jumps from place to place, except in the thicket" (
-  species: Species,
+  named: Named,
   wild: Wild,
   fumbles: List<Fumble>,
 ) {
-  family = either(species, wild)
+  family = either(named, wild)
   var shoot = Shoot(family)
   for fumble in fumbles {
     expect shoot.longest_step(Int(fumble.wait) * 3) < smooth_step
@@ -38,12 +37,12 @@ test "a gibbon never jumps from place to place, except in the thicket" (
 }
 
 test "a gibbon never jumps from place to place after any catch that a swing allows" (
-  species: Species,
+  named: Named,
   wild: Wild,
   waits: [u8; 6],
 ) {
   set_time_limit(120s)
-  var shoot = Shoot(either(species, wild))
+  var shoot = Shoot(either(named, wild))
   for wait in waits {
     shoot.run(Int(wait) + 100)
     chance = chances_within(copy shoot.crossing, 360).first() else return
@@ -59,7 +58,7 @@ test "a gibbon never jumps from place to place after any catch that a swing allo
 }
 
 test "one who catches from straight above doesn't flip sides as the bough swings by" {
-  var shoot = Shoot(Species.yellow_cheeked.family())
+  var shoot = Shoot(FamilyId.yellow_cheeked.family())
   for (wait, hold) in [(225, 135), (177, 137)] {
     shoot.run(wait)
     shoot.run(hold, is_held: true)
@@ -70,13 +69,13 @@ test "one who catches from straight above doesn't flip sides as the bough swings
 }
 
 test "one who's let go too soon to leap swings back, and doesn't snap back" {
-  var shoot = Shoot(Species.lar.family())
+  var shoot = Shoot(FamilyId.lar.family())
   shoot.run(23, is_held: true)
   expect shoot.longest_step(100) < smooth_step
 }
 
 test "the one who's swinging has a hand on the tip, and its body where it would leave from" {
-  var shoot = Shoot(Species.lar.family())
+  var shoot = Shoot(FamilyId.lar.family())
   shoot.run(140, is_held: true)
   pose = shoot.cast.actors[0].pose
   expect (pose.trail_hand - shoot.crossing.clearing.near.tip()).length() < 1e-9

@@ -1,6 +1,6 @@
 // Each species' colors. In several, the females are pale and the males are dark.
-import ../rules/families { Species }
 import ../rules/gibbon { Gibbon }
+import ../rules/species { Species }
 import ./color { Color, hex }
 
 pub type Marking = ring | brows | cheeks

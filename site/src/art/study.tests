@@ -1,10 +1,9 @@
-import ../rules/catalog { all_families }
 import ../rules/checked { is_held }
-import ../rules/families { Species }
+import ../rules/families { FamilyId }
 import ./shoot { Shoot }
 
 test "each gibbon's take runs without a break from the near tip to the far bough" {
-  id = each(all_families)
+  id = each(FamilyId.all)
   var shoot = Shoot(id.family())
   for _ in 0..3600 {
     shoot.run(1, is_held: is_held(id.checked().releases, shoot.crossing))
@@ -24,7 +23,7 @@ test "each gibbon's take runs without a break from the near tip to the far bough
 }
 
 test "the leap of one who goes back becomes a spare" {
-  var shoot = Shoot(Species.lar.family())
+  var shoot = Shoot(FamilyId.lar.family())
   shoot.run(132, is_held: true)
   shoot.run(200)
   expect shoot.study.crossings.size == 1
@@ -33,7 +32,7 @@ test "the leap of one who goes back becomes a spare" {
 }
 
 test "long holds and many misses don't pile up" {
-  var shoot = Shoot(Species.hainan.family())
+  var shoot = Shoot(FamilyId.hainan.family())
   shoot.run(5000, is_held: true)
   expect shoot.study.rolling.size == 34
   while shoot.crossing.leaps < 30 {

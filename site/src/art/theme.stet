@@ -1,5 +1,5 @@
 // The hour and the weather that each family is met in.
-import ../rules/families { Species }
+import ../rules/species { Species }
 import ../rules/vector { Vector }
 import ./color { Color, hex }
 

@@ -1,16 +1,15 @@
 // Little One can cross only on a swing that someone else's leap has lent it. These tests try that
 // from boughs at rest, and then as it comes up in play, with the others across and the swing dead.
-import ./catalog { FamilyId, all_families }
 import ./checked { is_held }
 import ./crossing { Crossing, Family }
-import ./families { Species }
+import ./families { FamilyId }
 import ./forecast { after_catch, chances_within, fair_chance }
 import ./plays {
-  Fumble, after_catch_at, after_catches, after_hardest_miss, at_little_ones_turn, at_rest, either,
-  elders_of, run, subsets_of, wait_patiently, with_line, with_little_one_last, with_mark,
+  Fumble, Named, Wild, after_catch_at, after_catches, after_hardest_miss, at_little_ones_turn,
+  at_rest, either, elders_of, run, subsets_of, wait_patiently, with_line, with_little_one_last,
+  with_mark,
 }
 import ./time { ticks_per_second }
-import ./wild { Wild }
 
 // The wind's two gusts come round in about 5 and 12 seconds, so moments this far apart differ.
 const between_winds = 150
@@ -19,7 +18,7 @@ const between_winds = 150
 const dying_ticks = 100 * ticks_per_second
 
 test "Little One has no chance from boughs at rest, whoever weighs them down" {
-  id = each(all_families)
+  id = each(FamilyId.all)
   elders = elders_of(id.family())
   now = each(0..20) * between_winds
   for count in 0..=elders.size {
@@ -29,7 +28,7 @@ test "Little One has no chance from boughs at rest, whoever weighs them down" {
 }
 
 test "Little One has no chance from boughs at rest, whoever is across" {
-  family = each(all_families).family()
+  family = each(FamilyId.all).family()
   for index, waiting in subsets_of(elders_of(family)) {
     crossing = at_rest(family, [:little_one] + waiting, index * between_winds)
     expect chances_within(crossing, 3 * ticks_per_second).is_empty()
@@ -37,7 +36,7 @@ test "Little One has no chance from boughs at rest, whoever is across" {
 }
 
 test "Little One can't work up enough swing by leaping alone, however it's timed" {
-  var crossing = with_line(each(all_families), [:little_one])
+  var crossing = with_line(each(FamilyId.all), [:little_one])
   for _ in 0..8 {
     expect chances_within(copy crossing, 6 * ticks_per_second).is_empty()
     crossing = after_hardest_miss(crossing)
@@ -65,7 +64,7 @@ fn left_alone(id: FamilyId) -> Crossing {
 }
 
 test "Little One has no chance once the others are across and the swing has died" {
-  var crossing = left_alone(each(all_families))
+  var crossing = left_alone(each(FamilyId.all))
   for _ in 0..20 {
     expect chances_within(copy crossing, 3 * ticks_per_second, patiently: true).is_empty()
     wait_patiently(edit crossing, between_winds)
@@ -73,7 +72,7 @@ test "Little One has no chance once the others are across and the swing has died
 }
 
 test "Little One can't work up a chance by its own misses, once the others are across" {
-  var crossing = left_alone(each(all_families))
+  var crossing = left_alone(each(FamilyId.all))
   for _ in 0..8 {
     crossing = after_hardest_miss(crossing)
     expect chances_within(copy crossing, 6 * ticks_per_second, patiently: true).is_empty()
@@ -81,7 +80,7 @@ test "Little One can't work up a chance by its own misses, once the others are a
 }
 
 test "holding Little One for over a minute gives it no chance, once its helper is back in line" {
-  id = each(all_families)
+  id = each(FamilyId.all)
   var crossing = others_across(id, id.family())
   _ = run(edit crossing, dying_ticks, is_held: true)
   expect crossing.troop.line.size == 2 and crossing.troop.line[0] == :little_one
@@ -100,7 +99,7 @@ fn has_chance_from_bounce(id: FamilyId, alone: Crossing, late: Int) -> Bool {
 
 test "the weight of a helper who climbs back onto a dead bough gives Little One no chance" {
   set_time_limit(120s)
-  id = each(all_families)
+  id = each(FamilyId.all)
   var alone = left_alone(id)
   for _ in 0..20 {
     for late in 0..440 by 20 { expect not has_chance_from_bounce(id, alone, late) }
@@ -109,15 +108,15 @@ test "the weight of a helper who climbs back onto a dead bough gives Little One 
 }
 
 test "however the game is played, Little One has no chance with under half the mark's swing" (
-  species: Species,
+  named: Named,
   wild: Wild,
   seed: u32,
   fumbles: List<Fumble>,
 ) {
   set_time_limit(120s)
   var crossing = each(
-    others_across(:named(species), species.family()),
-    others_across(:wild(wild), wild.family()),
+    others_across(named, named.family()),
+    others_across(wild, wild.family()),
     at_little_ones_turn(wild.family(), seed),
   )
 
@@ -135,18 +134,18 @@ test "however the game is played, Little One has no chance with under half the m
 }
 
 test "a last lender who leaves less than the mark gives Little One no fair chance" (
-  species: Species,
+  named: Named,
   wild: Wild,
   seed: u32,
 ) {
   set_time_limit(120s)
-  crossing = at_little_ones_turn(with_little_one_last(either(species, wild)), seed)
+  crossing = at_little_ones_turn(with_little_one_last(either(named, wild)), seed)
   if crossing.swing() >= crossing.mark { return }
   expect chances_within(crossing, 10 * ticks_per_second).all(chance => chance.size() < fair_chance)
 }
 
 test "in the Agile family, a helper's weight can give a fair chance after a leap under the mark" {
-  var crossing = after_catches(Species.agile.family(), 1, 1)
+  var crossing = after_catches(FamilyId.agile.family(), 1, 1)
   _ = run(edit crossing, 260)
   landed = after_catch_at(crossing, 835)
   expect landed.now() == 930 and landed.swing() < landed.mark
@@ -156,12 +155,12 @@ test "in the Agile family, a helper's weight can give a fair chance after a leap
 }
 
 test "if the trees keep the same time, a good leap gives a chance on each swing of the bough" {
-  species = each(Species.lar, :agile, :yellow_cheeked, :silvery, :hoolock)
-  setting = species.family().setting
+  id = each(FamilyId.lar, :agile, :yellow_cheeked, :silvery, :hoolock)
+  setting = id.family().setting
   expect setting.near_period == setting.far_period
 
   period = (setting.near_period * F64(ticks_per_second)).round().to_int_clamped()
-  chances = chances_within(others_across(:named(species), species.family()), 4 * period)
+  chances = chances_within(others_across(id, id.family()), 4 * period)
   expect chances.size >= 3
 
   // Little One is still falling into step at the first.

@@ -1,7 +1,7 @@
-import ./families { Species }
+import ./families { FamilyId }
 
 test "a family is refused if its releases strand anyone, or cost a miss" {
-  lar = Species.lar.checked()
+  lar = FamilyId.lar.checked()
   (mother, little_one) = (lar.releases[0], lar.releases[1])
   expect check(lar.family, [mother, little_one]) is not none
   expect check(lar.family, []) is none

@@ -1,28 +1,39 @@
 // What the brief promises of every family. Each test tries the seven and the wild ones.
 // borrowing.tests has the promise that Little One can't cross alone.
-import ./catalog { all_families }
 import ./checked { is_held }
 import ./crossing { Crossing, resting_loads }
 import ./forecast { fair_chance, next_chance }
-import ./plays { Fumble, at_rest, either, elders_of, run, subsets_of, with_line }
+import ./plays { Fumble, Named, Wild, at_rest, either, elders_of, run, subsets_of, with_line }
 import ./solver { fair_leaps, solve }
 import ./time { ticks_per_second }
 import ./troop { Troop }
-import ./wild { Wild }
+
+test "the wild families follow the seven, in order" {
+  expect FamilyId.lar.next() == :agile
+  expect FamilyId.hainan.next() == :wild_1
+  expect FamilyId.wild_59.next() == :wild_60
+  expect FamilyId.wild_60.next() is none
+}
+
+test "the seven are named for their species, in order, and their scores are saved by that name" {
+  expect named_families.map(id => id.species) == Species.all
+  expect named_families.map(id => id.name)
+    == ["lar", "agile", "yellow_cheeked", "silvery", "pileated", "hoolock", "hainan"]
+}
 
 test "in the seven, Little One lines up last, and no role comes twice" {
-  members = each(Species.all).family().members
+  members = each(named_families).family().members
   expect members.last() == :little_one
   expect Set.of(members).size == members.size
 }
 
 test "the stored releases are the solver's, which a person could hit" {
-  id = each(all_families)
+  id = each(FamilyId.all)
   expect solve(Crossing(id.family())) == id.checked().releases
 }
 
 test "every leap before the last brings the boughs closer than they ever are at rest" {
-  id = each(all_families)
+  id = each(FamilyId.all)
   family = id.family()
   narrowest = family.setting.gap_at_rest(resting_loads(Troop(family.members)))
   var crossing = Crossing(family)
@@ -46,13 +57,13 @@ fn closest_gap(take crossing: Crossing) -> F64 {
 }
 
 test "everyone but Little One has a fair chance from rest, even at the widest gap" {
-  id = each(all_families)
+  id = each(FamilyId.all)
   for gibbon in elders_of(id.family()) { expect not fair_leaps(with_line(id, [gibbon])).is_empty() }
 }
 
 // Waiting brings any crossing to rest. So between them, this test and the next leave no dead end.
 test "from rest, anyone bigger than Little One has a fair chance, whoever is across" {
-  family = each(all_families).family()
+  family = each(FamilyId.all).family()
   for index, waiting in subsets_of(elders_of(family)) {
     now = index * 150
     for first in waiting {
@@ -65,7 +76,7 @@ test "from rest, anyone bigger than Little One has a fair chance, whoever is acr
 }
 
 test "from rest, the heaviest can lend Little One a fair chance on its own" {
-  family = each(all_families).family()
+  family = each(FamilyId.all).family()
   helper = family.members.max_by(gibbon => gibbon.weight) else panic("a family is empty")
   for moment in 0..5 {
     expect fair_leaps(at_rest(family, [helper, :little_one], moment * 300))
@@ -73,9 +84,9 @@ test "from rest, the heaviest can lend Little One a fair chance on its own" {
   }
 }
 
-test "no run of mistakes strands a family" (species: Species, wild: Wild, fumbles: List<Fumble>) {
+test "no run of mistakes strands a family" (named: Named, wild: Wild, fumbles: List<Fumble>) {
   set_time_limit(120s)
-  var crossing = Crossing(either(species, wild))
+  var crossing = Crossing(either(named, wild))
   for fumble in fumbles {
     _ = run(edit crossing, Int(fumble.wait) * 3)
     _ = run(edit crossing, Int(fumble.hold) + 60, is_held: true)
@@ -95,7 +106,7 @@ test "no run of mistakes strands a family" (species: Species, wild: Wild, fumble
 }
 
 test "the boughs never touch, even when every leap adds all the swing that it can" {
-  var crossing = Crossing(each(all_families).family())
+  var crossing = Crossing(each(FamilyId.all).family())
   while fair_leaps(copy crossing).first() is some(leap) {
     crossing = copy leap.landed
     expect closest_gap(copy crossing) > 60.0

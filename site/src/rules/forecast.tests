@@ -1,13 +1,7 @@
-import ./families { Species }
-import ./plays { at_little_ones_turn, either, run, wait_patiently }
-import ./wild { Wild }
+import ./plays { Named, Wild, at_little_ones_turn, either, run, wait_patiently }
 
-test "a release catches exactly when it's within a chance" (
-  species: Species,
-  wild: Wild,
-  hold: u8,
-) {
-  var crossing = Crossing(either(species, wild))
+test "a release catches exactly when it's within a chance" (named: Named, wild: Wild, hold: u8) {
+  var crossing = Crossing(either(named, wild))
   chances = chances_within(crossing, 260)
   _ = run(edit crossing, Int(hold), is_held: true)
   release = crossing.now() + 1
@@ -17,12 +11,12 @@ test "a release catches exactly when it's within a chance" (
 }
 
 test "the quick search finds the chance that trying every release finds" (
-  species: Species,
+  named: Named,
   wild: Wild,
   seed: u32,
   wait: u8,
 ) {
-  var crossing = at_little_ones_turn(either(species, wild), seed)
+  var crossing = at_little_ones_turn(either(named, wild), seed)
   wait_patiently(edit crossing, Int(wait))
 
   var end = copy crossing

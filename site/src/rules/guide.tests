@@ -1,19 +1,17 @@
-import ./catalog { all_families }
 import ./crossing { Family }
-import ./families { Species }
+import ./families { FamilyId }
 import ./forecast { chances_within }
 import ./plays {
-  Fumble, after_catches, at_little_ones_turn, either, holding_after, lenders_in, replay,
-  with_little_one_last,
+  Fumble, Named, Wild, after_catches, at_little_ones_turn, either, holding_after, lenders_in,
+  replay, with_little_one_last,
 }
-import ./wild { Wild }
 
 test "a release catches exactly when the guide said that it would" (
-  species: Species,
+  named: Named,
   wild: Wild,
   fumbles: List<Fumble>,
 ) {
-  var crossing = Crossing(either(species, wild)), guide = Guide(), was_open = false
+  var crossing = Crossing(either(named, wild)), guide = Guide(), was_open = false
   for fumble in fumbles[..min(fumbles.size, 8)] {
     for tick in 0..Int(fumble.wait) + Int(fumble.hold) + 60 {
       is_open = guide.is_open(crossing.now())
@@ -40,7 +38,7 @@ fn guide_after(take crossing: Crossing, ticks: Int) -> Guide {
 }
 
 test "an opening shows on the backswing, stays whole while it passes, and then goes" {
-  lar = Crossing(Species.lar.family())
+  lar = Crossing(FamilyId.lar.family())
   early = guide_after(lar, 60).openings
   expect early.size > 20 and early[0].release > 110
   expect guide_after(lar, 135).openings == early
@@ -48,7 +46,7 @@ test "an opening shows on the backswing, stays whole while it passes, and then g
 }
 
 test "Father can lend enough from still boughs, but Sister can't" {
-  family = Species.hoolock.family()
+  family = FamilyId.hoolock.family()
   father = guide_after(Crossing(Family { ..family, members: [:father, :little_one] }), 90)
   sister = guide_after(Crossing(Family { ..family, members: [:sister, :little_one] }), 90)
   expect father.openings.any(opening => opening.lends_enough)
@@ -86,12 +84,12 @@ fn openings_shown(take crossing: Crossing, ticks: Int) -> List<Opening> {
 }
 
 test "after a gold leap just ahead of it, Little One gets a twelfth of a second within five" (
-  species: Species,
+  named: Named,
   wild: Wild,
   seed: u32,
 ) {
   set_time_limit(120s)
-  family = either(species, wild)
+  family = either(named, wild)
   crossing = after_catches(family, lenders_in(family) - 1, seed)
   for opening in openings_shown(copy crossing, 500) {
     if not opening.lends_enough { continue }
@@ -111,7 +109,7 @@ test "a leap that leaves plenty of swing isn't gold if the boughs are out of ste
 }
 
 test "each family's own releases are gold from the last lender on" {
-  checked = each(all_families).checked()
+  checked = each(FamilyId.all).checked()
   var crossing = Crossing(checked.family)
   for release in checked.releases[lenders_in(checked.family) - 1..] {
     replay(edit crossing, checked.releases, release - 20)
@@ -136,13 +134,13 @@ test "a gibbon that's swinging backward isn't shown inside the fan" {
 }
 
 test "a release catches exactly when the gibbon is seen inside the fan" (
-  species: Species,
+  named: Named,
   wild: Wild,
   leaps: u8,
   seed: u32,
 ) {
   set_time_limit(120s)
-  family = either(species, wild)
+  family = either(named, wild)
   var crossing = after_catches(family, Int(leaps) % family.members.size, seed), guide = Guide()
   for _ in 0..700 {
     had_fan = not guide.blades().is_empty()
@@ -166,12 +164,12 @@ fn is_caught_if_let_go(take crossing: Crossing) -> Bool {
 }
 
 test "the fan is still exact as help sets out, climbs and gets back" (
-  species: Species,
+  named: Named,
   wild: Wild,
   seed: u32,
 ) {
   set_time_limit(120s)
-  family = with_little_one_last(either(species, wild))
+  family = with_little_one_last(either(named, wild))
   var crossing = at_little_ones_turn(family, seed), guide = Guide(), ticks_with_help = 0
   while ticks_with_help < 1000 {
     _ = crossing.tick(true)

@@ -1,16 +1,14 @@
-import ./families { Species }
 import ./forecast { chances_within }
-import ./plays { at_little_ones_turn, either }
-import ./wild { Wild }
+import ./plays { Named, Wild, at_little_ones_turn, either }
 
 test "while Little One is held, the gauge is lit only if a chance is really coming" (
-  species: Species,
+  named: Named,
   wild: Wild,
   seed: u32,
   wait: u8,
 ) {
   set_time_limit(120s)
-  var crossing = at_little_ones_turn(either(species, wild), seed), outlook = Outlook.not_asked
+  var crossing = at_little_ones_turn(either(named, wild), seed), outlook = Outlook.not_asked
   for _ in 0..Int(wait) * 2 {
     _ = crossing.tick(false)
     outlook.follow(crossing)

@@ -1,17 +1,19 @@
 // Ways of playing that several tests share.
 import random
-import ./catalog { FamilyId }
 import ./checked { is_held }
 import ./clearing { Clearing }
 import ./crossing { Crossing, Event, Family, rebuilt, resting_loads }
-import ./families { Species }
+import ./families { FamilyId }
 import ./forecast { after_catch, chances_within }
 import ./gibbon { Gibbon }
 import ./troop { Troop }
-import ./wild { Wild }
 
-// Each run of a random test tries one of the seven, and one wild family.
-pub fn either(species: Species, wild: Wild) -> Family { each(species.family(), wild.family()) }
+// Each run of a random test tries one of the seven, and one wild family. If it drew from all 67 at
+// once, it would seldom try the seven.
+pub type Named = FamilyId where not it.is_wild()
+pub type Wild = FamilyId where it.is_wild()
+
+pub fn either(named: Named, wild: Wild) -> Family { each(named.family(), wild.family()) }
 
 // A random wait and then a random hold. Each test scales them to the play that it's about.
 pub data Fumble { wait: u8, hold: u8 }
@@ -65,8 +67,8 @@ pub fn replay(edit crossing: Crossing, releases: [Int], until: Int) {
 }
 
 // The crossing at the tick `until`, for a player who is still holding after `releases`.
-pub fn holding_after(species: Species, releases: [Int], until: Int) -> Crossing {
-  var crossing = Crossing(species.family())
+pub fn holding_after(id: FamilyId, releases: [Int], until: Int) -> Crossing {
+  var crossing = Crossing(id.family())
   replay(edit crossing, releases, until)
   crossing
 }

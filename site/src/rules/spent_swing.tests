@@ -1,14 +1,13 @@
 // Help sets out as soon as a swing has no chance left for Little One, and no sooner.
-import ./catalog { all_families }
 import ./checked { is_held }
 import ./crossing { Crossing, Event }
-import ./families { Species }
+import ./families { FamilyId, wild_families }
 import ./forecast { Chance, after_catch, chances_within }
 import ./plays {
-  Fumble, after_catches, either, events_in, holding_after, lenders_in, replay, run, run_until,
+  Fumble, Named, Wild, after_catches, either, events_in, holding_after, lenders_in, replay, run,
+  run_until,
 }
 import ./solver { solve }
-import ./wild { Wild }
 
 test "a landing that leaves no chance sends the heaviest back at once, and the family gets over" {
   var crossing = holding_after(:hainan, [144, 408, 954, 1412, 1713], 1713)
@@ -38,7 +37,7 @@ test "while Little One is held, help waits for its last chance to go by" {
 }
 
 test "with a family's own releases, nobody goes back or steps aside" {
-  id = each(all_families)
+  id = each(FamilyId.all)
   var crossing = Crossing(id.family())
   for _ in 0..3600 {
     event = crossing.tick(is_held(id.checked().releases, crossing))
@@ -49,7 +48,7 @@ test "with a family's own releases, nobody goes back or steps aside" {
 }
 
 test "once Little One is over, one who misses climbs back, nobody goes back, and all get over" {
-  wild = each(Wild.all.filter(it => it.members.last() != :little_one))
+  wild = each(wild_families.filter(it => it.members.last() != :little_one))
   var crossing = Crossing(wild.family())
   while not crossing.is_little_one_over() { _ = crossing.tick(is_held(wild.releases, crossing)) }
   expect run(edit crossing, 12_000).is_empty()
@@ -74,14 +73,14 @@ fn chance_before_the_mark(crossing: Crossing) -> Chance? {
 }
 
 test "a swing is spent early just when trying every release finds no chance before the mark" (
-  species: Species,
+  named: Named,
   wild: Wild,
   is_last: Bool,
   seed: u32,
   fumbles: [Fumble; 5],
 ) {
   set_time_limit(120s)
-  family = either(species, wild)
+  family = either(named, wild)
   count = lenders_in(family) - if is_last { 0 } else { 1 }
   var crossing = after_catches(family, count, seed), next_look = 0
   for fumble in fumbles {

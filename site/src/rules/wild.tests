@@ -1,17 +1,20 @@
 // What sets the wild families apart. families.tests has what they share with the seven.
+import ./clearing { Setting }
 import ./crossing { Crossing }
+import ./families { FamilyId, wild_families }
 import ./forecast { after_catch, chances_within }
+import ./gibbon { Gibbon }
 import ./plays { after_catch_at, replay, run, run_until }
 import ./solver { solve }
 
 const twelfth = 10
 const second = 120
 
-fn numbered(first: Int, last: Int) -> [Wild] { Wild.all[first - 1..last] }
+fn numbered(first: Int, last: Int) -> [FamilyId] { wild_families[first - 1..last] }
 
 test "there are sixty wild families, and each row's name has its number" {
-  expect Wild.all.all(wild => wild.name == "wild_{wild.number()}")
-  expect Wild.all.map(wild => wild.number()) == List.filled_by(60, i => i + 1)
+  expect wild_families.all(wild => wild.name == "wild_{wild.number()}")
+  expect wild_families.map(wild => wild.number()) == List.filled_by(60, i => i + 1)
 }
 
 test "a wild family has Little One, never first, and as many different others as its twenty asks" {
@@ -28,13 +31,13 @@ test "Little One isn't last in at least ten of the middle twenty" {
 }
 
 test "neighbors differ in species and in who's in them, and no two have the same trees" {
-  for index, wild in Wild.all {
-    for earlier in Wild.all[..index] {
+  for index, wild in wild_families {
+    for earlier in wild_families[..index] {
       expect Setting { ..earlier.family().setting, wind: 0.0 }
         != Setting { ..wild.family().setting, wind: 0.0 }
     }
 
-    next = Wild.all.get(index + 1) else continue
+    next = wild_families.get(index + 1) else continue
     expect next.species != wild.species
     expect next.members.map(it => it.name).sorted() != wild.members.map(it => it.name).sorted()
   }
@@ -57,7 +60,7 @@ test "the gap, the height, the spring, the timing and the wind all vary, in each
 }
 
 test "each release has a twelfth of a second's room, and comes within eight seconds of the last" {
-  wild = each(Wild.all)
+  wild = each(wild_families)
   releases = wild.checked().releases
   var crossing = Crossing(wild.family()), last = 0
   for release in releases {
@@ -73,7 +76,7 @@ type Ending = perfect | no_chance_for(Gibbon)
 
 // Holds from the tick `start`, and lets go in the middle of each gibbon's first chance of a twelfth
 // of a second. A chance of an even length has two middles, and `rounds_up` takes the later.
-fn haste(wild: Wild, start: Int, rounds_up: Bool) -> Ending {
+fn haste(wild: FamilyId, start: Int, rounds_up: Bool) -> Ending {
   var crossing = Crossing(wild.family())
   _ = run(edit crossing, start)
   while crossing.troop.line.first() is some(gibbon) {
