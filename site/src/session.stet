@@ -6,7 +6,7 @@ import ./rules/checked
 import ./rules/crossing { Crossing, Event, shortest_hold }
 import ./rules/families { FamilyId }
 import ./rules/guide { Guide }
-import ./rules/laws { ticked }
+import ./rules/outcome { ticked }
 import ./rules/outlook { Outlook }
 import ./rules/time { tick_seconds }
 import ./rules/troop { Climber }

@@ -1,6 +1,6 @@
+import ./rules/chances { chances_within }
 import ./rules/crossing { Family }
 import ./rules/families { FamilyId }
-import ./rules/forecast { chances_within }
 import ./rules/guide { Guide }
 import ./rules/plays {
   Fumble, Named, Wild, at_little_ones_turn, either, holding_after, with_little_one_last,

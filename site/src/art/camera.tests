@@ -1,6 +1,6 @@
+import ../rules/chances { chances_within }
 import ../rules/checked { is_held }
 import ../rules/families { FamilyId }
-import ../rules/forecast { chances_within }
 import ../rules/plays { Named, Wild, either }
 import ./cast { Actor }
 import ./figure { arms_of }

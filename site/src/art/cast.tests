@@ -1,5 +1,5 @@
+import ../rules/chances { chances_within }
 import ../rules/families { FamilyId }
-import ../rules/forecast { chances_within }
 import ../rules/plays { Fumble, Named, Wild, either }
 import ./shoot { Shoot }
 import ./thicket { thicket_top }

@@ -1,9 +1,10 @@
 // Little One can cross only on a swing that someone else's leap has lent it. These tests try that
 // from boughs at rest, and then as it comes up in play, with the others across and the swing dead.
+import ./chances { chances_within }
 import ./checked { is_held }
 import ./crossing { Crossing, Family }
 import ./families { FamilyId }
-import ./forecast { after_catch, chances_within, fair_chance }
+import ./forecast { after_catch, fair_chance }
 import ./plays {
   Fumble, Named, Wild, after_catch_at, after_catches, after_hardest_miss, at_little_ones_turn,
   at_rest, either, elders_of, run, subsets_of, wait_patiently, with_line, with_little_one_last,
@@ -55,7 +56,7 @@ fn others_across(id: FamilyId, family: Family) -> Crossing {
   crossing
 }
 
-// The swing has died too. With patience and a mark of 0, nobody has gone back to help.
+// The swing has died too. With patient ticks and a mark of 0, nobody has gone back to help.
 fn left_alone(id: FamilyId) -> Crossing {
   var crossing = others_across(id, Family { ..id.family(), mark: 0.0 })
   wait_patiently(edit crossing, dying_ticks)

@@ -1,7 +1,8 @@
-// What would happen if the player held on, and let go at each of the coming ticks. It's found by
-// playing copies of the crossing, so it can't disagree with the rules.
+// The look ahead: what would happen if the player held on, and then let go. It's found by playing
+// copies of the crossing, so it can't disagree with the rules. chances.tests has the slow search
+// that this one is tested against.
 import ./crossing { Crossing }
-import ./laws { patient_outcome }
+import ./outcome { patient_outcome }
 import ./time { ticks_per_second }
 
 // A person can hit a chance that lasts this many ticks.
@@ -31,30 +32,6 @@ pub fn after_catch(take crossing: Crossing) -> Crossing? {
   }
 }
 
-// The chances that come in the next `ticks` of holding, or `patiently`, that would come if no help
-// came early.
-pub fn chances_within(
-  take crossing: Crossing,
-  ticks: Int,
-  patiently: Bool = false,
-) -> List<Chance> {
-  var chances = List<Chance>()
-  for _ in 0..ticks {
-    release = crossing.now() + 1
-    if after_catch(copy crossing) is not none {
-      if edit chances.last() is some(chance) and chance.last == release - 1 {
-        chance.last = release
-      } else {
-        chances.push(Chance { first: release, last: release })
-      }
-    }
-
-    _ = if patiently { crossing.tick_patiently(true) } else { crossing.tick(true) }
-  }
-
-  chances
-}
-
 // The first chance that's worth holding on for, before the swing falls under the mark.
 pub fn chance_on_this_swing(crossing: Crossing) -> Chance? {
   // No chance of a thirtieth of a second is overlooked, if it comes within a minute.
@@ -64,21 +41,21 @@ pub fn chance_on_this_swing(crossing: Crossing) -> Chance? {
 }
 
 // The first chance of at least `size` ticks that holding on would bring if no help came early,
-// within `patience` ticks and, unless `even_if_spent`, before the swing is spent. It's quick enough
+// within `horizon` ticks and, unless `even_if_spent`, before the swing is spent. It's quick enough
 // for play, since it tries few of the releases.
 pub fn next_chance(
   take crossing: Crossing,
   size: Int,
-  patience: Int,
+  horizon: Int,
   even_if_spent: Bool = false,
 ) -> Chance? {
   require size >= 1
 
   claim if result is some(chance) { chance.last - chance.first + 1 >= size }
-  claim if result is none { is_spent_before_any_run(old crossing, size, patience) }
+  claim if result is none { is_spent_before_any_run(old crossing, size, horizon) }
 
   spec start = crossing
-  deadline = crossing.now() + patience
+  deadline = crossing.now() + horizon
   while crossing.now() < deadline and (even_if_spent or not crossing.is_swing_spent) {
     invariant identical(crossing, held(start, crossing.now() - start.now()))
     invariant every wait in 0..crossing.now() - start.now() { not has_run(start, wait, size) }
@@ -125,6 +102,8 @@ fn held_for(take crossing: Crossing, ticks: Int) -> Crossing {
   crossing
 }
 
+// The rest of this file says what the claims above mean, and helps to prove them. It never runs.
+
 // The crossing after `ticks` of holding, with no early help.
 spec fn held(crossing: Crossing, ticks: Int) -> Crossing {
   if ticks <= 0 { crossing } else { patient_outcome(held(crossing, ticks - 1), true).after }
@@ -135,8 +114,8 @@ spec fn has_run(crossing: Crossing, wait: Int, size: Int) -> Bool {
   every ticks in wait..wait + size { would_catch(held(crossing, ticks)) }
 }
 
-spec fn is_spent_before_any_run(crossing: Crossing, size: Int, patience: Int) -> Bool {
-  every wait in 0..patience {
+spec fn is_spent_before_any_run(crossing: Crossing, size: Int, horizon: Int) -> Bool {
+  every wait in 0..horizon {
     if has_run(crossing, wait, size) {
       any ticks in 0..=wait { held(crossing, ticks).is_swing_spent }
     }

@@ -1,3 +1,4 @@
+import ./chances { chances_within }
 import ./plays { Named, Wild, at_little_ones_turn, either, run, wait_patiently }
 
 test "a release catches exactly when it's within a chance" (named: Named, wild: Wild, hold: u8) {

@@ -1,6 +1,6 @@
+import ./chances { chances_within }
 import ./crossing { Family }
 import ./families { FamilyId }
-import ./forecast { chances_within }
 import ./plays {
   Fumble, Named, Wild, after_catches, at_little_ones_turn, either, holding_after, lenders_in,
   replay, with_little_one_last,

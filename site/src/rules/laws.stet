@@ -1,8 +1,9 @@
 // The brief's rules about the boughs, which compare one crossing with another. They're all proved.
 import ./bough { Bough }
 import ./clearing { Loads, Setting }
-import ./crossing { Crossing, Event, resting_loads }
+import ./crossing { Crossing, resting_loads }
 import ./gibbon { weight_of }
+import ./outcome { outcome, ticked }
 import ./troop { Troop }
 import ./wind { wind_at }
 
@@ -61,21 +62,6 @@ pub proof fn far_bough_feels_only_the_one_who_lands(
   claim lands(a, holds_a) == lands(b, holds_b)
   claim identical(ticked(a, holds_a).clearing.far, ticked(b, holds_b).clearing.far)
 }
-
-// A crossing after its next tick, and what happened in it.
-pub data Outcome { after: Crossing, event: Event? }
-
-pub fn outcome(take crossing: Crossing, is_held: Bool) -> Outcome {
-  event = crossing.tick(is_held)
-  Outcome { after: crossing, event }
-}
-
-pub fn patient_outcome(take crossing: Crossing, is_held: Bool) -> Outcome {
-  event = crossing.tick_patiently(is_held)
-  Outcome { after: crossing, event }
-}
-
-pub fn ticked(crossing: Crossing, is_held: Bool) -> Crossing { outcome(crossing, is_held).after }
 
 fn lands(crossing: Crossing, is_held: Bool) -> Bool {
   outcome(crossing, is_held).event is some(:caught(_, _))

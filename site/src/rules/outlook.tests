@@ -1,4 +1,4 @@
-import ./forecast { chances_within }
+import ./chances { chances_before_the_mark, spent_at }
 import ./plays { Named, Wild, at_little_ones_turn, either }
 
 test "while Little One is held, the gauge is lit only if a chance is really coming" (
@@ -14,12 +14,8 @@ test "while Little One is held, the gauge is lit only if a chance is really comi
     outlook.follow(crossing)
   }
 
-  var end = copy crossing
-  while not end.is_swing_spent { _ = end.tick_patiently(true) }
-  chances = chances_within(copy crossing, end.now() - crossing.now() + 40, patiently: true)
-    .filter(chance => chance.size() >= 4 and chance.first <= end.now())
-
-  while crossing.now() + 1 < end.now() {
+  (chances, end) = (chances_before_the_mark(crossing), spent_at(copy crossing))
+  while crossing.now() + 1 < end {
     _ = crossing.tick(true)
     outlook.follow(crossing)
     if crossing.turn is not :swinging(_, _) { continue }

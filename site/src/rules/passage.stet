@@ -4,8 +4,8 @@ import ./clearing { Loads }
 import ./crossing { Crossing }
 import ./forecast { chance_on_this_swing }
 import ./gibbon { Gibbon }
-import ./laws { outcome, patient_outcome, ticked }
 import ./leap { Flight, launch }
+import ./outcome { outcome, patient_outcome, ticked }
 import ./troop { Climber }
 import ./vector { Vector }
 
@@ -156,8 +156,8 @@ pub proof fn help_comes(before: Crossing, is_held: Bool) {
     is some(:went_back(_) | :took_off(:little_one) | :rejoined(:little_one))
 }
 
-// The swing counts as spent from when it falls below the mark until the next leap. With patience,
-// nothing else spends it.
+// The swing counts as spent from when it falls below the mark until the next leap. In a patient
+// tick, nothing else spends it.
 pub proof fn swing_is_spent_below_the_mark(before: Crossing, is_held: Bool) {
   after = patient_outcome(before, is_held).after
   was_spent = before.is_swing_spent

@@ -3,8 +3,8 @@
 import ./bough { Bough }
 import ./crossing { Crossing }
 import ./gibbon { Gibbon, weight_of }
-import ./laws { outcome, ticked }
 import ./leap { Flight }
+import ./outcome { outcome, ticked }
 
 // The bough's speed after a tick in which its spring pulls it toward the bend `rest`.
 spec fn sprung_speed(bough: Bough, rest: F64) -> F64 {

@@ -1,10 +1,11 @@
 // Ways of playing that several tests share.
 import random
+import ./chances { chances_within }
 import ./checked { is_held }
 import ./clearing { Clearing }
 import ./crossing { Crossing, Event, Family, rebuilt, resting_loads }
 import ./families { FamilyId }
-import ./forecast { after_catch, chances_within }
+import ./forecast { after_catch }
 import ./gibbon { Gibbon }
 import ./troop { Troop }
 

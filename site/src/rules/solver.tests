@@ -1,11 +1,13 @@
 // Searches for a sequence of releases that takes a family across. It found the ones in
 // families.stet, and the tests use it to look for dead ends.
+import ./chances { chances_within }
 import ./crossing { Crossing }
-import ./forecast { after_catch, chances_within, fair_chance }
+import ./forecast { after_catch, fair_chance }
 import ./plays { after_catch_at, run_until }
 import ./time { ticks_per_second }
 
-const patience = 7 * ticks_per_second
+// It looks this far ahead for each leap.
+const horizon = 7 * ticks_per_second
 
 pub data Leap { release: Int, landed: Crossing }
 
@@ -23,7 +25,7 @@ pub fn solve(crossing: Crossing) -> List<Int>? {
 // first. A leap is better for the swing that it leaves, and worse for the wait.
 pub fn fair_leaps(take crossing: Crossing) -> List<Leap> {
   var leaps = List<Leap>()
-  for chance in chances_within(crossing, patience) {
+  for chance in chances_within(crossing, horizon) {
     if chance.size() < fair_chance { continue }
     release = chance.middle()
     _ = run_until(edit crossing, release - 1, is_held: true)

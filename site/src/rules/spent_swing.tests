@@ -1,8 +1,9 @@
 // Help sets out as soon as a swing has no chance left for Little One, and no sooner.
+import ./chances { chances_before_the_mark }
 import ./checked { is_held }
 import ./crossing { Crossing, Event }
 import ./families { FamilyId, wild_families }
-import ./forecast { Chance, after_catch, chances_within }
+import ./forecast { after_catch }
 import ./plays {
   Fumble, Named, Wild, after_catches, either, events_in, holding_after, lenders_in, replay, run,
   run_until,
@@ -63,15 +64,6 @@ test "once Little One is over, one who misses climbs back, nobody goes back, and
   expect crossing.is_finished() and crossing.leaps == wild.members.size + 1
 }
 
-// Tries every release of a hold that lasts until the swing is under the mark, and gives the first
-// run of them that catches for a thirtieth of a second.
-fn chance_before_the_mark(crossing: Crossing) -> Chance? {
-  var end = copy crossing
-  while not end.is_swing_spent { _ = end.tick_patiently(true) }
-  chances_within(copy crossing, end.now() - crossing.now() + 40, patiently: true)
-    .first_where(chance => chance.size() >= 4 and chance.first <= end.now())
-}
-
 test "a swing is spent early just when trying every release finds no chance before the mark" (
   named: Named,
   wild: Wild,
@@ -95,7 +87,7 @@ test "a swing is spent early just when trying every release finds no chance befo
       if is_spent or patient.troop.line.first() != :little_one or patient.turn is :flying(_, _) {
         next_look = 0
       } else if takes_hold or patient.now() >= next_look {
-        match chance_before_the_mark(patient) {
+        match chances_before_the_mark(patient).first() {
           some(chance) => next_look = chance.last
           none => is_spent = true
         }

@@ -1,8 +1,9 @@
 // What sets the wild families apart. families.tests has what they share with the seven.
+import ./chances { chances_within }
 import ./clearing { Setting }
 import ./crossing { Crossing }
 import ./families { FamilyId, wild_families }
-import ./forecast { after_catch, chances_within }
+import ./forecast { after_catch }
 import ./gibbon { Gibbon }
 import ./plays { after_catch_at, replay, run, run_until }
 import ./solver { solve }
@@ -80,7 +81,7 @@ fn haste(wild: FamilyId, start: Int, rounds_up: Bool) -> Ending {
   var crossing = Crossing(wild.family())
   _ = run(edit crossing, start)
   while crossing.troop.line.first() is some(gibbon) {
-    chance = chances_within(copy crossing, patience_of(copy crossing))
+    chance = chances_within(copy crossing, longest_hold(copy crossing))
         .first_where(it => it.size() >= twelfth)
       else return :no_chance_for(gibbon)
 
@@ -94,7 +95,7 @@ fn haste(wild: FamilyId, start: Int, rounds_up: Bool) -> Ending {
 }
 
 // Little One is held for a second past when the swing is spent, and anyone else for eight.
-fn patience_of(take crossing: Crossing) -> Int {
+fn longest_hold(take crossing: Crossing) -> Int {
   if not crossing.is_little_one_next() { return 8 * second }
   start = crossing.now()
   while not crossing.is_swing_spent { _ = crossing.tick(true) }
