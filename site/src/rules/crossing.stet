@@ -108,10 +108,6 @@ pub fn Crossing.tick(edit self, is_held: Bool) -> Event? {
     result is some(:rejoined(_) | :took_off(_) | :caught(_, _) | :missed(_))
   }
 
-  // Nobody gets across except by flying, and nobody flies while the player holds.
-  claim if @troop.across.size > old @troop.across.size { old @turn is :flying(_, _) }
-  claim if is_held and @turn is :flying(_, _) { old @turn is :flying(_, _) }
-
   event = @tick_patiently(is_held)
   @judge_swing()
   event

@@ -39,16 +39,8 @@ pub proof fn near_bough_feels_only_its_own(a: Crossing, b: Crossing, is_held: Bo
   claim identical(ticked(a, is_held).clearing.near, ticked(b, is_held).clearing.near)
 }
 
-// So does the far bough, unless a gibbon lands on it. What the player does makes no difference.
-pub proof fn far_bough_feels_only_its_own(a: Crossing, b: Crossing, holds_a: Bool, holds_b: Bool) {
-  require identical(a.clearing.far, b.clearing.far) and share_the_wind(a, b, a.clearing.far)
-  require a.troop.across == b.troop.across
-  require not lands(a, holds_a) and not lands(b, holds_b)
-
-  claim identical(ticked(a, holds_a).clearing.far, ticked(b, holds_b).clearing.far)
-}
-
-// Whether a gibbon lands, and how it rocks the far bough, depend only on that gibbon's flight too.
+// So does the far bough. Whether a gibbon lands on it, and how hard, depend only on that gibbon's
+// flight. physics.stet shows that nothing else the first in line does can move it.
 pub proof fn far_bough_feels_only_the_one_who_lands(
   a: Crossing,
   b: Crossing,
