@@ -42,21 +42,30 @@ main { position: fixed; inset: 0; color: var(--cream) }
   h2 { font: 400 clamp(1.4rem, 4.6vmin, 2.2rem) / 1.35 var(--font-heading) }
   small { font: 0.8rem var(--font-sans); color: inherit; white-space: nowrap }
   p { font-size: 0.95rem; text-wrap: balance }
+
+  @media (height <= 30rem) {
+    padding: 0.4rem 1rem 1.5rem;
+
+    h1 { display: none }
+    p { font-size: 0.8rem }
+  }
 }
 
+/* The layouts at the end of this file place what's in it. */
 .hud {
   bottom: 0;
   display: grid;
-  grid-template-columns: 1fr minmax(0, 36rem) 1fr;
   align-items: end;
-  gap: 0.7rem 1rem;
-  padding: 2rem 1.25rem max(0.9rem, env(safe-area-inset-bottom));
+  column-gap: 1rem;
+  padding-block: 2rem max(0.9rem, env(safe-area-inset-bottom));
   background: linear-gradient(transparent, #061517b8 45%, #061517ee);
 
   p { margin: 0 }
+  .roster { grid-area: faces }
+  .coach { grid-area: coach }
 
   /* A press between two tools is meant for one of them, and mustn't be a hold. */
-  nav { display: flex; justify-self: end; gap: 0.3rem; pointer-events: auto }
+  nav { grid-area: tools; gap: 0.3rem; pointer-events: auto }
 
   button {
     pointer-events: auto;
@@ -67,6 +76,8 @@ main { position: fixed; inset: 0; color: var(--cream) }
 
     &:hover { background: #ffffff33 }
   }
+
+  @media (height <= 30rem) { padding-block: 1.5rem 0.4rem }
 }
 
 .advice {
@@ -184,6 +195,8 @@ dialog.album {
 
   button:hover .portrait { filter: brightness(1.12) }
   [aria-current="true"] .portrait { box-shadow: inset 0 0 0 3px var(--gold) }
+
+  @media (width <= 32rem) { padding-inline: 0.8rem }
 }
 
 dialog.album .wild {
@@ -225,44 +238,99 @@ dialog.help {
 /* There are no keys to tell a finger about. */
 @media (hover: none) { dialog.help dl.shortcuts { display: none } }
 
-/* A window is low up to 30rem, and narrow up to 32rem. layout.tests tries each size named here. */
-@media (width <= 60rem) and (height > 30rem) {
-  .hud { grid-template-columns: auto 1fr; padding-inline: 0.9rem }
-  .coach { grid-area: 1 / 1 / 2 / 3 }
+/*
+ * The layouts of the faces, the coach (which is the advice and the gauge) and the tools. Every
+ * window gets exactly one, and none builds on another. A window is low up to 30rem.
+ *
+ *   Width, in rem   to 32    to 45     to 54     to 60     more
+ *   Tall            Column   Stacked   Stacked   Stacked   Wide
+ *   Low             Column   Corner    Block     Strip     Strip
+ *
+ * layout.tests tries each size named here, and the pixel after it.
+ */
+
+/* Wide: one row, with the coach in the middle of the window. */
+@media (height > 30rem) and (width > 60rem) {
+  .hud {
+    grid-template: "faces coach tools" / 1fr minmax(0, 36rem) 1fr;
+    padding-inline: 1.25rem;
+
+    nav { display: flex; justify-self: end }
+  }
 }
 
-@media (height <= 30rem) {
-  .title { padding: 0.4rem 1rem 1.5rem; h1 { display: none } p { font-size: 0.8rem } }
-  .hud { grid-template-columns: auto 1fr auto; padding: 1.5rem 0.9rem 0.4rem }
+/* Stacked: the coach has a row to itself. */
+@media (height > 30rem) and (32rem < width <= 60rem) {
+  .hud {
+    grid-template: "coach coach" "faces tools" / auto 1fr;
+    row-gap: 0.7rem;
+    padding-inline: 0.9rem;
+
+    nav { display: flex; justify-self: end }
+  }
 }
 
-/* Six tools in a row would crowd out the gauge's label. */
-@media (height <= 30rem) and (32rem < width <= 54rem) {
-  .hud nav { display: grid; grid-template-columns: repeat(3, auto) }
+/* Strip: one row, in which the coach takes all that the others leave. */
+@media (height <= 30rem) and (width > 54rem) {
+  .hud {
+    grid-template: "faces coach tools" / auto 1fr auto;
+    padding-inline: 0.9rem;
+
+    nav { display: flex; justify-self: end }
+  }
 }
 
-/* So would the faces, which go under it. */
+/* Block: the tools are three by two, since six in a row would crowd out the gauge's label. */
+@media (height <= 30rem) and (45rem < width <= 54rem) {
+  .hud {
+    grid-template: "faces coach tools" / auto 1fr auto;
+    padding-inline: 0.9rem;
+
+    nav { display: grid; grid-template-columns: repeat(3, auto); justify-self: end }
+  }
+}
+
+/* Corner: the tools are three by two, and the faces go under the coach, beside their tally. */
 @media (height <= 30rem) and (32rem < width <= 45rem) {
-  .hud { grid-template-columns: 1fr auto }
-  .coach { grid-area: 1 / 1 }
-  .roster { grid-area: 2 / 1; justify-content: center; margin-top: 0.4rem }
-  .hud nav { grid-area: 1 / 2 / 3 }
+  .hud {
+    grid-template: "coach tools" "faces tools" / 1fr auto;
+    row-gap: 0.2rem;
+    padding-inline: 0.9rem;
+
+    nav { display: grid; grid-template-columns: repeat(3, auto); justify-self: end }
+
+    .roster {
+      display: flex;
+      align-items: end;
+      justify-content: center;
+      gap: 0.8rem;
+      margin-top: 0.4rem;
+
+      ul { margin: 0; gap: 0.35rem }
+    }
+  }
 }
 
+/* Column: each has a row to itself, and the faces are beside their tally. */
 @media (width <= 32rem) {
-  dialog.album { padding-inline: 0.8rem }
-  .hud { grid-template-columns: 100%; justify-items: center; gap: 0.6rem; padding-inline: 0.5rem }
-  .coach { grid-area: auto; width: 100% }
-  .hud nav { justify-self: center }
+  .hud {
+    grid-template: "faces" "coach" "tools" / 100%;
+    justify-items: center;
+    row-gap: var(--tight-gap, 0.6rem);
+    padding-inline: 0.5rem;
+
+    nav { display: flex }
+    .coach { width: 100% }
+    .roster { display: flex; align-items: end; gap: 0.8rem; ul { margin: 0; gap: 0.35rem } }
+  }
 }
 
-@media (width <= 32rem), (height <= 30rem) and (width <= 45rem) {
-  .roster { display: flex; align-items: end; gap: 0.8rem; ul { margin: 0; gap: 0.35rem } }
-}
-
-/* All of it has to fit under the gibbon on the tip, even if the advice takes three lines. */
+/*
+ * Smaller sizes, for Corner, and for a Column that's low or at most 22rem wide. There all of it has
+ * to fit under the gibbon on the tip, even if the advice takes three lines.
+ */
 @media (width <= 22rem), (height <= 30rem) and (width <= 45rem) {
-  .hud { row-gap: 0.2rem }
+  .hud { --tight-gap: 0.2rem }
   .advice { font-size: 0.95rem; line-height: 1.15 }
   .gauge { margin-top: 0.4rem }
   .roster li { width: calc(var(--size) * min(1.5rem, 7vw)) }
