@@ -5,6 +5,21 @@ import ./player {
 
 with test_tabs
 
+test "the example in README.md runs as shown" {
+  set_time_limit(120s)
+  tab = open_game()
+  expect advice_on(tab) == "Hold anywhere, or Space, to swing Mother."
+  hold_space(tab, good_hold)
+  wait(950ms)
+  expect tally_on(tab) == "1 of 2 over · 1 leap"
+  hold_space(tab, 900ms)
+  expect becomes_true(3s, () => advice_on(tab) == "Everyone is over.")
+  expect tally_on(tab) == "2 of 2 over · 2 leaps"
+  wait(3100ms)
+  expect tab.attribute(css("#plate"), "aria-label")
+    == "The Lar family. 2 gibbons over in 2 leaps, and not one wasted"
+}
+
 test "holding Space swings Mother, and letting go sends her over and rocks the boughs" {
   tab = open_game()
   expect advice_on(tab) == "Hold anywhere, or Space, to swing Mother."
